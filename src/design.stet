@@ -1,0 +1,29 @@
+// What a designer writes: weighted tables, and the treasures that draw from them. These types check
+// the shape and size of each part. A draft may be saved while its parts don't yet fit together.
+import json { Json }
+
+// Names appear in paths and in errors, and each has only one spelling.
+pub type Name = Text where is_name(it), "must be 1 to 64 of a-z, 0-9, - and _"
+
+fn is_name(text: Str) -> Bool {
+  1 <= text.size <= 64 and text.bytes.all(byte => byte is 'a'..='z' | '0'..='9' | '-' | '_')
+}
+
+pub type Weight = Int where 1 <= it <= 1_000_000_000
+
+// An entry either gives a reward, or draws again from another table.
+pub type Target = reward(Name) | table(Name)
+
+// In JSON this is {"weight":9,"gives":{"reward":"gold"}} or {"weight":1,"gives":{"table":"rare"}}.
+pub data Entry { weight: Weight, gives: Target }
+
+pub type Entries = List<Entry> where 1 <= it.size <= 5_000, "must have 1 to 5000 entries"
+pub type Tables = Map<Name, Entries> where it.size <= 500, "can have at most 500 tables"
+
+// Something that a player opens, such as a chest. Opening it is one draw from its table.
+pub data Treasure { table: Name }
+
+pub type Treasures = Map<Name, Treasure> where it.size <= 100, "can have at most 100 treasures"
+
+pub data Design { tables: Tables, treasures: Treasures }
+pub Design is Json

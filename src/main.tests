@@ -1,0 +1,67 @@
+// These tests run the real server on a simulated network, disk and clock.
+import server/scenarios { Reply, TestClient, anonymous, as_user }
+
+with scenarios
+
+const tokens: List<Text> = [
+  "DESIGNER_TOKENS=dee:[REDACTED]dee,dan:[REDACTED]dan",
+  "PRODUCER_TOKENS=pat:[REDACTED]pat",
+]
+
+fn with_server(scene: fn()) { scenarios.run(main, settings: tokens, scene) }
+
+fn signed_in(name: Str) -> TestClient {
+  as_user(name).with_header("authorization", "Bearer [REDACTED]{name}")
+}
+
+fn designer() -> TestClient { signed_in("dee") }
+fn producer() -> TestClient { signed_in("pat") }
+
+// The chest gives gold 9 times in 10, a sword 3 times in 40, and a dragon once in 40.
+const chest = `
+  {
+    "tables": {
+      "common": [
+        {"weight": 9, "gives": {"reward": "gold"}},
+        {"weight": 1, "gives": {"table": "rare"}}
+      ],
+      "rare": [
+        {"weight": 3, "gives": {"reward": "sword"}},
+        {"weight": 1, "gives": {"reward": "dragon"}}
+      ]
+    },
+    "treasures": {"chest": {"table": "common"}}
+  }
+  `
+
+fn post_draft(client: TestClient, design: Str) -> Reply {
+  client.post("/drafts", "\{\"title\": \"Spring\", \"design\": {design}}")
+}
+
+test "designers and producers can save a draft, and strangers can't" {
+  with_server(() => {
+    saved = post_draft(designer(), chest)
+    expect saved.status() == 201
+    expect saved.int_at("revision") == 1 and saved.text_at("edited_by") == "dee"
+    expect post_draft(producer(), chest).status() == 201
+    expect post_draft(anonymous(), chest).status() == 401
+    expect post_draft(signed_in("eve"), chest).status() == 401
+  })
+}
+
+test "a draft with a malformed part is refused" {
+  with_server(() => {
+    for (good, bad) in [
+      (`"weight": 9`, `"weight": 0`),
+      (`"weight": 9`, `"weight": 1000000001`),
+      (`"weight": 9`, `"weight": 0.5`),
+      (`"reward": "gold"`, `"reward": "Gold"`),
+      (`"reward": "gold"`, `"reward": "gold", "table": "rare"`),
+      (`"reward": "gold"`, ""),
+      (`"rare": [`, `"common": [`),
+      (`"rare": [`, `"empty": [], "rare": [`),
+    ] {
+      expect post_draft(designer(), chest.replace(good, bad)).status() == 400
+    }
+  })
+}
