@@ -1,13 +1,21 @@
 // The routes by which designers work on drafts.
+import error
+import format { Flat }
 import json { Json }
 import server/http { Created, Reply, Request, Response }
 import server/verbs { Verbs }
 import ./access { Designer }
 import ./design { Design }
-import ./state { database, Draft, Title }
+import ./state { database, Draft, State, Title }
 
 pub fn add_routes(edit router: http.Router<Text>) {
-  router.with(http.Options { max_body: 1 << 20 }, group => group.write("POST /drafts", create))
+  router.read("GET /drafts", list)
+  router.read("GET /drafts/:id", show)
+  router.write("DELETE /drafts/:id", delete)
+  router.with(http.Options { max_body: 1 << 20 }, group => {
+    group.write("POST /drafts", create)
+    group.write("PUT /drafts/:id", revise)
+  })
 }
 
 data Summary is Json { id: Text, title: Text, revision: Int, edited_by: Text, edited_at: Moment }
@@ -20,6 +28,21 @@ fn summary(id: Str, draft: Draft) -> Summary {
     edited_by: draft.edited_by,
     edited_at: draft.edited_at,
   }
+}
+
+data DraftList is Json { drafts: List<Summary> }
+
+fn list(_: Designer, request: Request) -> DraftList {
+  database.read(request, state => {
+    DraftList { drafts: state.drafts.all().map(row => summary(row.key(), row.value())) }
+  })
+}
+
+data WholeDraft is Json { summary: Flat<Summary>, design: Design }
+
+fn show(_: Designer, id: Str) -> WholeDraft {
+  draft = error.found(database.state().drafts.get(id))
+  WholeDraft { summary: Flat(summary(id, draft)), design: draft.design }
 }
 
 data NewDraft is Json { title: Title, design: Design }
@@ -37,5 +60,41 @@ fn create(designer: Designer, request: Request, new: NewDraft) -> Response {
 
     state.drafts.insert(id, draft)
     Created(summary(id, draft)).respond()
+  })
+}
+
+// Fails if the draft is gone, or has been edited since the caller saw it.
+pub fn at_revision(state: State, id: Str, revision: Int) -> Draft {
+  draft = error.found(state.drafts.get(id))
+  if draft.revision != revision {
+    fail error.conflict("the draft is at revision {draft.revision}", code: "stale_revision")
+  }
+
+  draft
+}
+
+// `revision` is the one that the designer started from.
+data Revised is Json { revision: Int, title: Title, design: Design }
+
+fn revise(designer: Designer, request: Request, id: Str, revised: Revised) -> Response {
+  database.write(request, designer.caller, (state, tx) => {
+    draft = Draft {
+      title: revised.title,
+      revision: at_revision(state, id, revised.revision).revision + 1,
+      design: revised.design,
+      edited_by: tx.user_id,
+      edited_at: tx.now,
+    }
+
+    state.drafts.put(id, draft)
+    http.json_of(200, summary(id, draft))
+  })
+}
+
+fn delete(designer: Designer, request: Request, id: Str) -> Response {
+  database.write(request, designer.caller, (state, _) => {
+    if not state.drafts.has(id) { fail error.not_found() }
+    state.drafts.remove(id)
+    http.empty(204)
   })
 }

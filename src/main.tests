@@ -1,5 +1,6 @@
 // These tests run the real server on a simulated network, disk and clock.
-import server/scenarios { Reply, TestClient, anonymous, as_user }
+import tasks
+import server/scenarios { Reply, TestClient, anonymous, as_user, kill, start }
 
 with scenarios
 
@@ -63,5 +64,50 @@ test "a draft with a malformed part is refused" {
     ] {
       expect post_draft(designer(), chest.replace(good, bad)).status() == 400
     }
+  })
+}
+
+fn put_draft(client: TestClient, id: Str, revision: Int, design: Str) -> Reply {
+  client.put(
+    "/drafts/{id}",
+    "\{\"revision\": {revision}, \"title\": \"Spring\", \"design\": {design}}",
+  )
+}
+
+test "a draft can be read, revised and deleted, and outlasts a crash" {
+  with_server(() => {
+    id = post_draft(designer(), chest).text_at("id")
+    expect put_draft(signed_in("dan"), id, 1, chest.replace("gold", "silver")).status() == 200
+    kill()
+    start([])
+
+    draft = designer().get("/drafts/{id}")
+    expect draft.int_at("revision") == 2 and draft.text_at("edited_by") == "dan"
+    expect draft.json_at("design.tables.common.0") == `{"weight":9,"gives":{"reward":"silver"}}`
+    expect designer().get("/drafts").text_at("drafts.0.id") == id
+
+    expect designer().delete("/drafts/{id}").status() == 204
+    expect designer().get("/drafts/{id}").status() == 404
+    expect designer().delete("/drafts/{id}").status() == 404
+    expect put_draft(designer(), id, 2, chest).status() == 404
+  })
+}
+
+test "when two designers revise a draft at once, one is told that theirs is stale" {
+  with_server(() => {
+    id = post_draft(designer(), chest).text_at("id")
+    names = ["dee", "dan"]
+    replies = simulate(only: [], () => {
+      tasks.map_index(
+        2,
+        i => put_draft(signed_in(names[i]), id, 1, chest.replace("gold", names[i])),
+      )
+    })
+
+    winner = if replies[0].status() == 200 { 0 } else { 1 }
+    expect replies[winner].status() == 200
+    expect replies[1 - winner].text_at("error") == "stale_revision"
+    saved = designer().get("/drafts/{id}")
+    expect saved.text_at("design.tables.common.0.gives.reward") == names[winner]
   })
 }

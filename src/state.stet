@@ -24,6 +24,15 @@ pub State is saved_state.Stored {
     by_designer = drafts.all_changes(before.drafts, (_, _, _) => tx.role >= access.designer_role)
     tx.guard_rule("only a designer or a producer changes a draft", by_designer)
 
+    revisions_rise = drafts.all_changes(
+      before.drafts,
+      (_, earlier, later) => match (earlier, later) {
+        (some(old_draft), some(new_draft)) => new_draft.revision > old_draft.revision
+        else => true
+      },
+    )
+    tx.guard_rule("an edited draft gets a higher revision", revisions_rise)
+
     tx.guard_rule(
       "there are at most 1,000 drafts",
       drafts.size() <= max_drafts,
