@@ -1,0 +1,89 @@
+// Follows the tables that call other tables, and keeps each one together with its odds.
+import ./design { Entries, Entry, Name, Tables }
+import ./flaw { Flaw }
+import ./odds { Odds, are_true, divides_evenly, portion }
+
+part proofs/nesting
+
+// Only the tables that something draws from are here, and each comes after those that it calls.
+pub type Resolved {
+  pub readonly tables: Map<Name, Entries> = Map(),
+  pub readonly odds: Map<Name, Odds> = Map(),
+}
+  // Every table has its true odds, and there are no odds without a table.
+  claim every name: Name { @tables.has(name) == @odds.has(name) }
+  claim every name, entries in @tables { are_true(@odds[name], entries, @odds) }
+
+pub fn Resolved.new() -> Resolved { Resolved {} }
+
+// Whether a draw from this table can end in this reward, going through at most `depth` tables.
+pub spec fn can_give(tables: Map<Name, Entries>, name: Name, reward: Name, depth: Int) -> Bool {
+  if depth <= 0 { return false }
+  entries = tables.get(name) else return false
+  any entry in entries {
+    match entry.gives {
+      :reward(given) => given == reward
+      :table(inner) => can_give(tables, inner, reward, depth - 1)
+    }
+  }
+}
+
+// Whatever a draw can give, however deeply it's nested, has a chance above zero.
+pub proof fn possible_is_listed(resolved: Resolved, name: Name, reward: Name, depth: Int) {
+  claim if can_give(resolved.tables, name, reward, depth) {
+    resolved.odds.get(name) is some(found) and found.shares.has(reward)
+  }
+
+  decreases depth
+
+  if can_give(resolved.tables, name, reward, depth) {
+    prove every inner: Name {
+      if can_give(resolved.tables, inner, reward, depth - 1) {
+        resolved.odds.get(inner) is some(known) and known.shares.has(reward)
+      }
+    } by {
+      possible_is_listed(resolved, inner, reward, depth - 1)
+    }
+
+    one_entry_is_enough(resolved.odds[name], resolved.tables[name], resolved.odds, reward)
+  }
+}
+
+// Adds the named table from `written`, and every table that it leads to.
+pub fn Resolved.include(edit self, written: Tables, name: Name) {
+  var callers = List<Name>()
+  @visit(written, name, edit callers)
+}
+
+// `callers` is the chain of tables that led here, which is never longer than the design has tables.
+fn Resolved.visit(edit self, written: Tables, name: Name, edit callers: List<Name>) {
+  if @tables.has(name) { return }
+  if callers.find(name) is some(start) {
+    chain = callers[start..].join(" -> ")
+    fail Flaw { code: :endless_draw, message: "a table leads back to itself: {chain} -> {name}" }
+  }
+
+  entries = written.get(name)
+    else fail Flaw { code: :unknown_table, message: "there's no table named {name}" }
+  callers.push(name)
+  for entry in entries {
+    if entry.gives is :table(inner) { @visit(written, inner, edit callers) }
+  }
+
+  _ = callers.pop()
+  @add(name, entries)
+}
+
+fn Resolved.add(edit self, name: Name, entries: Entries) {
+  require not @tables.has(name)
+
+  found = Odds.of(entries, @odds)
+  spec before = @odds
+  spec earlier = @tables
+  @odds[name] = found
+  @tables[name] = entries
+  proof stays_true(@odds[name], entries, before, @odds)
+  prove every other, its_entries in earlier { are_true(before[other], its_entries, @odds) } by {
+    stays_true(before[other], its_entries, before, @odds)
+  }
+}
