@@ -20,6 +20,14 @@ pub data Entry { weight: Weight, gives: Target }
 pub type Entries = List<Entry> where 1 <= it.size <= 5_000, "must have 1 to 5000 entries"
 pub type Tables = Map<Name, Entries> where it.size <= 500, "can have at most 500 tables"
 
+pub type Misses = Int where 1 <= it <= 1_000
+pub type Rewards = Set<Name> where 1 <= it.size <= 1_000, "must have 1 to 1000 rewards"
+
+// A game server keeps a counter for each player and treasure. Any of `rewards` sets it to 0, and
+// anything else is a miss, which adds 1. While it's at least `after_misses`, the player draws from
+// this table in place of the treasure's own.
+pub data Guarantee { rewards: Rewards, after_misses: Misses, table: Name }
+
 // Something that a player opens, such as a chest. Opening it is one draw from its table.
 pub data Treasure { table: Name }
 

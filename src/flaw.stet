@@ -2,7 +2,7 @@
 import json { Json }
 import server/http
 
-pub type Code = unknown_table | endless_draw
+pub type Code = unknown_table | endless_draw | broken_guarantee
 
 pub data Flaw { code: Code, message: Text }
 Flaw is Json { code as "error" }

@@ -1,0 +1,42 @@
+// Small treasures for the tests of streaks and waits.
+import ./design { Entry, Guarantee, Misses, Name }
+import ./odds { Odds }
+import ./streaks { Draws, Pity }
+
+pub fn odds_of(weights: [(Name, Int)]) -> Odds {
+  possible = weights.filter(((_, weight)) => weight > 0)
+  Odds.of(possible.map(((name, weight)) => Entry { weight, gives: :reward(name) }), Map())
+}
+
+pub const rare: List<Name> = ["dragon", "phoenix"]
+pub const rewards: List<Name> = ["gold", "sword", "dragon", "phoenix"]
+
+// `ordinary` has a weight for each of `rewards`, and `forced` has one for each of `rare`.
+pub data Sample { ordinary: [Int; 4], forced: [Int; 2], after_misses: Misses? }
+
+pub fn Sample.draws(self) -> Draws {
+  ordinary = odds_of(List.filled_by(4, i => (rewards[i], @ordinary[i])))
+  after_misses = @after_misses else return Draws { ordinary, pity: none }
+  guarantee = Guarantee { rewards: Set.of(rare), after_misses, table: "rare" }
+  Draws { ordinary, pity: Pity(guarantee, odds_of(List.filled_by(2, i => (rare[i], @forced[i])))) }
+}
+
+// The weight of each of `rewards`, for a player whose counter stands at `misses`.
+pub fn Sample.weights(self, misses: Int) -> [Int; 4] {
+  is_forced = @after_misses is some(limit) and misses >= limit
+  if is_forced { [0, 0, @forced[0], @forced[1]] } else { @ordinary }
+}
+
+// Every way to make each reward possible or not, with no counter and with a few short ones.
+pub fn small_samples() -> List<Sample> {
+  var samples = List<Sample>()
+  for bits in 1..16 {
+    ordinary = [7 * (bits & 1), 3 * ((bits >> 1) & 1), 2 * ((bits >> 2) & 1), bits >> 3]
+    samples.push(Sample { ordinary, forced: [0, 0], after_misses: none })
+    for forced in [[1, 0], [0, 5], [3, 2]] {
+      for after_misses in 1..=4 { samples.push(Sample { ordinary, forced, after_misses }) }
+    }
+  }
+
+  samples
+}

@@ -1,0 +1,118 @@
+// What repeated draws from one treasure can give, and how long a run of bad luck can last.
+import ./design { Guarantee, Name }
+import ./flaw { Flaw }
+import ./odds { Odds }
+
+// A guarantee, with the odds of the draw that it forces.
+pub type Pity { pub readonly guarantee: Guarantee, pub readonly forced: Odds }
+  // The forced draw can't miss.
+  claim every reward, _ in @forced.shares { @guarantee.rewards.has(reward) }
+
+pub fn Pity.new(guarantee: Guarantee, forced: Odds) -> Pity {
+  claim succeeds == every reward, _ in forced.shares { guarantee.rewards.has(reward) }
+  claim if succeeds {
+    identical(result.guarantee, guarantee) and identical(result.forced, forced)
+  }
+
+  for reward, _ in forced.shares {
+    if not guarantee.rewards.has(reward) {
+      message =
+        "table {guarantee.table} can give {reward}, which isn't one of the guaranteed rewards"
+      fail Flaw { code: :broken_guarantee, message }
+    }
+  }
+
+  Pity { guarantee, forced }
+}
+
+// The number that's advertised: one of the guaranteed rewards comes within this many draws.
+pub fn Pity.within_draws(self) -> Int { @guarantee.after_misses + 1 }
+
+pub data Draws { ordinary: Odds, pity: Pity? }
+
+// The most draws that it can take to get this reward, whatever the player's counter stands at.
+// Returns none if bad luck could go on forever.
+pub fn Draws.longest_wait(self, reward: Name) -> Int? {
+  is_certain = gives_only(@ordinary, reward)
+  pity = @pity else return if is_certain { 1 } else { none }
+  is_forced = gives_only(pity.forced, reward)
+
+  // A forced draw may give something else, but the next draw is then an ordinary one.
+  if is_certain {
+    return if is_forced { 1 } else { 2 }
+  }
+
+  if not is_forced { return none }
+
+  // Another guaranteed reward could set the counter back again and again.
+  has_rival = pity.guarantee.rewards.any(other => other != reward and @ordinary.shares.has(other))
+  if has_rival { none } else { pity.within_draws() }
+}
+
+fn gives_only(odds: Odds, reward: Name) -> Bool { odds.shares.all((name, _) => name == reward) }
+
+// Whether a player whose counter stands at `misses` can get this reward in their next draw.
+pub spec fn Draws.can_give(self, misses: Int, reward: Name) -> Bool {
+  if @pity is some(pity) and misses >= pity.guarantee.after_misses {
+    pity.forced.shares.has(reward)
+  } else {
+    @ordinary.shares.has(reward)
+  }
+}
+
+pub spec fn Draws.counter_after(self, misses: Int, reward: Name) -> Int {
+  if @pity is some(pity) and pity.guarantee.rewards.has(reward) { 0 } else { misses + 1 }
+}
+
+// One draw that a player made. An event may change the odds from one to the next.
+pub data Turn { draws: Draws, reward: Name }
+
+// Whether a player whose counter stands at `misses` can have these turns, one after another.
+pub spec fn is_possible(turns: [Turn], misses: Int) -> Bool {
+  turn = turns.first() else return true
+  turn.draws.can_give(misses, turn.reward)
+    and is_possible(turns[1..], turn.draws.counter_after(misses, turn.reward))
+}
+
+// Nobody misses as many times in a row as the advertised number, even if the tables keep changing.
+pub proof fn guarantee_holds(advertised: Pity, turns: [Turn], misses: Int) {
+  require misses >= 0 and is_possible(turns, misses)
+  require every turn in turns {
+    turn.draws.pity is some(pity)
+      and identical(pity.guarantee, advertised.guarantee)
+      and not advertised.guarantee.rewards.has(turn.reward)
+  }
+
+  claim turns.size < advertised.within_draws()
+  claim turns.size == 0 or misses + turns.size <= advertised.guarantee.after_misses
+
+  if turns.size > 0 { guarantee_holds(advertised, turns[1..], misses + 1) }
+}
+
+// While the tables stay as they are, nobody goes without a reward for as long as its longest wait.
+pub proof fn longest_wait_holds(draws: Draws, wanted: Name, turns: [Turn], misses: Int) {
+  require misses >= 0 and is_possible(turns, misses)
+  require every turn in turns { identical(turn.draws, draws) and turn.reward != wanted }
+  claim if draws.longest_wait(wanted) is some(longest) { turns.size < longest }
+
+  if draws.longest_wait(wanted) is not none and turns.size > 0 {
+    if gives_only(draws.ordinary, wanted) {
+      prove turns.size == 1 or not is_possible(turns[1..], 0)
+    } else if draws.pity is some(pity) {
+      only_misses(draws, wanted, turns, misses)
+      guarantee_holds(pity, turns, misses)
+    }
+  }
+}
+
+// If `wanted` is the only guaranteed reward that can come up, then all else is a miss.
+proof fn only_misses(draws: Draws, wanted: Name, turns: [Turn], misses: Int) {
+  require is_possible(turns, misses)
+  require every turn in turns { identical(turn.draws, draws) and turn.reward != wanted }
+  require draws.pity is some(pity) and gives_only(pity.forced, wanted)
+  claim every turn in turns { draws.ordinary.shares.has(turn.reward) }
+
+  if turns.size > 0 {
+    only_misses(draws, wanted, turns[1..], draws.counter_after(misses, turns[0].reward))
+  }
+}
