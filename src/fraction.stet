@@ -35,6 +35,8 @@ pub fn Fraction.in_lowest_terms(self) -> Fraction {
   Fraction(divide_exactly(@numerator, common), divide_exactly(@denominator, common))
 }
 
+pub fn Fraction.inverse(self) -> Fraction { Fraction(@denominator, @numerator) }
+
 // The exact value, as in "3/40".
 pub fn Fraction.exact_text(self) -> Text {
   lowest = @in_lowest_terms()
@@ -94,4 +96,16 @@ pub fn Fraction.percent_text(self) -> Text {
     :nearly_certain => ">99.999999%"
     :about(shown) => "{shown.text().without_trailing_zeros()}%"
   }
+}
+
+// An exact wait can have thousands of digits, so one that's longer than this is shown as a bound.
+const longest_shown = 1_000_000_000_000_000
+
+type DrawCount = Decimal(2)
+
+// A number of draws to two places, as in "13.33".
+pub fn Fraction.draws_text(self) -> Text {
+  if @numerator.compare(@denominator.mul(nat(longest_shown))) > 0 { return ">{longest_shown}" }
+  hundredths = @rounded_times(100).to_integer().to_int() else panic("it's at most longest_shown")
+  DrawCount.units(hundredths).text().without_trailing_zeros()
 }

@@ -30,3 +30,13 @@ test "no chance reads as zero, and only a certainty reads as 100%" (
   expect shown.bytes.any(byte => byte is '1'..='9')
   expect (shown == "100%") == (losses == 0)
 }
+
+fn draws(numerator: Size, denominator: Size) -> Text { of(numerator, denominator).draws_text() }
+
+test draws {
+  40, 1                    => "40"
+  40, 3                    => "13.33"
+  20, 3                    => "6.67"
+  1_000_000_000_000_000, 1 => "1000000000000000"
+  2_000_000_000_000_001, 2 => ">1000000000000000"
+}

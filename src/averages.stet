@@ -1,0 +1,103 @@
+// How often rewards come and how long they take on average, with the guarantee taken into account.
+//
+// A streak starts with the counter at 0, and ends at the first draw that's forced or that gives one
+// of some chosen rewards. Streaks are independent and alike. So a reward's rate for each draw is
+// the number of times that it comes in an average streak, over the draws in an average streak.
+import big { Nat }
+import ./design { Misses, Name }
+import ./fraction { Fraction, divide_exactly, nat }
+import ./odds { Odds }
+import ./streaks { Pity }
+
+// How many ordinary and forced draws an average streak has, both times the same large number.
+type Streak { ordinary: Nat, forced: Nat }
+  claim @ordinary.value() > 0
+
+// `ending` is how many of the `total` shares of an ordinary draw end the streak.
+fn Streak.new(total: Nat, ending: Nat, after_misses: Misses) -> Streak {
+  proved require total.value() > 0
+
+  // With q as the chance of going on, there are q^n forced draws, and 1 + q + ... + q^(n-1)
+  // ordinary ones. Both are multiplied by total^n.
+  if ending.is_zero() {
+    return Streak { ordinary: nat(after_misses), forced: nat(1) }
+  }
+
+  going_on = total.checked_sub(ending) else panic("shares don't exceed their total")
+  proof powers_rise(going_on.value(), total.value(), after_misses)
+  forced = going_on.pow(after_misses)
+  ended =
+    total.pow(after_misses).checked_sub(forced) else panic("a smaller number has a smaller power")
+  Streak { ordinary: divide_exactly(ended, ending).mul(total), forced }
+}
+
+proof fn powers_rise(low: Int, high: Int, exponent: Int) {
+  require 0 <= low < high and exponent >= 1
+  claim 0 <= big.power(low, exponent) < big.power(high, exponent)
+
+  if exponent > 1 { powers_rise(low, high, exponent - 1) }
+}
+
+// The rate of something that has these chances in an ordinary and in a forced draw.
+fn Streak.rate(self, ordinary: Fraction?, forced: Fraction?) -> Fraction? {
+  claim if ordinary is not none { result is not none }
+
+  (ordinary_top, ordinary_bottom) = parts(ordinary)
+  (forced_top, forced_bottom) = parts(forced)
+  times =
+    @ordinary.mul(ordinary_top.mul(forced_bottom)).add(@forced.mul(forced_top.mul(ordinary_bottom)))
+  if times.is_zero() { return none }
+  Fraction(times, @ordinary.add(@forced).mul(ordinary_bottom.mul(forced_bottom)))
+}
+
+fn parts(chance: Fraction?) -> (Nat, Nat) {
+  if chance is some(known) { (known.numerator, known.denominator) } else { (nat(0), nat(1)) }
+}
+
+// `overall_chance` is the part of all draws that give it, in the long run. `expected_draws` is the
+// average wait for it, from a counter of 0.
+pub data Average { overall_chance: Fraction, expected_draws: Fraction }
+
+// For something that leaves the player as they began, the wait is one over the rate.
+pub fn steady(rate: Fraction) -> Average {
+  Average { overall_chance: rate, expected_draws: rate.inverse() }
+}
+
+// What all of a guaranteed treasure's rewards have in common, so that it's worked out only once.
+pub type Cycle {
+  ordinary: Odds,
+  pity: Pity,
+  resetting: Nat,  // The shares of an ordinary draw that set the counter to 0.
+  streak: Streak,  // From one such reset to the next.
+}
+
+pub fn Cycle.new(ordinary: Odds, pity: Pity) -> Cycle {
+  var resetting = nat(0)
+  for reward in pity.guarantee.rewards {
+    if ordinary.shares.get(reward) is some(share) { resetting = resetting.add(share) }
+  }
+
+  streak = Streak(ordinary.total, resetting, pity.guarantee.after_misses)
+  Cycle { ordinary, pity, resetting, streak }
+}
+
+// For getting any one of the guaranteed rewards, which happens once in each streak.
+pub fn Cycle.any_guaranteed(self) -> Average {
+  ordinary = if @resetting.is_zero() { none } else { some(Fraction(@resetting, @ordinary.total)) }
+  steady(@streak.rate(ordinary, Fraction(nat(1), nat(1))) else panic("every streak ends in one"))
+}
+
+// Returns none if a player whose counter is 0 can never get this reward. That can be true of one
+// that the forced draw gives, if ordinary draws never miss.
+pub fn Cycle.average(self, reward: Name) -> Average? {
+  chance = @ordinary.chance(reward)
+  overall_chance = try @streak.rate(chance, @pity.forced.chance(reward))
+  if @pity.guarantee.rewards.has(reward) { return steady(overall_chance) }
+
+  // This reward doesn't reset the counter, so the wait for it has streaks of its own, which it
+  // ends.
+  ending = @resetting.add(@ordinary.shares[reward])
+  streak = Streak(@ordinary.total, ending, @pity.guarantee.after_misses)
+  rate = streak.rate(chance, none) else panic("an ordinary draw can give it")
+  Average { overall_chance, expected_draws: rate.inverse() }
+}
