@@ -29,7 +29,7 @@ pub type Rewards = Set<Name> where 1 <= it.size <= 1_000, "must have 1 to 1000 r
 pub data Guarantee { rewards: Rewards, after_misses: Misses, table: Name }
 
 // Something that a player opens, such as a chest. Opening it is one draw from its table.
-pub data Treasure { table: Name }
+pub data Treasure { table: Name, guarantee: Guarantee? = none }
 
 pub type Treasures = Map<Name, Treasure> where it.size <= 100, "can have at most 100 treasures"
 
