@@ -6,11 +6,14 @@ import server/http { Created, Reply, Request, Response }
 import server/verbs { Verbs }
 import ./access { Designer }
 import ./design { Design }
+import ./edition { Edition }
+import ./flaw { Flaw }
 import ./state { database, Draft, State, Title }
 
 pub fn add_routes(edit router: http.Router<Text>) {
   router.read("GET /drafts", list)
   router.read("GET /drafts/:id", show)
+  router.read("GET /drafts/:id/odds", preview)
   router.write("DELETE /drafts/:id", delete)
   router.with(http.Options { max_body: 1 << 20 }, group => {
     group.write("POST /drafts", create)
@@ -43,6 +46,20 @@ data WholeDraft is Json { summary: Flat<Summary>, design: Design }
 fn show(_: Designer, id: Str) -> WholeDraft {
   draft = error.found(database.state().drafts.get(id))
   WholeDraft { summary: Flat(summary(id, draft)), design: draft.design }
+}
+
+data Preview is Json { revision: Int, editions: List<Edition> }
+
+// Shows what a release of this draft would publish, or why it would be refused.
+fn preview(_: Designer, request: Request, id: Str) -> Response {
+  database.read(request, state => {
+    draft = error.found(state.drafts.get(id))
+    edition = Edition(draft.design.tables, draft.design.treasures) catch Flaw(flaw) {
+      return flaw.response()
+    }
+
+    http.json_of(200, Preview { revision: draft.revision, editions: [edition] })
+  })
 }
 
 data NewDraft is Json { title: Title, design: Design }

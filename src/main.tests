@@ -18,7 +18,8 @@ fn signed_in(name: Str) -> TestClient {
 fn designer() -> TestClient { signed_in("dee") }
 fn producer() -> TestClient { signed_in("pat") }
 
-// The chest gives gold 9 times in 10, a sword 3 times in 40, and a dragon once in 40.
+// The chest gives gold 9 times in 10, a sword 3 times in 40, and a dragon once in 40. The
+// tenth draw is never gold after nine that were.
 const chest = `
   {
     "tables": {
@@ -31,7 +32,12 @@ const chest = `
         {"weight": 1, "gives": {"reward": "dragon"}}
       ]
     },
-    "treasures": {"chest": {"table": "common"}}
+    "treasures": {
+      "chest": {
+        "table": "common",
+        "guarantee": {"rewards": ["sword", "dragon"], "after_misses": 9, "table": "rare"}
+      }
+    }
   }
   `
 
@@ -60,6 +66,8 @@ test "a draft with a malformed part is refused" {
       (`"reward": "gold"`, `"reward": "gold", "table": "rare"`),
       (`"reward": "gold"`, ""),
       (`"rare": [`, `"common": [`),
+      (`"after_misses": 9`, `"after_misses": 0`),
+      (`["sword", "dragon"]`, "[]"),
       (`"rare": [`, `"empty": [], "rare": [`),
     ] {
       expect post_draft(designer(), chest.replace(good, bad)).status() == 400
@@ -109,5 +117,37 @@ test "when two designers revise a draft at once, one is told that theirs is stal
     expect replies[1 - winner].text_at("error") == "stale_revision"
     saved = designer().get("/drafts/{id}")
     expect saved.text_at("design.tables.common.0.gives.reward") == names[winner]
+  })
+}
+
+fn preview(design: Str) -> Reply {
+  designer().get("/drafts/{post_draft(designer(), design).text_at("id")}/odds")
+}
+
+test "a preview has the true odds of nested tables, and the guarantee" {
+  with_server(() => {
+    odds = preview(chest)
+    expect odds.text_at("editions.0.odds.chest.rewards.dragon.ordinary_draw.fraction") == "1/40"
+    expect odds.text_at("editions.0.odds.chest.rewards.dragon.guaranteed_draw.percent") == "25%"
+    expect odds.int_at("editions.0.odds.chest.guarantee.within_draws") == 10
+
+    // (1 - 0.9^10) / 0.1 draws for a rare reward, and one in four of those is a dragon.
+    expect odds.text_at("editions.0.odds.chest.guarantee.expected_draws") == "6.51"
+    expect odds.text_at("editions.0.odds.chest.rewards.dragon.expected_draws") == "26.05"
+  })
+}
+
+test "a flawed draft can be saved, and its preview says what's wrong" {
+  with_server(() => {
+    for (good, bad, code) in [
+      (`{"table": "rare"}`, `{"table": "rarer"}`, "unknown_table"),
+      (`"table": "common"`, `"table": "usual"`, "unknown_table"),
+      (`9, "table": "rare"`, `9, "table": "rarer"`, "unknown_table"),
+      (`{"reward": "sword"}`, `{"table": "common"}`, "endless_draw"),
+      (`["sword", "dragon"]`, `["dragon"]`, "broken_guarantee"),
+    ] {
+      refusal = preview(chest.replace(good, bad))
+      expect refusal.status() == 422 and refusal.text_at("error") == code
+    }
   })
 }

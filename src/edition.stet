@@ -1,0 +1,82 @@
+// An edition is one set of tables with their odds. Only this module can make one or change one, and
+// it's stored and sent whole, so the two can't drift apart.
+import json { Json }
+import server/store
+import ./design { Name, Tables, Treasure, Treasures }
+import ./disclosure { Disclosure }
+import ./nesting { Resolved, can_give }
+import ./streaks { Draws, Pity }
+
+pub type Edition {
+  pub readonly tables: Map<Name, design.Entries>,
+  pub readonly treasures: Treasures,
+  pub readonly odds: Map<Name, Disclosure>,
+}
+
+pub Edition is Json
+pub Edition is Equal
+pub Edition is store.Row
+
+// Tables that no treasure can reach are left out, since they may be meant for a later event.
+pub fn Edition.new(written: Tables, treasures: Treasures) -> Edition {
+  claim if succeeds {
+    identical(result.treasures, treasures) and every name, treasure in treasures {
+      result.odds.get(name) is some(told) and is_honest(told, treasure, result.tables)
+    }
+  }
+
+  var resolved = Resolved()
+  for _, treasure in treasures {
+    resolved.include(written, treasure.table)
+    if treasure.guarantee is some(guarantee) { resolved.include(written, guarantee.table) }
+  }
+
+  var odds = Map<Name, Disclosure>()
+  for name, treasure in treasures { odds[name] = disclose(treasure, resolved) }
+  Edition { tables: resolved.tables, treasures, odds }
+}
+
+// What a player could check against the tables, with no arithmetic. Whatever they can give has a
+// chance listed. A guarantee is advertised as the counter works, and its table can't miss.
+pub spec fn is_honest(
+  told: Disclosure,
+  treasure: Treasure,
+  tables: Map<Name, design.Entries>,
+) -> Bool {
+  tables.has(treasure.table)
+    and (every reward: Name, depth: Int {
+      if can_give(tables, treasure.table, reward, depth) {
+        told.rewards.get(reward) is some(line) and line.ordinary_draw is not none
+      }
+    })
+    and match treasure.guarantee {
+      none => told.guarantee is none
+      some(guarantee) => told.guarantee is some(advertised)
+        and advertised.within_draws == guarantee.after_misses + 1
+        and identical(advertised.any_of, guarantee.rewards)
+        and tables.has(guarantee.table)
+        and every reward: Name, depth: Int {
+          if can_give(tables, guarantee.table, reward, depth) {
+            advertised.any_of.has(reward)
+              and told.rewards.get(reward) is some(line)
+              and line.guaranteed_draw is not none
+          }
+        }
+    }
+}
+
+fn disclose(treasure: Treasure, resolved: Resolved) -> Disclosure {
+  claim if succeeds { is_honest(result, treasure, resolved.tables) }
+
+  prove every name: Name, reward: Name, depth: Int {
+    if can_give(resolved.tables, name, reward, depth) {
+      resolved.odds.get(name) is some(found) and found.shares.has(reward)
+    }
+  } by {
+    nesting.possible_is_listed(resolved, name, reward, depth)
+  }
+
+  ordinary = resolved.odds[treasure.table]
+  guarantee = treasure.guarantee else return Disclosure.of(Draws { ordinary, pity: none })
+  Disclosure.of(Draws { ordinary, pity: Pity(guarantee, resolved.odds[guarantee.table]) })
+}
