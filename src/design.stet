@@ -33,5 +33,11 @@ pub data Treasure { table: Name, guarantee: Guarantee? = none }
 
 pub type Treasures = Map<Name, Treasure> where it.size <= 100, "can have at most 100 treasures"
 
-pub data Design { tables: Tables, treasures: Treasures }
+// From its start until just before its end, an event's tables replace those of the same names.
+pub data Event { starts_at: Moment, ends_at: Moment, tables: Tables }
+  where starts_at < ends_at, "must end after it starts"
+
+pub type Events = Map<Name, Event> where it.size <= 50, "can have at most 50 events"
+
+pub data Design { tables: Tables, treasures: Treasures, events: Events = Map() }
 pub Design is Json

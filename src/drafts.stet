@@ -8,6 +8,7 @@ import ./access { Designer }
 import ./design { Design }
 import ./edition { Edition }
 import ./flaw { Flaw }
+import ./season { Season }
 import ./state { database, Draft, State, Title }
 
 pub fn add_routes(edit router: http.Router<Text>) {
@@ -54,11 +55,9 @@ data Preview is Json { revision: Int, editions: List<Edition> }
 fn preview(_: Designer, request: Request, id: Str) -> Response {
   database.read(request, state => {
     draft = error.found(state.drafts.get(id))
-    edition = Edition(draft.design.tables, draft.design.treasures) catch Flaw(flaw) {
-      return flaw.response()
-    }
+    season = Season(draft.design) catch Flaw(flaw) { return flaw.response() }
 
-    http.json_of(200, Preview { revision: draft.revision, editions: [edition] })
+    http.json_of(200, Preview { revision: draft.revision, editions: season.editions })
   })
 }
 

@@ -8,6 +8,7 @@ import ./nesting { Resolved, can_give }
 import ./streaks { Draws, Pity }
 
 pub type Edition {
+  pub readonly events: List<Name>,  // Those whose overrides are in these tables.
   pub readonly tables: Map<Name, design.Entries>,
   pub readonly treasures: Treasures,
   pub readonly odds: Map<Name, Disclosure>,
@@ -18,7 +19,7 @@ pub Edition is Equal
 pub Edition is store.Row
 
 // Tables that no treasure can reach are left out, since they may be meant for a later event.
-pub fn Edition.new(written: Tables, treasures: Treasures) -> Edition {
+pub fn Edition.new(events: [Name], written: Tables, treasures: Treasures) -> Edition {
   claim if succeeds {
     identical(result.treasures, treasures) and every name, treasure in treasures {
       result.odds.get(name) is some(told) and is_honest(told, treasure, result.tables)
@@ -33,7 +34,7 @@ pub fn Edition.new(written: Tables, treasures: Treasures) -> Edition {
 
   var odds = Map<Name, Disclosure>()
   for name, treasure in treasures { odds[name] = disclose(treasure, resolved) }
-  Edition { tables: resolved.tables, treasures, odds }
+  Edition { events: copy events, tables: resolved.tables, treasures, odds }
 }
 
 // What a player could check against the tables, with no arithmetic. Whatever they can give has a

@@ -151,3 +151,36 @@ test "a flawed draft can be saved, and its preview says what's wrong" {
     }
   })
 }
+
+// Scenes begin on 2027-03-01 just after 09:00, so this event starts about a day later. It makes a
+// dragon three times as likely.
+fn chest_with_event() -> Text {
+  event = `
+    "events": {
+      "dragon-day": {
+        "starts_at": "2027-03-02T09:00:00Z",
+        "ends_at": "2027-03-03T09:00:00Z",
+        "tables": {
+          "rare": [
+            {"weight": 1, "gives": {"reward": "sword"}},
+            {"weight": 3, "gives": {"reward": "dragon"}}
+          ]
+        }
+      }
+    },
+    `
+
+  chest.replace(`"treasures"`, "{event} \"treasures\"")
+}
+
+test "a preview has the odds during each event" {
+  with_server(() => {
+    odds = preview(chest_with_event())
+    expect odds.int_at("editions.size") == 2
+      and odds.json_at("editions.1.events") == `["dragon-day"]`
+    expect odds.text_at("editions.1.odds.chest.rewards.dragon.ordinary_draw.fraction") == "3/40"
+
+    backward = chest_with_event().replace("2027-03-03", "2027-03-02")
+    expect post_draft(designer(), backward).status() == 400
+  })
+}

@@ -24,6 +24,7 @@ test "a missing table is named" {
   expect resolve("\{\"a\":[{gold},{calls("b")}]}", "a") fails Flaw {
     code: :unknown_table,
     message: "there's no table named b",
+    during: [],
   }
 }
 
@@ -32,6 +33,7 @@ test "a table that leads back to itself is refused" {
   expect resolve(tables, "a") fails Flaw {
     code: :endless_draw,
     message: "a table leads back to itself: b -> c -> b",
+    during: [],
   }
 }
 

@@ -6,6 +6,7 @@ test "a guarantee is refused if its table can miss, however rarely" {
   expect Pity(guarantee, odds_of([("dragon", 1_000_000_000), ("gold", 1)])) fails Flaw {
     code: :broken_guarantee,
     message: "table rare can give gold, which isn't one of the guaranteed rewards",
+    during: [],
   }
 }
 
