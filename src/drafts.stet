@@ -5,6 +5,7 @@ import json { Json }
 import server/http { Created, Reply, Request, Response }
 import server/verbs { Verbs }
 import ./access { Designer }
+import ./budget
 import ./design { Design }
 import ./edition { Edition }
 import ./flaw { Flaw }
@@ -14,11 +15,14 @@ import ./state { database, Draft, State, Title }
 pub fn add_routes(edit router: http.Router<Text>) {
   router.read("GET /drafts", list)
   router.read("GET /drafts/:id", show)
-  router.read("GET /drafts/:id/odds", preview)
   router.write("DELETE /drafts/:id", delete)
   router.with(http.Options { max_body: 1 << 20 }, group => {
     group.write("POST /drafts", create)
     group.write("PUT /drafts/:id", revise)
+  })
+
+  router.with(http.Options { memory: budget.request_memory }, group => {
+    group.read("GET /drafts/:id/odds", preview)
   })
 }
 

@@ -2,6 +2,7 @@
 // it's stored and sent whole, so the two can't drift apart.
 import json { Json }
 import server/store
+import ./budget { Budget }
 import ./design { Name, Tables, Treasure, Treasures }
 import ./disclosure { Disclosure }
 import ./nesting { Resolved, can_give }
@@ -19,7 +20,12 @@ pub Edition is Equal
 pub Edition is store.Row
 
 // Tables that no treasure can reach are left out, since they may be meant for a later event.
-pub fn Edition.new(events: [Name], written: Tables, treasures: Treasures) -> Edition {
+pub fn Edition.new(
+  events: [Name],
+  written: Tables,
+  treasures: Treasures,
+  edit budget: Budget,
+) -> Edition {
   claim if succeeds {
     identical(result.treasures, treasures) and every name, treasure in treasures {
       result.odds.get(name) is some(told) and is_honest(told, treasure, result.tables)
@@ -28,8 +34,12 @@ pub fn Edition.new(events: [Name], written: Tables, treasures: Treasures) -> Edi
 
   var resolved = Resolved()
   for _, treasure in treasures {
-    resolved.include(written, treasure.table)
-    if treasure.guarantee is some(guarantee) { resolved.include(written, guarantee.table) }
+    resolved.include(written, treasure.table, edit budget)
+    if treasure.guarantee is some(guarantee) {
+      resolved.include(written, guarantee.table, edit budget)
+    }
+
+    pay_for_disclosure(treasure, resolved, edit budget)
   }
 
   var odds = Map<Name, Disclosure>()
@@ -64,6 +74,18 @@ pub spec fn is_honest(
           }
         }
     }
+}
+
+fn pay_for_disclosure(treasure: Treasure, resolved: Resolved, edit budget: Budget) {
+  ordinary = resolved.odds[treasure.table]
+  budget.spend_on_rewards(
+    ordinary.shares.size,
+    ordinary.total.bit_length(),
+    treasure.guarantee?.after_misses else 0,
+  )
+  guarantee = treasure.guarantee else return
+  bits = ordinary.total.bit_length() + resolved.odds[guarantee.table].total.bit_length()
+  budget.spend_on_rewards(guarantee.rewards.size, bits, guarantee.after_misses)
 }
 
 fn disclose(treasure: Treasure, resolved: Resolved) -> Disclosure {

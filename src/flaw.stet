@@ -9,6 +9,7 @@ pub type Code =
   | broken_guarantee
   | unreachable_reward
   | clashing_events
+  | too_large
 
 // `during` lists the events that are running when the flaw shows.
 pub data Flaw { code: Code, message: Text, during: List<Name> = [] }

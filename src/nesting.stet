@@ -1,4 +1,5 @@
 // Follows the tables that call other tables, and keeps each one together with its odds.
+import ./budget { Budget }
 import ./design { Entries, Entry, Name, Tables }
 import ./flaw { Flaw }
 import ./odds { Odds, are_true, divides_evenly, portion }
@@ -50,13 +51,19 @@ pub proof fn possible_is_listed(resolved: Resolved, name: Name, reward: Name, de
 }
 
 // Adds the named table from `written`, and every table that it leads to.
-pub fn Resolved.include(edit self, written: Tables, name: Name) {
+pub fn Resolved.include(edit self, written: Tables, name: Name, edit budget: Budget) {
   var callers = List<Name>()
-  @visit(written, name, edit callers)
+  @visit(written, name, edit callers, edit budget)
 }
 
 // `callers` is the chain of tables that led here, which is never longer than the design has tables.
-fn Resolved.visit(edit self, written: Tables, name: Name, edit callers: List<Name>) {
+fn Resolved.visit(
+  edit self,
+  written: Tables,
+  name: Name,
+  edit callers: List<Name>,
+  edit budget: Budget,
+) {
   if @tables.has(name) { return }
   if callers.find(name) is some(start) {
     chain = callers[start..].join(" -> ")
@@ -66,11 +73,15 @@ fn Resolved.visit(edit self, written: Tables, name: Name, edit callers: List<Nam
   entries = written.get(name)
     else fail Flaw { code: :unknown_table, message: "there's no table named {name}" }
   callers.push(name)
+  var inherited = 0
   for entry in entries {
-    if entry.gives is :table(inner) { @visit(written, inner, edit callers) }
+    :table(inner) = entry.gives else continue
+    @visit(written, inner, edit callers, edit budget)
+    inherited += @odds[inner].shares.size
   }
 
   _ = callers.pop()
+  budget.spend_on_table(entries.size, inherited)
   @add(name, entries)
 }
 

@@ -3,9 +3,9 @@ import json
 import ./fraction { Fraction, nat }
 
 fn resolve(tables_json: Str, name: Name) -> Resolved {
-  var resolved = Resolved()
+  var resolved = Resolved(), budget = Budget()
   written = json.decode<design.Design>("\{\"tables\":{tables_json},\"treasures\":\{}}")
-  resolved.include(written.tables, name)
+  resolved.include(written.tables, name, edit budget)
   resolved
 }
 
@@ -77,8 +77,8 @@ test "the odds agree with following every path" (rows: Rows) {
     written["t{slot}"] = entries
   }
 
-  var resolved = Resolved()
-  resolved.include(written, "t0")
+  var resolved = Resolved(), budget = Budget()
+  resolved.include(written, "t0", edit budget)
   for slot in 0..4 {
     (top, bottom) = chance_by_paths(written, "t0", "r{slot}")
     expected = if top.is_zero() { none } else { some(Fraction(top, bottom).exact_text()) }

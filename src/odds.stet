@@ -1,5 +1,6 @@
 // The exact odds of one draw from one table.
 import big { Nat }
+import ./budget
 import ./design { Entries, Entry, Name }
 import ./fraction { Fraction, divide_exactly, nat }
 
@@ -57,7 +58,7 @@ pub spec fn portion(entry: Entry, unit: Int, called: Map<Name, Odds>, reward: Na
 
 // `called` has the odds of every table that these entries call.
 pub fn Odds.of(entries: Entries, called: Map<Name, Odds>) -> Odds {
-  claim are_true(result, entries, called)
+  claim if succeeds { are_true(result, entries, called) }
 
   unit = common_total(entries, called)
   var shares = Map<Name, Nat>(), total = Nat.zero()
@@ -81,7 +82,7 @@ pub fn Odds.of(entries: Entries, called: Map<Name, Odds>) -> Odds {
 
 // The least common multiple of the called tables' totals.
 fn common_total(entries: Entries, called: Map<Name, Odds>) -> Nat {
-  claim result.value() > 0
+  claim if succeeds { result.value() > 0 }
 
   var multiple = nat(1)
   for entry in entries {
@@ -90,6 +91,7 @@ fn common_total(entries: Entries, called: Map<Name, Odds>) -> Nat {
     if entry.gives is :table(name) {
       total = called[name].total
       multiple = multiple.mul(divide_exactly(total, total.gcd(multiple)))
+      budget.check_denominator(multiple)
     }
   }
 

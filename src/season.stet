@@ -1,6 +1,7 @@
 // A design with every edition that its events can lead to. They're all checked before any goes
 // live, so an event never starts without its odds.
 import server/store
+import ./budget { Budget }
 import ./design { Design, Event, Name, Tables }
 import ./edition { Edition }
 import ./flaw { Flaw }
@@ -14,9 +15,14 @@ pub fn Season.new(design: Design) -> Season {
   var lineups: List<List<Name>> = [[]]
   for moment in changes(design) { lineups.push_unique(running(design, moment)) }
 
-  var editions = List<Edition>()
+  var editions = List<Edition>(), budget = Budget()
   for events in lineups {
-    edition = Edition(events, overridden(design, events), design.treasures) catch flaw {
+    edition = Edition(
+      events,
+      overridden(design, events),
+      design.treasures,
+      edit budget,
+    ) catch flaw {
       fail Flaw { ..flaw, during: events }
     }
 

@@ -76,3 +76,36 @@ test "a guarantee can't list a reward that never comes" {
     ..,
   }
 }
+
+// Each table gives gold, or once in `weight + 1` draws calls the next. The last gives a dragon.
+fn chain(tables: Int, weight: design.Weight) -> Design {
+  var written = Map<Name, Entries>()
+  for i in 0..tables {
+    written["t{i}"] = [
+      Entry { weight, gives: :reward("gold") },
+      Entry { weight: 1, gives: :table("t{i + 1}") },
+    ]
+  }
+
+  written["t{tables}"] = only("dragon")
+  Design { tables: written, treasures: Map.of_pairs([("chest", Treasure { table: "t0" })]) }
+}
+
+test "a chance far too small for a float is still exact" {
+  dragon = Season(chain(30, 999_999_999)).editions[0].odds["chest"].rewards["dragon"]
+  expect dragon.ordinary_draw?.fraction == "1/1{"0".repeat(270)}"
+  expect dragon.ordinary_draw?.percent == "<0.000001%"
+}
+
+test "tables can be nested as deep as there are tables" {
+  expect Season(chain(499, 1)).editions[0].tables.size == 500
+}
+
+test "odds that would take too much work are refused" {
+  expect Season(chain(40, 999_999_999)) fails Flaw { code: :too_large, .. }
+
+  var wide = chest([])
+  wide.tables["common"] = List.filled_by(1_000, _ => Entry { weight: 1, gives: :table("inner") })
+  wide.tables["inner"] = List.filled_by(5_000, i => Entry { weight: 1, gives: :reward("r{i}") })
+  expect Season(wide) fails Flaw { code: :too_large, .. }
+}

@@ -1,0 +1,43 @@
+// A small design can imply an enormous amount of exact arithmetic. So each piece of work is paid
+// for before it's done, in steps that cover its time, its memory and what it adds to a release.
+// Unlike a timer, that gives a preview and a release the same answer.
+import big { Nat }
+import ./flaw { Flaw }
+
+pub type Budget { steps_left: Int = 3_000_000 }
+
+// Enough for a request that spends the whole budget on the largest numbers.
+pub const request_memory = 512 << 20
+
+pub fn Budget.new() -> Budget { Budget {} }
+
+// Keeps any one operation on shares cheap. It's a little over 300 decimal digits.
+const max_bits = 1_024
+
+pub fn check_denominator(denominator: Nat) {
+  if denominator.bit_length() > max_bits {
+    message = "the nested tables need a denominator of over 300 digits, so give more of them the same total weight"
+    fail Flaw { code: :too_large, message }
+  }
+}
+
+// `inherited` is how many rewards the entries take from the tables that they call, with repeats.
+pub fn Budget.spend_on_table(edit self, entries: Int, inherited: Int) {
+  @spend(10 * entries + 2 * inherited)
+}
+
+// `bits` is the size of the treasure's denominators. Averages raise them to the power of
+// `after_misses`, which is 0 if there's no guarantee.
+pub fn Budget.spend_on_rewards(edit self, rewards: Int, bits: Int, after_misses: Int) {
+  power_words = (bits * after_misses).ceil_div(64)
+  @spend(rewards * (30 + bits / 8 + power_words / 8 + power_words * power_words / 4_000))
+}
+
+fn Budget.spend(edit self, steps: Int) {
+  if steps > @steps_left {
+    message = "the odds are too much to work out, so use fewer events or rewards, smaller weights or a shorter guarantee"
+    fail Flaw { code: :too_large, message }
+  }
+
+  @steps_left -= steps
+}
