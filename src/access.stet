@@ -9,6 +9,7 @@ pub const designer_role = 1
 pub const producer_role = 2
 
 pub type Designer = verbs.HasRole<Text, designer_role>
+pub type Producer = verbs.HasRole<Text, producer_role>
 
 pub type Team { designers: config.Tokens, producers: config.Tokens }
 

@@ -1,6 +1,7 @@
 // These tests run the real server on a simulated network, disk and clock.
+import json
 import tasks
-import server/scenarios { Reply, TestClient, anonymous, as_user, kill, start }
+import server/scenarios { Reply, TestClient, anonymous, as_user, kill, start, wait }
 
 with scenarios
 
@@ -182,5 +183,72 @@ test "a preview has the odds during each event" {
 
     backward = chest_with_event().replace("2027-03-03", "2027-03-02")
     expect post_draft(designer(), backward).status() == 400
+  })
+}
+
+fn release_body(draft: Str, starts_at: Moment?, revision: Int = 1) -> Text {
+  json.object().put("draft", draft).put("revision", revision).put("starts_at", starts_at).finish()
+}
+
+fn release(design: Str, starts_at: Moment?) -> Reply {
+  producer()
+    .post("/releases", release_body(post_draft(designer(), design).text_at("id"), starts_at))
+}
+
+test "only a producer schedules a release, and only of the revision that they saw" {
+  with_server(() => {
+    draft = post_draft(designer(), chest).text_at("id")
+    expect designer().post("/releases", release_body(draft, none)).status() == 403
+    expect anonymous().post("/releases", release_body(draft, none)).status() == 401
+    expect producer().post("/releases", release_body("missing", none)).status() == 404
+
+    _ = put_draft(designer(), draft, 1, chest_with_event())
+    expect producer().post("/releases", release_body(draft, none)).text_at("error")
+      == "stale_revision"
+    expect producer().post("/releases", release_body(draft, none, revision: 2)).status() == 201
+  })
+}
+
+test "a release is refused if it's flawed, backdated, too soon or tied with another" {
+  with_server(() => {
+    later = Clock.now() + 1h
+    expect release(chest.replace(`["sword", "dragon"]`, `["dragon"]`), later).status() == 422
+    expect release(chest, Clock.now() - 1h).text_at("error") == "too_soon"
+    expect release(chest, Clock.now() + 9s).text_at("error") == "too_soon"
+    expect release(chest, later).status() == 201
+    expect release(chest, later).text_at("error") == "time_taken"
+    expect designer().get("/releases").int_at("releases.size") == 1
+  })
+}
+
+test "a release keeps its tables and odds, whatever becomes of its draft" {
+  with_server(() => {
+    scheduled = release(chest, none)
+    draft = scheduled.text_at("draft")
+    previewed = designer().get("/drafts/{draft}/odds").json_at("editions")
+    _ = put_draft(designer(), draft, 1, chest.replace("gold", "coal"))
+    _ = designer().delete("/drafts/{draft}")
+    kill()
+    start([])
+
+    kept = designer().get("/releases/{scheduled.text_at("id")}")
+    expect kept.json_at("editions") == previewed
+    expect kept.text_at("design.tables.common.0.gives.reward") == "gold"
+  })
+}
+
+test "a release can be canceled until shortly before it starts" {
+  with_server(() => {
+    now = Clock.now()
+    ids = [1h, 2h, 3h, 4h].map(delay => release(chest, now + delay).text_at("id"))
+    wait(3h - 5s)
+    expect designer().delete("/releases/{ids[3]}").status() == 403
+    expect ids.map(id => producer().delete("/releases/{id}").status()) == [409, 409, 409, 204]
+    expect producer().delete("/releases/{ids[3]}").status() == 404
+
+    listed = designer().get("/releases")
+    statuses =
+      List.filled_by(listed.int_at("releases.size"), i => listed.text_at("releases.{i}.status"))
+    expect statuses == ["scheduled", "live", "superseded"]
   })
 }

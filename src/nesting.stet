@@ -56,7 +56,7 @@ pub fn Resolved.include(edit self, written: Tables, name: Name, edit budget: Bud
   @visit(written, name, edit callers, edit budget)
 }
 
-// `callers` is the chain of tables that led here, which is never longer than the design has tables.
+// `callers` is the chain of tables that led here.
 fn Resolved.visit(
   edit self,
   written: Tables,
@@ -76,6 +76,8 @@ fn Resolved.visit(
   var inherited = 0
   for entry in entries {
     :table(inner) = entry.gives else continue
+
+    // allow(may-not-terminate): no table is in the chain twice, and a design has at most 500.
     @visit(written, inner, edit callers, edit budget)
     inherited += @odds[inner].shares.size
   }

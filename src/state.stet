@@ -3,6 +3,7 @@ import server/saved_state { Tx }
 import server/store
 import ./access
 import ./design { Design }
+import ./season { Season }
 
 pub type Title = Text where 1 <= it.char_count() <= 200, "must have 1 to 200 characters"
 
@@ -10,16 +11,49 @@ pub type Title = Text where 1 <= it.char_count() <= 200, "must have 1 to 200 cha
 // seen.
 pub data Draft { title: Title, revision: Int, design: Design, edited_by: Text, edited_at: Moment }
 
-pub type State { pub drafts: store.Table<Text, Draft> = store.Table() }
+// A copy of one revision of a draft, with all of its odds. They're one row, so they're saved
+// together.
+pub data Release {
+  id: Text,
+  title: Title,
+  draft: Text,
+  revision: Int,
+  season: Season,
+  scheduled_by: Text,
+  scheduled_at: Moment,
+}
+
+pub data ReleaseIndexes { id: store.Index<Text> }
+
+pub ReleaseIndexes is store.Indexes<Moment, Release> {
+  fn add_keys(edit self, _starts_at: Moment, release: Release) { @id.add_unique(release.id) }
+}
+
+// A release's key is the moment that it goes live, and it stays live until the next one does.
+// Nothing is written at that moment, so nothing can be half done or late.
+pub type State {
+  pub drafts: store.Table<Text, Draft> = store.Table(),
+  pub releases: store.Table<Moment, Release, store.InMemory, ReleaseIndexes> = store.Table(),
+}
+
 pub State is store.Tables
 
 pub const database = saved_state.Database<State>.new()
+
+// The schedule is fixed this far ahead. Otherwise a change that was still being saved could alter
+// what a player had just been told is live, and a game server couldn't rely on an answer at all.
+pub const notice = 10s
+
+// When the release that's live at this moment started.
+pub fn State.live_start(self, moment: Moment) -> Moment? {
+  @releases.all().through(moment).reversed().limit(1).keys().first()
+}
 
 const max_drafts = 1_000
 
 pub State is saved_state.Stored {
   fn rules(before: State, after: State, edit tx: Tx) {
-    State { drafts } = after  // A new table won't compile until it's listed here.
+    State { drafts, releases } = after  // A new table won't compile until it's listed here.
 
     by_designer = drafts.all_changes(before.drafts, (_, _, _) => tx.role >= access.designer_role)
     tx.guard_rule("only a designer or a producer changes a draft", by_designer)
@@ -38,5 +72,19 @@ pub State is saved_state.Stored {
       drafts.size() <= max_drafts,
       message: "There are too many drafts. Delete one first.",
     )
+
+    by_producer =
+      releases.all_changes(before.releases, (_, _, _) => tx.role >= access.producer_role)
+    tx.guard_rule("only a producer changes the schedule", by_producer)
+
+    only_future =
+      releases.all_changes(before.releases, (starts_at, _, _) => starts_at >= tx.now + notice)
+    kept_only_future = tx.keeps_rule("the schedule changes only with notice", only_future)
+    proved require kept_only_future
+
+    never_edited =
+      releases.all_changes(before.releases, (_, earlier, later) => earlier is none or later is none)
+    kept_never_edited = tx.keeps_rule("a release is never edited", never_edited)
+    proved require kept_never_edited
   }
 }

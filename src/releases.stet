@@ -1,0 +1,146 @@
+// The routes by which a producer schedules releases.
+import error
+import format { Flat }
+import json { Json }
+import server/http { Created, Reply, Request, Response }
+import server/verbs { Verbs }
+import ./access { Designer, Producer }
+import ./budget
+import ./design { Design }
+import ./drafts
+import ./edition { Edition }
+import ./flaw { Flaw }
+import ./season { Season }
+import ./state { database, notice, Release, State }
+
+pub fn add_routes(edit router: http.Router<Text>) {
+  router.read("GET /releases", list)
+  router.write("DELETE /releases/:id", cancel)
+  router.with(http.Options { memory: budget.request_memory }, group => {
+    group.read("GET /releases/:id", show)
+    group.write("POST /releases", schedule)
+  })
+}
+
+type Status = scheduled | live | superseded
+
+data Summary is Json {
+  id: Text,
+  title: Text,
+  status: Status,
+  starts_at: Moment,
+  draft: Text,
+  revision: Int,
+  scheduled_by: Text,
+  scheduled_at: Moment,
+}
+
+fn summary(state: State, starts_at: Moment, release: Release, now: Moment) -> Summary {
+  is_live = state.live_start(now) == starts_at
+  Summary {
+    id: release.id,
+    title: release.title,
+    status: if is_live { :live } else if starts_at > now { :scheduled } else { :superseded },
+    starts_at,
+    draft: release.draft,
+    revision: release.revision,
+    scheduled_by: release.scheduled_by,
+    scheduled_at: release.scheduled_at,
+  }
+}
+
+type PageSize = Int where 1 <= it <= 200
+data Wanted is http.Query { from: Text = "", limit: PageSize = 50 }
+
+data ReleaseList { releases: List<Summary>, next: Text? }
+ReleaseList is Json { writes_null = true }
+
+fn list(_: Designer, request: Request, wanted: Wanted) -> ReleaseList {
+  now = Clock.now()
+  database.read(request, state => {
+    latest_first = state.releases.all().reversed()
+    page = latest_first.page(
+      wanted.from,
+      wanted.limit,
+      (starts_at, release) => summary(state, starts_at, release, now),
+    )
+    ReleaseList { releases: page.items, next: page.next }
+  })
+}
+
+data WholeRelease is Json { summary: Flat<Summary>, design: Design, editions: List<Edition> }
+
+fn show(_: Designer, request: Request, id: Str) -> Response {
+  now = Clock.now()
+  database.read(request, state => {
+    (starts_at, release) = error.found(state.releases.find(it => it.id, id))
+    http.json_of(200, WholeRelease {
+      summary: Flat(summary(state, starts_at, release, now)),
+      design: release.season.design,
+      editions: release.season.editions,
+    })
+  })
+}
+
+// With no `starts_at`, it starts as soon as it may.
+data NewRelease is Json { draft: Text, revision: Int, starts_at: Moment? }
+
+type Prepared = ready(Season) | flawed(Flaw) | stale
+
+// Other writers would have to wait if the odds were worked out inside the change. This refuses
+// nothing itself, so that a repeat of a request that worked gets its first response.
+fn prepare(state: State, new: NewRelease) -> Prepared {
+  draft = state.drafts.get(new.draft) else return :stale
+  if draft.revision != new.revision { return :stale }
+  :ready(Season(draft.design) catch flaw { return :flawed(flaw) })
+}
+
+fn schedule(producer: Producer, request: Request, new: NewRelease) -> Response {
+  prepared = database.read(request, state => prepare(state, new))
+  database.write(request, producer.caller, (state, tx) => {
+    draft = drafts.at_revision(state, new.draft, new.revision)
+    season = match prepared {
+      :ready(ready) => ready
+      :flawed(flaw) => return flaw.response()
+      :stale => fail error.conflict("the draft was being edited", code: "stale_revision")
+    }
+
+    starts_at = new.starts_at else (tx.now + notice)
+    if starts_at < tx.now + notice {
+      fail error.conflict("a release has to start at least {notice} from now", code: "too_soon")
+    }
+
+    if state.releases.has(starts_at) {
+      fail error.conflict("another release starts at that moment", code: "time_taken")
+    }
+
+    release = Release {
+      id: tx.new_id(),
+      title: draft.title,
+      draft: new.draft,
+      revision: new.revision,
+      season,
+      scheduled_by: tx.user_id,
+      scheduled_at: tx.now,
+    }
+
+    created = summary(state, starts_at, release, tx.now)
+    state.releases.insert(starts_at, release)
+    Created(created).respond()
+  })
+}
+
+fn cancel(producer: Producer, request: Request, id: Str) -> Response {
+  database.write(request, producer.caller, (state, tx) => {
+    (starts_at, _) = error.found(state.releases.find(it => it.id, id))
+    if starts_at < tx.now + notice {
+      fail error.conflict(
+        "it has started or is about to, so schedule another in its place",
+        code: "too_late",
+      )
+    }
+
+    state.releases.remove(starts_at)
+    http.empty(204)
+  })
+}
