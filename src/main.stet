@@ -9,12 +9,14 @@ import server/http
 import server/saved_state
 import ./access
 import ./drafts
+import ./live
 import ./releases
 import ./state { database }
 
 fn add_routes(edit router: http.Router<Text>) {
   drafts.add_routes(edit router)
   releases.add_routes(edit router)
+  live.add_routes(edit router)
   router.health("/healthz", () => true)
 }
 

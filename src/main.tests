@@ -1,6 +1,7 @@
 // These tests run the real server on a simulated network, disk and clock.
 import json
 import tasks
+import time
 import server/scenarios { Reply, TestClient, anonymous, as_user, kill, start, wait }
 
 with scenarios
@@ -250,5 +251,90 @@ test "a release can be canceled until shortly before it starts" {
     statuses =
       List.filled_by(listed.int_at("releases.size"), i => listed.text_at("releases.{i}.status"))
     expect statuses == ["scheduled", "live", "superseded"]
+  })
+}
+
+fn dragon_chance(reply: Reply) -> Text {
+  reply.text_at("odds.chest.rewards.dragon.ordinary_draw.fraction")
+}
+
+test "tables and odds go live together, and change together for an event" {
+  with_server(() => {
+    starts_at = Clock.now() + 1h
+    id = release(chest_with_event(), starts_at).text_at("id")
+    expect anonymous().get("/tables").text_at("error") == "nothing_live"
+
+    for (pause, dragon_weight, chance, events, since, until) in [
+      (2h, 1, "1/40", "[]", "{starts_at}", `"2027-03-02T09:00:00.000Z"`),
+      (24h, 3, "3/40", `["dragon-day"]`, "2027-03-02T09:00:00Z", `"2027-03-03T09:00:00.000Z"`),
+      (24h, 1, "1/40", "[]", "2027-03-03T09:00:00Z", "null"),
+    ] {
+      wait(pause)
+      tables = anonymous().get("/tables")
+      expect tables.int_at("tables.rare.1.weight") == dragon_weight
+        and dragon_chance(tables) == chance
+      expect tables.int_at("treasures.chest.guarantee.after_misses") == 9
+      for path in ["/live", "/tables", "/odds", "/odds/chest"] {
+        reply = anonymous().get(path)
+        expect reply.text_at("release") == id and reply.json_at("until") == until
+        expect time.parse(reply.text_at("since")) == time.parse(since)
+        expect reply.header("cache-control").contains("no-store")
+        if path == "/live" { continue }
+        expect reply.json_at("odds") == tables.json_at("odds") and reply.json_at("events") == events
+      }
+    }
+
+    expect anonymous().get("/odds/crate").status() == 404
+  })
+}
+
+test "what was live can be fetched again, to the microsecond" {
+  with_server(() => {
+    _ = release(chest, none)
+    switch = Clock.now() + 1h + 1us
+    _ = release(chest.replace(`"weight": 9`, `"weight": 19`), switch)
+    wait(1m)
+    first = anonymous().get("/tables")
+    expect time.parse(first.text_at("until")) == switch
+
+    wait(1h)
+    expect anonymous().get("/tables?at={first.text_at("since")}").body == first.body
+    expect dragon_chance(anonymous().get("/odds?at={switch - 1us}")) == "1/40"
+    expect dragon_chance(anonymous().get("/odds?at={switch}")) == "1/80"
+    expect anonymous().get("/odds?at=2020-01-01T00:00:00Z").text_at("error") == "nothing_live"
+    expect anonymous().get("/odds?at=").status() == 400
+  })
+}
+
+test "players can't see drafts, later releases or later events" {
+  with_server(() => {
+    secret_event = chest_with_event()
+      .replace("dragon-day", "secret-day")
+      .replace(
+        `"common": [`,
+        `"secret-table": [{"weight": 1, "gives": {"reward": "secret-hat"}}], "common": [`,
+      )
+    current = release(secret_event, none)
+    later = release(chest.replace("gold", "secret-gold"), Clock.now() + 1h)
+    wait(1m)
+
+    for path in ["/live", "/tables", "/odds", "/odds/chest"] {
+      reply = anonymous().get(path)
+      expect reply.status() == 200
+        and not reply.contains("secret")
+        and not reply.contains(later.text_at("id"))
+      expect anonymous().get("{path}?at={Clock.now() + 2h}").text_at("error") == "in_the_future"
+    }
+
+    draft = "/drafts/{current.text_at("draft")}"
+    for path in [
+      "/drafts",
+      draft,
+      "{draft}/odds",
+      "/releases",
+      "/releases/{current.text_at("id")}",
+    ] {
+      expect anonymous().get(path).status() == 401
+    }
   })
 }

@@ -46,6 +46,13 @@ pub const notice = 10s
 
 // When the release that's live at this moment started.
 pub fn State.live_start(self, moment: Moment) -> Moment? {
+  claim if result is some(start) { start <= moment and @releases.row(start) is not none }
+  claim every other: Moment {
+    if other <= moment and @releases.row(other) is not none {
+      result is some(start) and other <= start
+    }
+  }
+
   @releases.all().through(moment).reversed().limit(1).keys().first()
 }
 
