@@ -2,7 +2,9 @@
 import json
 import tasks
 import time
-import server/scenarios { Reply, TestClient, anonymous, as_user, kill, start, wait }
+import server/access_test
+import server/request_search
+import server/scenarios { Reply, TestClient, anonymous, as_user, kill, power_loss, start, wait }
 
 with scenarios
 
@@ -337,4 +339,126 @@ test "players can't see drafts, later releases or later events" {
       expect anonymous().get(path).status() == 401
     }
   })
+}
+
+test "a release that races an edit has the revision that the producer named, or is refused" {
+  with_server(() => {
+    draft = post_draft(designer(), chest).text_at("id")
+    replies = simulate(only: [], () => tasks.map_index(2, i => {
+      if i == 0 {
+        return producer().post("/releases", release_body(draft, none))
+      }
+
+      put_draft(designer(), draft, 1, chest.replace("gold", "coal"))
+    }))
+
+    expect replies[1].status() == 200
+    wait(1m)
+    tables = anonymous().get("/tables")
+    if replies[0].status() == 201 {
+      expect tables.contains("gold") and not tables.contains("coal")
+    } else {
+      expect replies[0].text_at("error") == "stale_revision" and tables.status() == 404
+    }
+  })
+}
+
+test "of several releases for one moment, only one is scheduled" {
+  with_server(() => {
+    body = release_body(post_draft(designer(), chest).text_at("id"), Clock.now() + 1h)
+    statuses =
+      simulate(only: [], () => tasks.map_index(3, _ => producer().post("/releases", body).status()))
+    expect statuses.sorted() == [201, 409, 409]
+  })
+}
+
+test "whatever fails, a release is saved whole and once" {
+  with_server(() => {
+    draft = post_draft(designer(), chest).text_at("id")
+    retrying = producer().with_header("idempotency-key", "spring")
+    first = simulate(() => retrying.post("/releases", release_body(draft, none)))
+    if first.end is :status(201) {
+      expect designer().get("/releases").contains(first.text_at("id"))
+    }
+
+    id = retrying.post("/releases", release_body(draft, none)).text_at("id")
+    _ = designer().delete("/drafts/{draft}")
+    expect retrying.post("/releases", release_body(draft, none)).text_at("id") == id
+    expect designer().get("/releases").int_at("releases.size") == 1
+
+    wait(1m)
+    tables = anonymous().get("/tables")
+    expect tables.int_at("tables.common.0.weight") == 9 and dragon_chance(tables) == "1/40"
+  })
+}
+
+test "a release that comes due while the server is down is live once it's back" {
+  with_server(() => {
+    _ = release(chest, Clock.now() + 1h)
+    power_loss()
+    wait(2h)
+    start([])
+    expect dragon_chance(anonymous().get("/odds/chest")) == "1/40"
+  })
+}
+
+type Hour = Int where 0 <= it <= 5
+type Action = schedule(Hour) | cancel(Hour) | pass_an_hour | crash
+type Actions = List<Action> where it.size <= 16
+
+// Releases start on the hour, and everything else happens at half past. Each release's chest has a
+// reward named for its hour.
+test "what's live, now and before, agrees with a plain calendar" (actions: Actions) {
+  with_server(() => {
+    origin = Clock.now() - 30m
+    var calendar = Map<Int, Text>(), hour = 0
+    for action in actions {
+      match action {
+        :schedule(at) => {
+          reply = release(chest.replace("gold", "gold-{at}"), origin + 1h * at)
+          expect reply.status() == if at > hour and not calendar.has(at) { 201 } else { 409 }
+          if reply.status() == 201 { calendar[at] = reply.text_at("id") }
+        }
+        :cancel(at) => if calendar.get(at) is some(id) {
+          expect producer().delete("/releases/{id}").status() == if at > hour { 204 } else { 409 }
+          if at > hour { _ = calendar.swap_remove(at) }
+        }
+        :pass_an_hour => {
+          wait(1h)
+          hour += 1
+        }
+        :crash => {
+          kill()
+          start([])
+        }
+      }
+
+      for asked in 0..=hour {
+        reply = anonymous()
+          .get(if asked == hour { "/tables" } else { "/tables?at={origin + 1h * asked}" })
+        latest = calendar.keys().filter(at => at <= asked).max() else {
+          expect reply.status() == 404
+          continue
+        }
+
+        expect reply.text_at("release") == calendar[latest]
+        expect reply.text_at("tables.common.0.gives.reward") == "gold-{latest}"
+        expect reply.text_at("odds.chest.rewards.gold-{latest}.ordinary_draw.fraction") == "9/10"
+      }
+    }
+  })
+}
+
+// The whole team shares everything, so both of the search's customers are that team.
+fn set_up_team(_name: Str) -> access_test.Customer {
+  draft = post_draft(designer(), chest).text_at("id")
+  _ = put_draft(designer(), draft, 1, chest_with_event())
+  _ = producer().post("/releases", release_body(draft, none, revision: 2))
+  wait(1m)
+  _ = release(chest, Clock.now() + 1h)
+  access_test.Customer { people: [producer(), designer()] }
+}
+
+test "no sequence of requests breaks a rule or causes a panic" (seed: request_search.Seed) {
+  request_search.run(with_server, seed, set_up_team)
 }
