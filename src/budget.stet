@@ -6,8 +6,9 @@ import ./flaw { Flaw }
 
 pub type Budget { steps_left: Int = 3_000_000 }
 
-// Enough for a request that spends the whole budget on the largest numbers.
+// Enough for a request that spends the whole budget, which can take a couple of seconds.
 pub const request_memory = 512 << 20
+pub const request_cpu = 10s
 
 pub fn Budget.new() -> Budget { Budget {} }
 

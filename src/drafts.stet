@@ -21,7 +21,7 @@ pub fn add_routes(edit router: http.Router<Text>) {
     group.write("PUT /drafts/:id", revise)
   })
 
-  router.with(http.Options { memory: budget.request_memory }, group => {
+  router.with(http.Options { memory: budget.request_memory, cpu: budget.request_cpu }, group => {
     group.read("GET /drafts/:id/odds", preview)
   })
 }

@@ -16,7 +16,7 @@ import ./state { database, notice, Release, State }
 pub fn add_routes(edit router: http.Router<Text>) {
   router.read("GET /releases", list)
   router.write("DELETE /releases/:id", cancel)
-  router.with(http.Options { memory: budget.request_memory }, group => {
+  router.with(http.Options { memory: budget.request_memory, cpu: budget.request_cpu }, group => {
     group.read("GET /releases/:id", show)
     group.write("POST /releases", schedule)
   })
