@@ -12,3 +12,17 @@
 4. The odds that I'm shown come from the tables that are live at that moment.
 5. What was live stays on record as it was, and nobody can backdate a release.
 6. Only a producer decides what goes live, and players see nothing before it does.
+
+## Other rules
+- A release is the whole game's tables, and replaces the one before it, along with that one's events. A release that's already scheduled still starts after a newer, more urgent one, unless it's canceled. To roll back, release the old design again.
+- Two releases can't start at the same moment. A release is a copy, so editing or deleting its draft doesn't change it.
+- An event runs from `starts_at` until just before `ends_at`. It replaces whole tables, which have to exist, and can't change a treasure or a guarantee. Events may overlap unless they replace the same table.
+- A draft may be saved with flaws. Its preview and its release are refused if any combination of its events has one, even a combination that's already past.
+- A table that no treasure can reach isn't checked or published. That's where to keep one that only an event calls.
+- A guarantee can't list a reward that its treasure never gives. It may list one that only an event gives, and players then see that name early. They also see when the next change is due, but not what it is.
+- Percentages have six places, and beyond those read "<0.000001%" or ">99.999999%". Waits have two places, and beyond 10^15 read ">1000000000000000". A half rounds up.
+- If ordinary draws never miss, a reward that only the guarantee's table gives needs a counter from earlier. It's listed, with null for its averages.
+- Names are 1 to 64 of a-z, 0-9, - and _. A reward is just a name, so "100 gold" and "nothing" are rewards like any other. Weights are whole numbers from 1 to 1,000,000,000.
+- A draft has at most 1 MiB, 500 tables of 5,000 entries, 100 treasures and 50 events. A guarantee has at most 1,000 rewards and 1,000 misses. There are at most 1,000 drafts, and releases are kept forever.
+- A design gets `too_large` if its nested tables need a common denominator of over 1,024 bits, or its odds are too much work (src/budget.stet). That allows some 80,000 listed rewards, over all treasures and combinations of events, and fewer with long guarantees.
+- What's live goes by the server's clock. If that's set back, an earlier release can be live again, and one that had started can be canceled.
