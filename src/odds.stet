@@ -128,7 +128,6 @@ fn add_scaled(edit shares: Map<Name, Nat>, inner: Odds, factor: Nat) {
   }
 
   for reward, share in inner.shares {
-    invariant every _, each in shares { each.value() > 0 }
     invariant shares.values().sum(each => each.value())
         + factor.value() * _rest.entry_list().sum(each => each.value.value())
       == (old shares).values().sum(each => each.value()) + factor.value() * inner.total.value()

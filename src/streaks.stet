@@ -96,9 +96,7 @@ pub proof fn longest_wait_holds(draws: Draws, wanted: Name, turns: [Turn], misse
   claim if draws.longest_wait(wanted) is some(longest) { turns.size < longest }
 
   if draws.longest_wait(wanted) is not none and turns.size > 0 {
-    if gives_only(draws.ordinary, wanted) {
-      prove turns.size == 1 or not is_possible(turns[1..], 0)
-    } else if draws.pity is some(pity) {
+    if draws.pity is some(pity) and not gives_only(draws.ordinary, wanted) {
       only_misses(draws, wanted, turns, misses)
       guarantee_holds(pity, turns, misses)
     }

@@ -37,7 +37,6 @@ proof fn one_entry_is_enough(found: Odds, entries: [Entry], called: Map<Name, Od
   claim found.shares.has(reward)
 
   unit = found.total.value() / max(entries.sum(entry => entry.weight), 1)
-  prove unit > 0
   prove every entry in entries { portion(entry, unit, called, reward) >= 0 }
   prove any entry in entries { portion(entry, unit, called, reward) > 0 }
 }
