@@ -290,6 +290,65 @@ test "tables and odds go live together, and change together for an event" {
   })
 }
 
+// The crate shares a table with the chest and the shrine shares its rewards, so that a mix-up
+// between any two of them gives a plausible answer.
+fn three_treasures() -> Text {
+  others = `
+    "treasures": {
+      "crate": {"table": "common"},
+      "shrine": {
+        "table": "rare",
+        "guarantee": {"rewards": ["dragon"], "after_misses": 2, "table": "jackpot"}
+      },
+    `
+
+  chest
+    .replace(`"treasures": {`, others)
+    .replace(`"rare": [`, `"jackpot": [{"weight": 1, "gives": {"reward": "dragon"}}], "rare": [`)
+}
+
+test "each treasure is sent with its own odds, on every route" {
+  with_server(() => {
+    scheduled = release(three_treasures(), none)
+    wait(1m)
+
+    for (name, chance, forced, within_draws, expected_draws, longest_wait) in [
+      ("crate", "1/40", "null", "", "40", "null"),
+      ("shrine", "1/4", `{"fraction":"1/1","percent":"100%"}`, "3", "2.31", "3"),
+      ("chest", "1/40", `{"fraction":"1/4","percent":"25%"}`, "10", "26.05", "null"),
+    ] {
+      alone = anonymous().get("/odds/{name}")
+      told = alone.json_at("odds.{name}")
+      expect alone.json_at("odds") == "\{\"{name}\":{told}}"
+
+      dragon = "odds.{name}.rewards.dragon"
+      expect alone.text_at("{dragon}.ordinary_draw.fraction") == chance
+      expect alone.json_at("{dragon}.guaranteed_draw") == forced
+      expect alone.text_at("{dragon}.expected_draws") == expected_draws
+      expect alone.json_at("{dragon}.longest_wait") == longest_wait
+      if within_draws == "" {
+        expect alone.json_at("odds.{name}.guarantee") == "null"
+      } else {
+        expect alone.json_at("odds.{name}.guarantee.within_draws") == within_draws
+      }
+
+      for path in ["/odds", "/tables"] {
+        expect anonymous().get(path).json_at("odds.{name}") == told
+      }
+
+      for path in [
+        "/drafts/{scheduled.text_at("draft")}/odds",
+        "/releases/{scheduled.text_at("id")}",
+      ] {
+        expect designer().get(path).json_at("editions.0.odds.{name}") == told
+      }
+    }
+
+    // A table's name isn't a treasure's.
+    expect anonymous().get("/odds/rare").status() == 404
+  })
+}
+
 test "what was live can be fetched again, to the microsecond" {
   with_server(() => {
     _ = release(chest, none)
