@@ -45,6 +45,31 @@ test "events overlap and follow each other, in whatever order they're listed" {
   expect season.editions.size == 5
 }
 
+test "an event replaces all of the tables that it names, alone or beside another" {
+  var design = chest(
+    [("feast", event(10, 30, "common", "candy")), ("storm", event(20, 40, "left", "rain"))],
+    guaranteed: ["dragon", "phoenix"],
+  )
+  design.events["feast"].tables["rare"] = only("phoenix")
+  design.events["storm"].tables["right"] = only("hail")
+  for name in ["left", "right"] {
+    design.tables[name] = only("dust")
+    design.treasures[name] = Treasure { table: name }
+  }
+
+  season = Season(design)
+  for (ms, expected) in [
+    (5, "gold dragon dust dust"),
+    (15, "candy phoenix dust dust"),
+    (25, "candy phoenix rain hail"),
+    (35, "gold dragon rain hail"),
+  ] {
+    edition = season.edition_at(Moment.from_ms(ms))
+    expect edition.tables.values() == expected.words().map(reward => only(reward))
+    expect edition.odds.values().flat_map(told => told.rewards.keys()).join(" ") == expected
+  }
+}
+
 test "an event can't break a guarantee" {
   expect Season(chest([("sale", event(10, 20, "rare", "gold"))])) fails Flaw {
     code: :broken_guarantee,
