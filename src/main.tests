@@ -5,6 +5,7 @@ import time
 import server/access_test
 import server/request_search
 import server/scenarios { Reply, TestClient, anonymous, as_user, kill, power_loss, start, wait }
+import ./model
 
 with scenarios
 
@@ -503,6 +504,34 @@ test "what's live, now and before, agrees with a plain calendar" (actions: Actio
         expect reply.text_at("release") == calendar[latest]
         expect reply.text_at("tables.common.0.gives.reward") == "gold-{latest}"
         expect reply.text_at("odds.chest.rewards.gold-{latest}.ordinary_draw.fraction") == "9/10"
+      }
+    }
+  })
+}
+
+test "a sound design is released, and what's sent for it agrees with a plain model" (
+  plan: model.Plan,
+) {
+  with_server(() => {
+    origin = Clock.now() + 1h
+    design = plan.design(origin)
+    reply = release(json.encode(design), origin)
+    if model.has_clash(design) {
+      expect reply.text_at("error") == "clashing_events"
+      return
+    }
+
+    expect reply.status() == 201
+    wait(1h * (model.last_hour + 2))
+    for hour in 0..=model.last_hour {
+      moment = origin + 1h * hour
+      sent = anonymous().get("/tables?at={moment}")
+      live = json.decode<model.Published>(sent.body)
+      model.expect_published(live, design, moment)
+      expect anonymous().get("/odds?at={moment}").json_at("odds") == sent.json_at("odds")
+      for name, told in live.odds {
+        expect anonymous().get("/odds/{name}?at={moment}").json_at("odds")
+          == json.object().put(name, told).finish()
       }
     }
   })

@@ -1,4 +1,5 @@
 import ./design { Entries, Entry, Guarantee, Treasure }
+import ./model
 
 fn only(reward: Name) -> Entries { [Entry { weight: 1, gives: :reward(reward) }] }
 
@@ -99,6 +100,22 @@ test "a guarantee can't list a reward that never comes" {
   expect Season(chest([], guaranteed: ["dragon", "unicorn"])) fails Flaw {
     code: :unreachable_reward,
     ..,
+  }
+}
+
+// main.tests has the same test through the routes, where it gets far fewer designs.
+test "every edition of a sound design agrees with a plain model" (plan: model.Plan) {
+  design = plan.design(Moment.epoch())
+  if model.has_clash(design) {
+    expect Season(design) fails Flaw { code: :clashing_events, .. }
+    return
+  }
+
+  season = Season(design)
+  for hour in 0..=model.last_hour {
+    moment = Moment.epoch() + 1h * hour
+    Edition { events, tables, treasures, odds } = season.edition_at(moment)
+    model.expect_published(model.Published { events, tables, treasures, odds }, design, moment)
   }
 }
 

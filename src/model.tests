@@ -1,0 +1,256 @@
+// Generated designs, and a plain model of what has to be published for them. It works in floats,
+// and shares no code with the service.
+import json { Json }
+import ./design { Design, Entries, Entry, Event, Guarantee, Name, Tables, Treasure, Treasures }
+import ./disclosure { Chance, Disclosure }
+
+// There are four tables and four rewards, so that generated parts often overlap.
+type Slot = Int where 0 <= it <= 3
+type SmallWeight = Int where 1 <= it <= 9
+type FewMisses = Int where 1 <= it <= 4
+type Hour = Int where 1 <= it <= 3
+type Hours = Int where 1 <= it <= 2
+
+data PlannedEntry { weight: SmallWeight, target: Slot, is_call: Bool }
+data PlannedEvent { starts: Hour, lasts: Hours, tables: [[PlannedEntry; 2]?; 4] }
+data PlannedGuarantee { table: Slot, after_misses: FewMisses, covers_all: Bool }
+data PlannedTreasure { table: Slot, guarantee: PlannedGuarantee? }
+
+pub data Plan {
+  tables: [[PlannedEntry; 2]; 4],
+  treasures: [PlannedTreasure; 3],
+  events: [PlannedEvent?; 2],
+}
+
+// By this hour, every event has ended.
+pub const last_hour = 5
+
+// A table only calls later ones, so none leads back to itself.
+fn entries(owner: Int, planned: [PlannedEntry]) -> Entries {
+  planned.map(entry => Entry {
+    weight: entry.weight,
+    gives: if entry.is_call and entry.target > owner {
+      :table("t{entry.target}")
+    } else {
+      :reward("r{entry.target}")
+    },
+  })
+}
+
+// The design's only possible flaw is that two events replace one table at once.
+pub fn Plan.design(self, origin: Moment) -> Design {
+  var design = Design { tables: Map(), treasures: Map() }
+  for slot, planned in @tables { design.tables["t{slot}"] = entries(slot, planned) }
+  for at, maybe_event in @events {
+    event = maybe_event else continue
+    var tables = Map<Name, Entries>()
+    for slot, replacement in event.tables {
+      if replacement is some(planned) { tables["t{slot}"] = entries(slot, planned) }
+    }
+
+    starts_at = origin + 1h * event.starts
+    design.events["e{at}"] = Event { starts_at, ends_at: starts_at + 1h * event.lasts, tables }
+  }
+
+  for at, treasure in @treasures {
+    table: Name = "t{treasure.table}"
+    guarantee = treasure.guarantee.map(planned => {
+      forced: Name = "t{planned.table}"
+      var rewards = ever_given(design, origin, forced)
+      if planned.covers_all { rewards.add_all(ever_given(design, origin, table)) }
+      Guarantee { rewards, after_misses: planned.after_misses, table: forced }
+    })
+
+    design.treasures["c{at}"] = Treasure { table, guarantee }
+  }
+
+  design
+}
+
+fn ever_given(design: Design, origin: Moment, table: Name) -> Set<Name> {
+  var rewards = Set<Name>()
+  for hour in 0..=last_hour {
+    rewards.extend(chances(tables_at(design, origin + 1h * hour), table).keys())
+  }
+
+  rewards
+}
+
+fn events_at(design: Design, moment: Moment) -> List<Name> {
+  design.events.keys().filter(name => {
+    design.events[name].starts_at <= moment and moment < design.events[name].ends_at
+  })
+}
+
+pub fn has_clash(design: Design) -> Bool {
+  design.events.any((name, one) => design.events.any((other_name, other) => {
+    name != other_name
+      and max(one.starts_at, other.starts_at) < min(one.ends_at, other.ends_at)
+      and one.tables.any((table, _) => other.tables.has(table))
+  }))
+}
+
+fn tables_at(design: Design, moment: Moment) -> Tables {
+  var tables = copy design.tables
+  for event in events_at(design, moment) {
+    for name, replacement in design.events[event].tables { tables[name] = replacement }
+  }
+
+  tables
+}
+
+// The tables that some treasure can reach at this moment.
+fn published_at(design: Design, moment: Moment) -> Tables {
+  tables = tables_at(design, moment)
+  var published = Map<Name, Entries>(), waiting = List<Name>()
+  for _, treasure in design.treasures {
+    waiting.push(treasure.table)
+    if treasure.guarantee is some(guarantee) { waiting.push(guarantee.table) }
+  }
+
+  while waiting.pop() is some(name) {
+    published[name] = tables[name]
+    for entry in tables[name] {
+      if entry.gives is :table(inner) { waiting.push(inner) }
+    }
+  }
+
+  published
+}
+
+fn chances(tables: Tables, table: Name) -> Map<Name, F64> {
+  var found = Map<Name, F64>()
+  total = F64(tables[table].sum(entry => entry.weight))
+  for entry in tables[table] {
+    picked = F64(entry.weight) / total
+    match entry.gives {
+      :reward(reward) => found.get_or_insert(reward, 0.0) += picked
+      :table(inner) => for reward, chance in chances(tables, inner) {
+        found.get_or_insert(reward, 0.0) += picked * chance
+      }
+    }
+  }
+
+  found
+}
+
+// One way that a draw can go, and the counter that it leaves.
+data Outcome { reward: Name, chance: F64, counter: Int }
+
+// The outcomes of a draw, for each value of the counter.
+fn outcomes(tables: Tables, treasure: Treasure) -> List<List<Outcome>> {
+  guarantee = treasure.guarantee else return [
+    chances(tables, treasure.table).map((reward, chance) => Outcome { reward, chance, counter: 0 }),
+  ]
+
+  List.filled_by(guarantee.after_misses + 1, misses => {
+    table = if misses < guarantee.after_misses { treasure.table } else { guarantee.table }
+    chances(tables, table).map((reward, chance) => Outcome {
+      reward,
+      chance,
+      counter: if guarantee.rewards.has(reward) { 0 } else { misses + 1 },
+    })
+  })
+}
+
+// Follows a player from a counter of 0 until it's 0 again, or if `stops` is set, until they win.
+// Returns their draws for each win, or none if they never win.
+fn draws_per_win(by_counter: [List<Outcome>], wanted: [Name], stops: Bool) -> F64? {
+  var playing = 1.0, draws = 0.0, wins = 0.0
+  for next in by_counter {
+    draws += playing
+    var going_on = 0.0
+    for outcome in next {
+      is_win = wanted.has(outcome.reward)
+      if is_win { wins += playing * outcome.chance }
+      if outcome.counter > 0 and not (stops and is_win) { going_on += playing * outcome.chance }
+    }
+
+    playing = going_on
+  }
+
+  if wins > 0.0 { draws / wins } else { none }
+}
+
+// With so few counters, anyone who is still waiting after 20 draws has gone around a loop.
+fn longest_wait(by_counter: [List<Outcome>], wanted: Name) -> Int? {
+  var waiting = Set.of(List.filled_by(by_counter.size, misses => misses))
+  for draw in 1..=20 {
+    unlucky =
+      waiting.keys().flat_map(misses => by_counter[misses].filter(it => it.reward != wanted))
+    if unlucky.is_empty() { return draw }
+    waiting = Set.of(unlucky.map(outcome => outcome.counter))
+  }
+
+  none
+}
+
+// Whether the text is this number to half of `last_place`, or a bound that's true of it.
+fn reads_as(text: Str, number: F64, last_place: F64) -> Bool {
+  slack = 1e-12 * number
+  if text.strip_prefix("<")?.to_float() is some(bound) { return number < bound + slack }
+  if text.strip_prefix(">")?.to_float() is some(bound) { return number > bound - slack }
+  text.to_float() is some(shown)
+    and shown > 0.0
+    and (shown - number).abs() <= last_place / 2.0 + slack
+}
+
+fn expect_percent(told: Text?, chance: F64?) {
+  expect (told is none) == (chance is none)
+  (some(text), some(known)) = (told, chance) else return
+  expect text.strip_suffix("%") is some(number) and reads_as(number, 100.0 * known, 1e-6)
+}
+
+fn expect_chance(told: Chance?, chance: F64?) {
+  expect_percent(told?.percent, chance)
+  (some(shown), some(known)) = (told, chance) else return
+  [some(top), some(bottom)] =
+    shown.fraction.split('/').map(part => part.to_int()) else panic("it's a fraction")
+  expect top.gcd(bottom) == 1 and (F64(top) / F64(bottom) - known).abs() <= 1e-12 * known
+}
+
+fn expect_averages(percent: Text?, draws: Text?, by_counter: [List<Outcome>], wanted: [Name]) {
+  expect_percent(percent, draws_per_win(by_counter, wanted, stops: false).map(each => 1.0 / each))
+  match draws_per_win(by_counter, wanted, stops: true) {
+    none => expect draws is none
+    some(wait) => expect draws is some(text) and reads_as(text, wait, 0.01)
+  }
+}
+
+// Checks every number that a player is told about this treasure.
+fn expect_true(told: Disclosure, treasure: Treasure, tables: Tables) {
+  by_counter = outcomes(tables, treasure)
+  ordinary = chances(tables, treasure.table)
+  forced = treasure.guarantee.map(guarantee => chances(tables, guarantee.table)) else Map()
+  expect Set.of(told.rewards.keys()) == Set.of(ordinary.keys() + forced.keys())
+  for reward, line in told.rewards {
+    expect_chance(line.ordinary_draw, ordinary.get(reward))
+    expect_chance(line.guaranteed_draw, forced.get(reward))
+    expect_averages(line.overall_percent, line.expected_draws, by_counter, [reward])
+    expect line.longest_wait == longest_wait(by_counter, reward)
+  }
+
+  expect (told.guarantee is none) == (treasure.guarantee is none)
+  (some(advertised), some(guarantee)) = (told.guarantee, treasure.guarantee) else return
+  expect advertised.any_of == guarantee.rewards and advertised.within_draws == by_counter.size
+  expect_averages(
+    advertised.overall_percent,
+    advertised.expected_draws,
+    by_counter,
+    guarantee.rewards.keys(),
+  )
+}
+
+pub data Published is Json {
+  events: List<Name>,
+  tables: Tables,
+  treasures: Treasures,
+  odds: Map<Name, Disclosure>,
+}
+
+pub fn expect_published(live: Published, design: Design, moment: Moment) {
+  expect live.events == events_at(design, moment)
+  expect live.tables == published_at(design, moment)
+  expect live.treasures == design.treasures and live.odds.keys() == design.treasures.keys()
+  for name, treasure in design.treasures { expect_true(live.odds[name], treasure, live.tables) }
+}
