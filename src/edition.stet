@@ -5,7 +5,7 @@ import server/store
 import ./budget { Budget }
 import ./design { Name, Tables, Treasure, Treasures }
 import ./disclosure { Disclosure }
-import ./nesting { Resolved, can_give }
+import ./nesting { Resolved, are_as_written, can_give, is_called }
 import ./streaks { Draws, Pity }
 
 pub type Edition {
@@ -26,25 +26,68 @@ pub fn Edition.new(
   treasures: Treasures,
   edit budget: Budget,
 ) -> Edition {
+  claim if succeeds { are_as_written(result.tables, written) }
+  claim if succeeds { are_all_in_use(result.tables, treasures) }
   claim if succeeds {
     identical(result.treasures, treasures) and every name, treasure in treasures {
       result.odds.get(name) is some(told) and is_honest(told, treasure, result.tables)
     }
   }
 
+  resolved = resolve(written, treasures, edit budget)
+  var odds = Map<Name, Disclosure>()
+  for name, treasure in treasures { odds[name] = disclose(treasure, resolved) }
+  Edition { events: copy events, tables: resolved.tables, treasures, odds }
+}
+
+// Each table is one that a treasure draws from, or that one of the others calls.
+pub spec fn are_all_in_use(tables: Map<Name, design.Entries>, treasures: Treasures) -> Bool {
+  every name, _ in tables { is_drawn_from(treasures, name) or is_called(tables, name) }
+}
+
+pub spec fn is_drawn_from(treasures: Treasures, table: Name) -> Bool {
+  any _, treasure in treasures {
+    treasure.table == table or (treasure.guarantee is some(guarantee) and guarantee.table == table)
+  }
+}
+
+fn resolve(written: Tables, treasures: Treasures, edit budget: Budget) -> Resolved {
+  claim if succeeds { are_as_written(result.tables, written) }
+  claim if succeeds { are_all_in_use(result.tables, treasures) }
+
   var resolved = Resolved()
   for _, treasure in treasures {
+    invariant are_as_written(resolved.tables, written)
+    invariant are_all_in_use(resolved.tables, treasures)
+
+    spec earlier = resolved.tables
     resolved.include(written, treasure.table, edit budget)
+    proof stay_in_use(earlier, resolved.tables, treasure.table, treasures)
     if treasure.guarantee is some(guarantee) {
+      spec ordinary = resolved.tables
       resolved.include(written, guarantee.table, edit budget)
+      proof stay_in_use(ordinary, resolved.tables, guarantee.table, treasures)
     }
 
     pay_for_disclosure(treasure, resolved, edit budget)
   }
 
-  var odds = Map<Name, Disclosure>()
-  for name, treasure in treasures { odds[name] = disclose(treasure, resolved) }
-  Edition { events: copy events, tables: resolved.tables, treasures, odds }
+  resolved
+}
+
+proof fn stay_in_use(
+  before: Map<Name, design.Entries>,
+  after: Map<Name, design.Entries>,
+  added: Name,
+  treasures: Treasures,
+) {
+  require are_all_in_use(before, treasures) and is_drawn_from(treasures, added)
+  require nesting.adds_only_needed(before, after, added)
+  claim are_all_in_use(after, treasures)
+
+  prove every name: Name {
+    if is_called(before, name) { is_called(after, name) }
+  }
 }
 
 // What a player could check against the tables, with no arithmetic. Whatever they can give has a

@@ -50,8 +50,37 @@ pub proof fn possible_is_listed(resolved: Resolved, name: Name, reward: Name, de
   }
 }
 
+// Each of these tables has just the entries that its designer wrote, in the same order.
+pub spec fn are_as_written(tables: Map<Name, Entries>, written: Tables) -> Bool {
+  every name, entries in tables { written.get(name) is some(original) and entries == original }
+}
+
+pub spec fn has_call(entries: [Entry], name: Name) -> Bool {
+  any entry in entries { entry.gives is :table(inner) and inner == name }
+}
+
+pub spec fn is_called(tables: Map<Name, Entries>, name: Name) -> Bool {
+  any _, entries in tables { has_call(entries, name) }
+}
+
+// `after` is `before` with the table `name`, and any others that it gained are called by its own.
+pub spec fn adds_only_needed(
+  before: Map<Name, Entries>,
+  after: Map<Name, Entries>,
+  name: Name,
+) -> Bool {
+  after.has(name)
+    and (every kept, entries in before { after.get(kept) is some(same) and same == entries })
+    and every added, _ in after {
+      before.has(added) or added == name or is_called(after, added)
+    }
+}
+
 // Adds the named table from `written`, and every table that it leads to.
 pub fn Resolved.include(edit self, written: Tables, name: Name, edit budget: Budget) {
+  claim if succeeds and are_as_written(old @tables, written) { are_as_written(@tables, written) }
+  claim if succeeds { adds_only_needed(old @tables, @tables, name) }
+
   var callers = List<Name>()
   @visit(written, name, edit callers, edit budget)
 }
@@ -64,6 +93,9 @@ fn Resolved.visit(
   edit callers: List<Name>,
   edit budget: Budget,
 ) {
+  claim if succeeds and are_as_written(old @tables, written) { are_as_written(@tables, written) }
+  claim if succeeds { adds_only_needed(old @tables, @tables, name) }
+
   if @tables.has(name) { return }
   if callers.find(name) is some(start) {
     chain = callers[start..].join(" -> ")
@@ -75,6 +107,15 @@ fn Resolved.visit(
   callers.push(name)
   var inherited = 0
   for entry in entries {
+    invariant if are_as_written(old @tables, written) { are_as_written(@tables, written) }
+    invariant every kept, its_entries in old @tables {
+      @tables.get(kept) is some(same) and same == its_entries
+    }
+
+    invariant every added, _ in @tables {
+      (old @tables).has(added) or has_call(entries, added) or is_called(@tables, added)
+    }
+
     :table(inner) = entry.gives else continue
 
     // allow(may-not-terminate): no table is in the chain twice, and a design has at most 500.
@@ -89,6 +130,10 @@ fn Resolved.visit(
 
 fn Resolved.add(edit self, name: Name, entries: Entries) {
   require not @tables.has(name)
+  claim if succeeds { @tables.get(name) is some(added) and added == entries }
+  claim every other: Name {
+    other == name or @tables.get(other) == (old @tables).get(other)
+  }
 
   found = Odds.of(entries, @odds)
   spec before = @odds
