@@ -27,17 +27,27 @@ pub fn Edition.new(
   edit budget: Budget,
 ) -> Edition {
   claim if succeeds { are_as_written(result.tables, written) }
-  claim if succeeds { are_all_in_use(result.tables, treasures) }
   claim if succeeds {
-    identical(result.treasures, treasures) and every name, treasure in treasures {
-      result.odds.get(name) is some(told) and is_honest(told, treasure, result.tables)
-    }
+    result.events == events and identical(result.treasures, treasures)
   }
+
+  claim if succeeds { result.is_sound() }
 
   resolved = resolve(written, treasures, edit budget)
   var odds = Map<Name, Disclosure>()
   for name, treasure in treasures { odds[name] = disclose(treasure, resolved) }
   Edition { events: copy events, tables: resolved.tables, treasures, odds }
+}
+
+// It has no spare table, and tells the truth about each of its treasures.
+pub spec fn Edition.is_sound(self) -> Bool {
+  opaque
+
+  are_all_in_use(@tables, @treasures)
+    and (every name, _ in @odds { @treasures.has(name) })
+    and every name, treasure in @treasures {
+      @odds.get(name) is some(told) and is_honest(told, treasure, @tables)
+    }
 }
 
 // Each table is one that a treasure draws from, or that one of the others calls.

@@ -2,21 +2,63 @@
 // live, so an event never starts without its odds.
 import server/store
 import ./budget { Budget }
-import ./design { Design, Event, Name, Tables }
+import ./design { Design, Entries, Event, Name, Tables }
 import ./edition { Edition }
 import ./flaw { Flaw }
+
+part proofs/season
 
 pub type Season { pub readonly design: Design, pub readonly editions: List<Edition> }
 
 pub Season is Equal
 pub Season is store.Row
 
-pub fn Season.new(design: Design) -> Season {
-  var lineups: List<List<Name>> = [[]]
-  for moment in changes(design) { lineups.push_unique(running(design, moment)) }
+// Every moment has an edition, and each edition is the design as its events leave it. This isn't a
+// claim on the type, since the store would then have to test it of each release that it loads.
+pub spec fn Season.is_sound(self) -> Bool {
+  opaque
 
+  (every edition in @editions { follows_design(edition, @design) }) and every moment: Moment {
+    any edition in @editions { edition.events == lineup(@design, moment) }
+  }
+}
+
+pub spec fn follows_design(edition: Edition, design: Design) -> Bool {
+  edition.is_sound()
+    and identical(edition.treasures, design.treasures)
+    and every name, entries in edition.tables { is_in_force(design, edition.events, name, entries) }
+}
+
+// While these events run, a table is what any of them replaces it with, or else is as first
+// written.
+pub spec fn is_in_force(design: Design, events: [Name], table: Name, entries: Entries) -> Bool {
+  (every event in events {
+    if replacement(design, event, table) is some(new) { entries == new }
+  })
+    and (design.tables.get(table) == entries
+      or any event in events { replacement(design, event, table) is not none })
+}
+
+pub spec fn replacement(design: Design, event: Name, table: Name) -> Entries? {
+  design.events.get(event)?.tables.get(table)
+}
+
+// The events that are running at this moment.
+pub spec fn lineup(design: Design, moment: Moment) -> [Name] {
+  design.events.entry_list()
+    .filter(each => each.value.starts_at <= moment < each.value.ends_at)
+    .map(each => each.key)
+}
+
+pub fn Season.new(design: Design) -> Season {
+  claim if succeeds { identical(result.design, design) and result.is_sound() }
+
+  lineups = all_lineups(design)
   var editions = List<Edition>(), budget = Budget()
-  for events in lineups {
+  for at, events in lineups {
+    invariant editions.size == at and every i in 0..at { editions[i].events == lineups[i] }
+    invariant every done in editions { follows_design(done, design) }
+
     edition = Edition(
       events,
       overridden(design, events),
@@ -34,7 +76,8 @@ pub fn Season.new(design: Design) -> Season {
 }
 
 pub fn Season.edition_at(self, moment: Moment) -> read Edition {
-  claim result.events == running(@design, moment)
+  claim result.events == lineup(@design, moment)
+  claim if @is_sound() { follows_design(result, @design) }
 
   events = running(@design, moment)
   @editions.first_where(edition => edition.events == events)
@@ -43,12 +86,46 @@ pub fn Season.edition_at(self, moment: Moment) -> read Edition {
 
 // The moments at which an event starts or ends, in order.
 pub fn changes(design: Design) -> List<Moment> {
+  claim every moment: Moment { result.has(moment) == is_change(design, moment) }
+
   var moments = List<Moment>()
   for _, event in design.events { moments.extend([event.starts_at, event.ends_at]) }
   moments.sorted()
 }
 
+pub spec fn is_change(design: Design, moment: Moment) -> Bool {
+  any _, event in design.events { event.starts_at == moment or event.ends_at == moment }
+}
+
+// Each combination of events that ever runs, starting with none.
+fn all_lineups(design: Design) -> List<List<Name>> {
+  claim every moment: Moment {
+    any events in result { events == lineup(design, moment) }
+  }
+
+  var lineups: List<List<Name>> = [[]]
+  moments = changes(design)
+  for at, moment in moments {
+    invariant any events in lineups { events.size == 0 }
+    invariant every done in moments[..at] {
+      any events in lineups { events == lineup(design, done) }
+    }
+
+    lineups.push_unique(running(design, moment))
+  }
+
+  prove every moment: Moment {
+    any events in lineups { events == lineup(design, moment) }
+  } by {
+    lineup_began_at_change(design, moments, moment)
+  }
+
+  lineups
+}
+
 fn running(design: Design, moment: Moment) -> List<Name> {
+  claim result == lineup(design, moment)
+
   design.events.filter_map((name, event) => if event.starts_at <= moment < event.ends_at {
     some(name)
   } else {
@@ -57,9 +134,31 @@ fn running(design: Design, moment: Moment) -> List<Name> {
 }
 
 fn overridden(design: Design, events: [Name]) -> Tables {
+  claim if succeeds {
+    every name, entries in result { is_in_force(design, events, name, entries) }
+  }
+
   var tables = copy design.tables, replaced = Set<Name>()
-  for event in events {
-    for name, entries in design.events[event].tables {
+  for at, event in events {
+    invariant every name: Name {
+      replaced.has(name) == any done in events[..at] { replacement(design, done, name) is not none }
+    }
+
+    invariant every name, entries in tables { is_in_force(design, events[..at], name, entries) }
+
+    spec earlier = tables
+    spec earlier_replaced = replaced
+    replacements = design.events[event].tables
+    for name, entries in replacements {
+      invariant every table: Name {
+        if replacement(design, event, table) is some(new) and not _rest.has(table) {
+          tables.get(table) == new and replaced.has(table) and not earlier_replaced.has(table)
+        } else {
+          tables.get(table) == earlier.get(table)
+            and replaced.has(table) == earlier_replaced.has(table)
+        }
+      }
+
       if not tables.has(name) {
         fail Flaw {
           code: :unknown_table,
