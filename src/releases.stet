@@ -85,14 +85,19 @@ fn show(_: Designer, request: Request, id: Str) -> Response {
 // With no `starts_at`, it starts as soon as it may.
 data NewRelease is Json { draft: Text, revision: Int, starts_at: Moment? }
 
-type Prepared = ready(Season) | flawed(Flaw) | stale
+// Carries what's proved of a new season into the change that saves it.
+type SoundSeason { season: Season }
+  claim @season.is_sound()
+
+type Prepared = ready(SoundSeason) | flawed(Flaw) | stale
 
 // Other writers would have to wait if the odds were worked out inside the change. This refuses
 // nothing itself, so that a repeat of a request that worked gets its first response.
 fn prepare(state: State, new: NewRelease) -> Prepared {
   draft = state.drafts.get(new.draft) else return :stale
   if draft.revision != new.revision { return :stale }
-  :ready(Season(draft.design) catch flaw { return :flawed(flaw) })
+  season = Season(draft.design) catch flaw { return :flawed(flaw) }
+  :ready(SoundSeason { season })
 }
 
 fn schedule(producer: Producer, request: Request, new: NewRelease) -> Response {
@@ -100,7 +105,7 @@ fn schedule(producer: Producer, request: Request, new: NewRelease) -> Response {
   database.write(request, producer.caller, (state, tx) => {
     draft = drafts.at_revision(state, new.draft, new.revision)
     season = match prepared {
-      :ready(ready) => ready
+      :ready(ready) => ready.season
       :flawed(flaw) => return flaw.response()
       :stale => fail error.conflict("the draft was being edited", code: "stale_revision")
     }

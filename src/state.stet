@@ -56,6 +56,15 @@ pub fn State.live_start(self, moment: Moment) -> Moment? {
   @releases.all().through(moment).reversed().limit(1).keys().first()
 }
 
+// Every release has the tables that its design calls for at each moment, with their true odds.
+pub spec fn State.is_sound(self) -> Bool {
+  every starts_at: Moment {
+    if @releases.row(starts_at) is some(release) { release.season.is_sound() }
+  }
+}
+
+pub proof fn new_state_is_sound() { claim State {}.is_sound() }
+
 const max_drafts = 1_000
 
 pub State is saved_state.Stored {
@@ -72,7 +81,8 @@ pub State is saved_state.Stored {
         else => true
       },
     )
-    tx.guard_rule("an edited draft gets a higher revision", revisions_rise)
+    kept_revisions_rise = tx.keeps_rule("an edited draft gets a higher revision", revisions_rise)
+    proved require kept_revisions_rise
 
     tx.guard_rule(
       "there are at most 1,000 drafts",
@@ -93,5 +103,19 @@ pub State is saved_state.Stored {
       releases.all_changes(before.releases, (_, earlier, later) => earlier is none or later is none)
     kept_never_edited = tx.keeps_rule("a release is never edited", never_edited)
     proved require kept_never_edited
+
+    as_drafted = releases.all_changes(before.releases, (_, _, later) => {
+      release = later else return true
+      before.drafts.get(release.draft) is some(draft)
+        and draft.revision == release.revision
+        and draft.design == release.season.design
+    })
+
+    tx.guard_rule("a release has the design of the revision that it names", as_drafted)
+
+    // Only tests skip proofs, as package.stet makes sure.
+    if not tx.skips_proof {
+      proved require if before.is_sound() { after.is_sound() }
+    }
   }
 }

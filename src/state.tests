@@ -71,3 +71,16 @@ test "the schedule changes only with notice" {
 test "a release is never edited" {
   expect not is_allowed(access.producer_role, state => state.releases.put(now + 1h, release("new")))
 }
+
+test "a release has the design of the revision that it names" {
+  gold = design.Entry { weight: 1, gives: :reward("gold") }
+  other_design = Design { ..draft(1).design, tables: Map.of_pairs([("spare", [gold])]) }
+  for (added, is_fine) in [
+    (release("new"), true),
+    (Release { ..release("new"), draft: "missing" }, false),
+    (Release { ..release("new"), revision: 2 }, false),
+    (Release { ..release("new"), season: Season(other_design) }, false),
+  ] {
+    expect is_allowed(access.producer_role, state => state.releases.put(now + 2h, added)) == is_fine
+  }
+}
