@@ -12,6 +12,13 @@ pub fn Fraction.new(take numerator: Nat, take denominator: Nat) -> Fraction {
   Fraction { numerator, denominator }
 }
 
+// A fraction for claims, which may be zero and has no limit on its size.
+pub spec data Ratio { top: Int, bottom: Int }
+
+pub spec fn Ratio.equals(self, other: Ratio) -> Bool {
+  @bottom > 0 and other.bottom > 0 and @top * other.bottom == other.top * @bottom
+}
+
 pub fn nat(number: Size) -> Nat {
   claim result.value() == number
 

@@ -2,6 +2,7 @@
 import ./budget { Budget }
 import ./design { Entries, Entry, Name, Tables }
 import ./flaw { Flaw }
+import ./fraction { Ratio }
 import ./odds { Odds, are_true, divides_evenly, portion }
 
 part proofs/nesting
@@ -14,6 +15,7 @@ pub type Resolved {
   // Every table has its true odds, and there are no odds without a table.
   claim every name: Name { @tables.has(name) == @odds.has(name) }
   claim every name, entries in @tables { are_true(@odds[name], entries, @odds) }
+  claim every name, _ in @tables { ends_within(@tables, name, @tables.size) }
 
 pub fn Resolved.new() -> Resolved { Resolved {} }
 
@@ -48,6 +50,74 @@ pub proof fn possible_is_listed(resolved: Resolved, name: Name, reward: Name, de
 
     one_entry_is_enough(resolved.odds[name], resolved.tables[name], resolved.odds, reward)
   }
+}
+
+// Whether every draw from this table ends in a reward, going through at most `depth` tables.
+pub spec fn ends_within(tables: Map<Name, Entries>, name: Name, depth: Int) -> Bool {
+  if depth <= 0 { return false }
+  entries = tables.get(name) else return false
+  every entry in entries {
+    if entry.gives is :table(inner) { ends_within(tables, inner, depth - 1) }
+  }
+}
+
+// The chance that a draw from this table ends in this reward, going through at most `depth` tables.
+// It's the average of its entries' chances by their weights, and owes nothing to `Odds`.
+pub spec fn true_chance(tables: Map<Name, Entries>, name: Name, reward: Name, depth: Int) -> Ratio {
+  claim result.bottom > 0
+  decreases (max(depth, 0), 0)
+
+  if depth <= 0 { return Ratio { top: 0, bottom: 1 } }
+  entries = tables.get(name) else return Ratio { top: 0, bottom: 1 }
+  sum = weighted_sum(tables, entries, reward, depth - 1)
+  Ratio { top: sum.top, bottom: sum.bottom * entries.sum(entry => entry.weight) }
+}
+
+// Adds up each entry's weight times its chance of ending in this reward.
+spec fn weighted_sum(
+  tables: Map<Name, Entries>,
+  entries: [Entry],
+  reward: Name,
+  depth: Int,
+) -> Ratio {
+  claim result.bottom > 0
+  decreases (max(depth, 0), entries.size + 1)
+
+  last = entries.last() else return Ratio { top: 0, bottom: 1 }
+  others = weighted_sum(tables, entries[..entries.size - 1], reward, depth)
+  own = match last.gives {
+    :reward(given) => Ratio { top: if given == reward { 1 } else { 0 }, bottom: 1 }
+    :table(inner) => true_chance(tables, inner, reward, depth)
+  }
+
+  Ratio {
+    top: others.top * own.bottom + last.weight * own.top * others.bottom,
+    bottom: others.bottom * own.bottom,
+  }
+}
+
+// The odds that were worked out are the true chances, and list nothing that can't be given.
+pub proof fn odds_are_exact(resolved: Resolved, name: Name, reward: Name, depth: Int) {
+  require ends_within(resolved.tables, name, depth)
+  claim resolved.odds[name].ratio(reward).equals(true_chance(resolved.tables, name, reward, depth))
+  claim if resolved.odds[name].shares.has(reward) { can_give(resolved.tables, name, reward, depth) }
+  decreases depth
+
+  (found, entries) = (resolved.odds[name], resolved.tables[name])
+  prove every entry in entries {
+    if entry.gives is :table(inner) {
+      resolved.odds[inner].ratio(reward)
+          .equals(true_chance(resolved.tables, inner, reward, depth - 1))
+        and (not resolved.odds[inner].shares.has(reward)
+          or can_give(resolved.tables, inner, reward, depth - 1))
+    }
+  } by {
+    if entry.gives is :table(inner) { odds_are_exact(resolved, inner, reward, depth - 1) }
+  }
+
+  unit = found.total.value() / max(entries.sum(entry => entry.weight), 1)
+  portions_add_up(resolved, entries, unit, reward, depth - 1)
+  if found.shares.has(reward) { some_entry_gives(found, entries, resolved.odds, reward) }
 }
 
 // Each of these tables has just the entries that its designer wrote, in the same order.
@@ -144,4 +214,13 @@ fn Resolved.add(edit self, name: Name, entries: Entries) {
   prove every other, its_entries in earlier { are_true(before[other], its_entries, @odds) } by {
     stays_true(before[other], its_entries, before, @odds)
   }
+
+  prove every other, _ in earlier {
+    ends_within(@tables, other, earlier.size) and ends_within(@tables, other, @tables.size)
+  } by {
+    still_ends(earlier, @tables, other, earlier.size, earlier.size)
+    still_ends(earlier, @tables, other, earlier.size, @tables.size)
+  }
+
+  prove ends_within(@tables, name, @tables.size)
 }

@@ -2,7 +2,7 @@
 import big { Nat }
 import ./budget
 import ./design { Entries, Entry, Name }
-import ./fraction { Fraction, divide_exactly, nat }
+import ./fraction { Fraction, Ratio, divide_exactly, nat }
 
 // A reward's chance is its share over the total. One that the draw can't give has no share.
 pub type Odds { pub readonly shares: Map<Name, Nat>, pub readonly total: Nat }
@@ -11,6 +11,10 @@ pub type Odds { pub readonly shares: Map<Name, Nat>, pub readonly total: Nat }
   claim every _, share in @shares { share.value() > 0 }
 
 pub spec fn Odds.share(self, reward: Name) -> Int { share_in(@shares, reward) }
+
+pub spec fn Odds.ratio(self, reward: Name) -> Ratio {
+  Ratio { top: @share(reward), bottom: @total.value() }
+}
 
 pub spec fn share_in(shares: Map<Name, Nat>, reward: Name) -> Int {
   if shares.get(reward) is some(share) { share.value() } else { 0 }
