@@ -1,6 +1,7 @@
 // Exact fractions above zero, and how they're shown to players. Something impossible has no
 // Fraction at all, so nothing here ever shows a zero.
 import big { Nat }
+import decimal as decimals
 
 pub type Fraction { pub readonly numerator: Nat, pub readonly denominator: Nat }
   claim @numerator.value() > 0 and @denominator.value() > 0
@@ -17,6 +18,10 @@ pub spec data Ratio { top: Int, bottom: Int }
 
 pub spec fn Ratio.equals(self, other: Ratio) -> Bool {
   @bottom > 0 and other.bottom > 0 and @top * other.bottom == other.top * @bottom
+}
+
+pub spec fn Fraction.ratio(self) -> Ratio {
+  Ratio { top: @numerator.value(), bottom: @denominator.value() }
 }
 
 pub fn nat(number: Size) -> Nat {
@@ -44,10 +49,39 @@ pub fn Fraction.in_lowest_terms(self) -> Fraction {
 
 pub fn Fraction.inverse(self) -> Fraction { Fraction(@denominator, @numerator) }
 
+// The text is two numbers above zero with a slash between them, and has exactly this value.
+pub spec fn is_fraction_text(text: [u8], value: Ratio) -> Bool {
+  opaque
+
+  any written: Ratio {
+    written.top > 0
+      and written.equals(value)
+      and text == decimal(written.top) + "/" + decimal(written.bottom)
+  }
+}
+
 // The exact value, as in "3/40".
 pub fn Fraction.exact_text(self) -> Text {
+  claim is_fraction_text(result, @ratio())
+
   lowest = @in_lowest_terms()
+  prove lowest.ratio().equals(@ratio())
   "{lowest.numerator}/{lowest.denominator}"
+}
+
+// The text is `units` over 10^`places`, with all of its places or without some zeros at the end.
+pub spec fn is_decimal_text(text: [u8], units: Int, places: Int) -> Bool {
+  text == fixed_point_text(units, places)
+    or (places > 0 and units % 10 == 0 and is_decimal_text(text, units / 10, places - 1))
+}
+
+// This doesn't use `without_trailing_zeros`, since a proof knows nothing of what that returns.
+fn decimal_text(units: Int, places: decimals.Places) -> Text {
+  claim is_decimal_text(result, units, places)
+  decreases places
+
+  if places > 0 and units % 10 == 0 { return decimal_text(units / 10, places - 1) }
+  decimals.text(units, places)
 }
 
 // Returns the nearest whole number to this fraction times `scale`. A half goes up.
@@ -96,23 +130,51 @@ fn Fraction.rounded_percent(self) -> Rounded {
   :about(Percent.units(@rounded_times(whole).to_integer().to_int() else panic("it's at most 100%")))
 }
 
+// The text is this chance as a percentage, which is true to half of its sixth place. It's never 0%,
+// and it's 100% only for a certainty. Where rounding would give one of those, it's a true bound.
+pub spec fn is_percent_text(text: [u8], chance: Ratio) -> Bool {
+  opaque
+
+  Ratio { top, bottom } = chance
+  if top * 100_000_000 < bottom { return text == "<0.000001%" }
+  if 99_999_999 * bottom < top * 100_000_000 and top < bottom { return text == ">99.999999%" }
+  text.ends_with("%") and any millionths in 1..=100_000_000 {
+    is_decimal_text(text[..text.size - 1], millionths, 6)
+      and (millionths == 100_000_000) == (top == bottom)
+      and 2 * (millionths * bottom - top * 100_000_000).abs() <= bottom
+  }
+}
+
 // A chance as a percentage, as in "7.5%".
 pub fn Fraction.percent_text(self) -> Text {
+  claim is_percent_text(result, @ratio())
+
   match @rounded_percent() {
     :tiny => "<0.000001%"
     :nearly_certain => ">99.999999%"
-    :about(shown) => "{shown.text().without_trailing_zeros()}%"
+    :about(shown) => "{decimal_text(shown.units, 6)}%"
   }
 }
 
 // An exact wait can have thousands of digits, so one that's longer than this is shown as a bound.
 const longest_shown = 1_000_000_000_000_000
 
-type DrawCount = Decimal(2)
+// The text is this number of draws, true to half of its second place, or else a true bound.
+pub spec fn is_draws_text(text: [u8], draws: Ratio) -> Bool {
+  opaque
+
+  Ratio { top, bottom } = draws
+  if top > 1_000_000_000_000_000 * bottom { return text == ">" + decimal(1_000_000_000_000_000) }
+  any hundredths: Int {
+    is_decimal_text(text, hundredths, 2) and 2 * (hundredths * bottom - top * 100).abs() <= bottom
+  }
+}
 
 // A number of draws to two places, as in "13.33".
 pub fn Fraction.draws_text(self) -> Text {
+  claim is_draws_text(result, @ratio())
+
   if @numerator.compare(@denominator.mul(nat(longest_shown))) > 0 { return ">{longest_shown}" }
   hundredths = @rounded_times(100).to_integer().to_int() else panic("it's at most longest_shown")
-  DrawCount.units(hundredths).text().without_trailing_zeros()
+  decimal_text(hundredths, 2)
 }
