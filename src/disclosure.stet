@@ -1,9 +1,10 @@
 // What players are told about one treasure. It's stored as they see it, so a later build of this
 // program can't change the record of what was published.
 import json { Json }
-import ./averages { Average, Cycle }
+import ./averages { Cycle }
 import ./design { Name, Rewards }
-import ./fraction { Fraction }
+import ./fraction { Fraction, Ratio, is_draws_text, is_fraction_text, is_percent_text }
+import ./odds { Odds }
 import ./streaks { Draws }
 
 pub data Chance { fraction: Text, percent: Text }
@@ -29,23 +30,23 @@ pub data Disclosure { guarantee: Advertised?, rewards: Map<Name, RewardOdds> }
 pub RewardOdds is Json { writes_null = true }
 pub Disclosure is Json { writes_null = true }
 
+// It lists all that either kind of draw can give and nothing else, and advertises their guarantee.
+pub spec fn Disclosure.is_about(self, draws: Draws) -> Bool {
+  (every reward: Name { @rewards.has(reward) == is_offered(draws, reward) })
+    and (every reward, line in @rewards { describes(line, draws, reward) })
+    and match draws.pity {
+      none => @guarantee is none
+      some(pity) => @guarantee is some(advertised)
+        and identical(advertised.any_of, pity.guarantee.rewards)
+        and advertised.within_draws == pity.within_draws()
+        and is_never_zero(advertised.overall_percent)
+    }
+}
+
 pub fn Disclosure.of(draws: Draws) -> Disclosure {
-  // It lists all that either kind of draw can give, and nothing else.
-  claim every reward: Name { result.rewards.has(reward) == is_offered(draws, reward) }
-  claim every reward, line in result.rewards { describes(line, draws, reward) }
-  claim match draws.pity {
-    none => result.guarantee is none
-    some(pity) => result.guarantee is some(advertised)
-      and identical(advertised.any_of, pity.guarantee.rewards)
-      and advertised.within_draws == pity.within_draws()
-  }
+  claim result.is_about(draws)
 
-  pity = draws.pity else {
-    rewards =
-      lines(draws, reward => draws.ordinary.chance(reward).map(chance => averages.steady(chance)))
-    return Disclosure { guarantee: none, rewards }
-  }
-
+  pity = draws.pity else return Disclosure { guarantee: none, rewards: lines(draws, none) }
   cycle = Cycle(draws.ordinary, pity)
   average = cycle.any_guaranteed()
   guarantee = Advertised {
@@ -55,17 +56,16 @@ pub fn Disclosure.of(draws: Draws) -> Disclosure {
     expected_draws: average.expected_draws.draws_text(),
   }
 
-  Disclosure { guarantee, rewards: lines(draws, reward => cycle.average(reward)) }
+  Disclosure { guarantee, rewards: lines(draws, cycle) }
 }
 
-fn lines(draws: Draws, average: fn(Name) -> Average?) -> Map<Name, RewardOdds> {
+fn lines(draws: Draws, cycle: Cycle?) -> Map<Name, RewardOdds> {
+  proved require (cycle is none) == (draws.pity is none)
   claim every reward: Name { result.has(reward) == is_offered(draws, reward) }
   claim every reward, line in result { describes(line, draws, reward) }
 
   var rewards = Map<Name, RewardOdds>()
-  for reward in offered(draws) {
-    rewards[reward] = reward_odds(draws, reward, average(reward))
-  }
+  for reward in offered(draws) { rewards[reward] = reward_odds(draws, cycle, reward) }
 
   rewards
 }
@@ -82,20 +82,55 @@ pub spec fn is_offered(draws: Draws, reward: Name) -> Bool {
   draws.ordinary.shares.has(reward) or (draws.pity is some(pity) and pity.forced.shares.has(reward))
 }
 
-// A reward has a chance for each kind of draw that can give it, and its longest wait is the proved
-// one.
+// A reward has its own chance for each kind of draw that can give it, and its longest wait is the
+// proved one. Under a guarantee, this only says of its averages that the percentage isn't zero.
 pub spec fn describes(line: RewardOdds, draws: Draws, reward: Name) -> Bool {
-  (line.ordinary_draw is not none) == draws.ordinary.shares.has(reward)
-    and (line.guaranteed_draw is not none)
-      == (draws.pity is some(pity) and pity.forced.shares.has(reward))
+  shows(line.ordinary_draw, draws.ordinary, reward)
     and line.longest_wait == draws.longest_wait(reward)
+    and match draws.pity {
+      none =>
+        line.guaranteed_draw is none and has_steady_averages(line, draws.ordinary.ratio(reward))
+      some(pity) =>
+        shows(line.guaranteed_draw, pity.forced, reward) and is_never_zero(line.overall_percent)
+    }
 }
 
-fn reward_odds(draws: Draws, reward: Name, average: Average?) -> RewardOdds {
+pub spec fn shows(told: Chance?, odds: Odds, reward: Name) -> Bool {
+  match told {
+    none => not odds.shares.has(reward)
+    some(chance) => odds.shares.has(reward) and chance.reads_as(odds.ratio(reward))
+  }
+}
+
+pub spec fn Chance.reads_as(self, value: Ratio) -> Bool {
+  is_fraction_text(@fraction, value) and is_percent_text(@percent, value)
+}
+
+// With no guarantee, all draws are alike, and the average wait is one over the chance.
+pub spec fn has_steady_averages(line: RewardOdds, chance: Ratio) -> Bool {
+  line.overall_percent is some(percent)
+    and is_percent_text(percent, chance)
+    and line.expected_draws is some(wait)
+    and is_draws_text(wait, Ratio { top: chance.bottom, bottom: chance.top })
+}
+
+pub spec fn is_never_zero(percent: Text?) -> Bool {
+  text = percent else return true
+  any chance: Ratio { is_percent_text(text, chance) }
+}
+
+fn reward_odds(draws: Draws, cycle: Cycle?, reward: Name) -> RewardOdds {
+  proved require (cycle is none) == (draws.pity is none) and is_offered(draws, reward)
   claim describes(result, draws, reward)
 
+  ordinary = draws.ordinary.chance(reward)
+  average = match cycle {
+    none => ordinary.map(chance => averages.steady(chance))
+    some(known) => known.average(reward)
+  }
+
   RewardOdds {
-    ordinary_draw: shown(draws.ordinary.chance(reward)),
+    ordinary_draw: shown(ordinary),
     guaranteed_draw: shown(draws.pity?.forced.chance(reward)),
     overall_percent: average?.overall_chance.percent_text(),
     expected_draws: average?.expected_draws.draws_text(),

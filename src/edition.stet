@@ -5,7 +5,8 @@ import server/store
 import ./budget { Budget }
 import ./design { Name, Tables, Treasure, Treasures }
 import ./disclosure { Disclosure }
-import ./nesting { Resolved, are_as_written, can_give, is_called }
+import ./honesty { is_honest }
+import ./nesting { Resolved, are_as_written, ends_within, is_called }
 import ./streaks { Draws, Pity }
 
 pub type Edition {
@@ -39,11 +40,12 @@ pub fn Edition.new(
   Edition { events: copy events, tables: resolved.tables, treasures, odds }
 }
 
-// It has no spare table, and tells the truth about each of its treasures.
+// It has no spare table and no endless draw, and tells the truth about each of its treasures.
 pub spec fn Edition.is_sound(self) -> Bool {
   opaque
 
   are_all_in_use(@tables, @treasures)
+    and (every name, _ in @tables { ends_within(@tables, name, @tables.size) })
     and (every name, _ in @odds { @treasures.has(name) })
     and every name, treasure in @treasures {
       @odds.get(name) is some(told) and is_honest(told, treasure, @tables)
@@ -100,35 +102,6 @@ proof fn stay_in_use(
   }
 }
 
-// What a player could check against the tables, with no arithmetic. Whatever they can give has a
-// chance listed. A guarantee is advertised as the counter works, and its table can't miss.
-pub spec fn is_honest(
-  told: Disclosure,
-  treasure: Treasure,
-  tables: Map<Name, design.Entries>,
-) -> Bool {
-  tables.has(treasure.table)
-    and (every reward: Name, depth: Int {
-      if can_give(tables, treasure.table, reward, depth) {
-        told.rewards.get(reward) is some(line) and line.ordinary_draw is not none
-      }
-    })
-    and match treasure.guarantee {
-      none => told.guarantee is none
-      some(guarantee) => told.guarantee is some(advertised)
-        and advertised.within_draws == guarantee.after_misses + 1
-        and identical(advertised.any_of, guarantee.rewards)
-        and tables.has(guarantee.table)
-        and every reward: Name, depth: Int {
-          if can_give(tables, guarantee.table, reward, depth) {
-            advertised.any_of.has(reward)
-              and told.rewards.get(reward) is some(line)
-              and line.guaranteed_draw is not none
-          }
-        }
-    }
-}
-
 fn pay_for_disclosure(treasure: Treasure, resolved: Resolved, edit budget: Budget) {
   ordinary = resolved.odds[treasure.table]
   budget.spend_on_rewards(
@@ -144,15 +117,13 @@ fn pay_for_disclosure(treasure: Treasure, resolved: Resolved, edit budget: Budge
 fn disclose(treasure: Treasure, resolved: Resolved) -> Disclosure {
   claim if succeeds { is_honest(result, treasure, resolved.tables) }
 
-  prove every name: Name, reward: Name, depth: Int {
-    if can_give(resolved.tables, name, reward, depth) {
-      resolved.odds.get(name) is some(found) and found.shares.has(reward)
-    }
-  } by {
-    nesting.possible_is_listed(resolved, name, reward, depth)
+  pity = match treasure.guarantee {
+    none => none
+    some(guarantee) => some(Pity(guarantee, resolved.odds[guarantee.table]))
   }
 
-  ordinary = resolved.odds[treasure.table]
-  guarantee = treasure.guarantee else return Disclosure.of(Draws { ordinary, pity: none })
-  Disclosure.of(Draws { ordinary, pity: Pity(guarantee, resolved.odds[guarantee.table]) })
+  draws = Draws { ordinary: resolved.odds[treasure.table], pity }
+  told = Disclosure.of(draws)
+  proof honesty.follows_from_draws(told, draws, treasure, resolved)
+  told
 }

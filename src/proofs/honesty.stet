@@ -1,0 +1,46 @@
+part of honesty
+
+// `draws` has the odds of this treasure's own tables, and its guarantee.
+pub spec fn are_draws_of(draws: Draws, treasure: Treasure, resolved: Resolved) -> Bool {
+  resolved.odds.get(treasure.table) is some(ordinary)
+    and identical(draws.ordinary, ordinary)
+    and match treasure.guarantee {
+      none => draws.pity is none
+      some(guarantee) => draws.pity is some(pity)
+        and identical(pity.guarantee, guarantee)
+        and resolved.odds.get(guarantee.table) is some(forced)
+        and identical(pity.forced, forced)
+    }
+}
+
+// What's true of a treasure's worked-out odds is true of its tables.
+pub proof fn follows_from_draws(
+  told: Disclosure,
+  draws: Draws,
+  treasure: Treasure,
+  resolved: Resolved,
+) {
+  require told.is_about(draws) and are_draws_of(draws, treasure, resolved)
+  claim is_honest(told, treasure, resolved.tables)
+
+  odds_match_table(resolved, treasure.table)
+  if treasure.guarantee is some(guarantee) { odds_match_table(resolved, guarantee.table) }
+  prove every reward, line in told.rewards {
+    has_true_chances(line, resolved.tables, treasure, reward)
+  }
+}
+
+proof fn odds_match_table(resolved: Resolved, table: Name) {
+  require resolved.odds.has(table)
+  claim every reward: Name {
+    resolved.odds[table].shares.has(reward) == gives(resolved.tables, table, reward)
+      and is_chance_of(resolved.odds[table].ratio(reward), resolved.tables, table, reward)
+  } by {
+    nesting.odds_are_exact(resolved, table, reward, resolved.tables.size)
+    prove every depth: Int {
+      if can_give(resolved.tables, table, reward, depth) { resolved.odds[table].shares.has(reward) }
+    } by {
+      nesting.possible_is_listed(resolved, table, reward, depth)
+    }
+  }
+}
