@@ -6,7 +6,7 @@ import ./fraction { Ratio }
 import ./nesting { Resolved, can_give, true_chance }
 import ./streaks { Draws }
 
-part proofs/honesty
+part proofs/honesty, proofs/waits
 
 pub spec fn is_honest(told: Disclosure, treasure: Treasure, tables: Map<Name, Entries>) -> Bool {
   opaque
@@ -16,6 +16,9 @@ pub spec fn is_honest(told: Disclosure, treasure: Treasure, tables: Map<Name, En
       told.rewards.has(reward) == is_possible(tables, treasure, reward)
     })
     and (every reward, line in told.rewards { has_true_chances(line, tables, treasure, reward) })
+    and (every reward, line in told.rewards {
+      is_longest_wait(line.longest_wait, tables, treasure, reward)
+    })
     and has_true_guarantee(told, treasure, tables)
 }
 
@@ -76,5 +79,58 @@ spec fn has_true_guarantee(
     and tables.has(guarantee.table)
     and every reward: Name {
       if gives(tables, guarantee.table, reward) { advertised.any_of.has(reward) }
+    }
+}
+
+// The table that a game server draws from, for a player whose counter stands at `misses`.
+pub spec fn next_table(treasure: Treasure, misses: Int) -> Name {
+  guarantee = treasure.guarantee else return treasure.table
+  if misses >= guarantee.after_misses { guarantee.table } else { treasure.table }
+}
+
+pub spec fn next_counter(treasure: Treasure, misses: Int, reward: Name) -> Int {
+  if treasure.guarantee is some(guarantee) and not guarantee.rewards.has(reward) {
+    misses + 1
+  } else {
+    0
+  }
+}
+
+// Whether a player whose counter stands at `misses` can make `count` draws and not get `wanted`.
+spec fn can_go_without(
+  tables: Map<Name, Entries>,
+  treasure: Treasure,
+  wanted: Name,
+  misses: Int,
+  count: Int,
+) -> Bool {
+  decreases count
+
+  count <= 0 or any reward: Name {
+    reward != wanted
+      and gives(tables, next_table(treasure, misses), reward)
+      and can_go_without(
+        tables,
+        treasure,
+        wanted,
+        next_counter(treasure, misses, reward),
+        count - 1,
+      )
+  }
+}
+
+// Nobody waits longer, and somebody can wait that long. If there's none, bad luck has no limit.
+spec fn is_longest_wait(
+  told: Int?,
+  tables: Map<Name, Entries>,
+  treasure: Treasure,
+  reward: Name,
+) -> Bool {
+  longest = told else return every count: Int { can_go_without(tables, treasure, reward, 0, count) }
+  (every misses: Size {
+    not can_go_without(tables, treasure, reward, misses, longest)
+  })
+    and any misses: Size {
+      can_go_without(tables, treasure, reward, misses, longest - 1)
     }
 }

@@ -28,6 +28,12 @@ pub proof fn follows_from_draws(
   prove every reward, line in told.rewards {
     has_true_chances(line, resolved.tables, treasure, reward)
   }
+
+  prove every reward, line in told.rewards {
+    is_longest_wait(line.longest_wait, resolved.tables, treasure, reward)
+  } by {
+    wait_is_true(draws, resolved.tables, treasure, reward)
+  }
 }
 
 proof fn odds_match_table(resolved: Resolved, table: Name) {
