@@ -2,9 +2,10 @@
 // live, so an event never starts without its odds.
 import server/store
 import ./budget { Budget }
-import ./design { Design, Entries, Event, Name, Tables }
+import ./design { Design, Entries, Event, Name, Rewards, Tables }
 import ./edition { Edition }
 import ./flaw { Flaw }
+import ./honesty { gives, next_counter, next_table }
 
 part proofs/season
 
@@ -82,6 +83,38 @@ pub fn Season.edition_at(self, moment: Moment) -> read Edition {
   events = running(@design, moment)
   @editions.first_where(edition => edition.events == events)
     else panic("every lineup has an edition")
+}
+
+// Whether a player whose counter stands at `misses` can open this treasure `count` times and get
+// none of `wanted`, if any of the season's editions may be live at each draw.
+pub spec fn Season.can_keep_missing(
+  self,
+  name: Name,
+  wanted: Rewards,
+  misses: Int,
+  count: Int,
+) -> Bool {
+  decreases count
+
+  count <= 0 or any edition in @editions {
+    edition.treasures.get(name) is some(treasure) and any reward: Name {
+      not wanted.has(reward)
+        and gives(edition.tables, next_table(treasure, misses), reward)
+        and @can_keep_missing(name, wanted, next_counter(treasure, misses, reward), count - 1)
+    }
+  }
+}
+
+// A guarantee that a player reads in one edition holds, however the season's events come and go.
+pub proof fn guarantee_outlasts_events(season: Season, seen: Edition, name: Name, misses: Size) {
+  require season.is_sound() and any edition in season.editions { identical(edition, seen) }
+  claim if seen.odds.get(name)?.guarantee is some(advertised) {
+    not season.can_keep_missing(name, advertised.any_of, misses, advertised.within_draws)
+  }
+
+  if seen.odds.get(name)?.guarantee is some(advertised) {
+    misses_run_out(season, name, advertised.any_of, misses, advertised.within_draws)
+  }
 }
 
 // The moments at which an event starts or ends, in order.

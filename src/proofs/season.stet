@@ -32,3 +32,16 @@ proof fn lineup_began_at_change(design: Design, moments: [Moment], moment: Momen
     prove every each in design.events.entry_list() { is_change(design, each.value.starts_at) }
   }
 }
+
+// Each miss raises the counter, and no edition's forced draw can miss.
+proof fn misses_run_out(season: Season, name: Name, wanted: Rewards, misses: Int, count: Int) {
+  require season.is_sound()
+  require season.design.treasures.get(name)?.guarantee is some(guarantee)
+    and identical(wanted, guarantee.rewards)
+    and count > 0
+    and misses + count > guarantee.after_misses
+  claim not season.can_keep_missing(name, wanted, misses, count)
+  decreases count
+
+  if count > 1 { misses_run_out(season, name, wanted, misses + 1, count - 1) }
+}
