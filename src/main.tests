@@ -5,6 +5,7 @@ import time
 import server/access_test
 import server/request_search
 import server/scenarios { Reply, TestClient, anonymous, as_user, kill, power_loss, start, wait }
+import server/two_worlds
 import ./model
 
 with scenarios
@@ -398,6 +399,58 @@ test "players can't see drafts, later releases or later events" {
     ] {
       expect anonymous().get(path).status() == 401
     }
+  })
+}
+
+test "a player can't tell that a draft exists" {
+  two_worlds.run(with_server, worlds => {
+    _ = worlds.secretly(
+      owner: designer(),
+      outsiders: [anonymous()],
+      () => post_draft(designer(), chest.replace("chest", "vault")),
+    )
+
+    // The id of a later release mustn't count the drafts before it.
+    _ = release(chest, none)
+    wait(1m)
+    worlds.also_get(["/odds/chest", "/odds/vault"])
+  })
+}
+
+test "a player can't tell what the next release holds" {
+  two_worlds.run(with_server, worlds => {
+    _ = release(chest, none)
+    starts_at = Clock.now() + 1h
+    _ = worlds.secretly_either(
+      owner: producer(),
+      outsiders: [anonymous()],
+      () => release(three_treasures(), starts_at),
+      () => release(chest_with_event(), starts_at),
+    )
+
+    wait(1m)
+    worlds.also_get(["/odds/chest", "/odds/shrine", "/odds/shrine?at={starts_at}"])
+  })
+}
+
+test "a player can't tell what the next event holds" {
+  two_worlds.run(with_server, worlds => {
+    other_event = chest_with_event()
+      .replace("dragon-day", "sword-day")
+      .replace("2027-03-03", "2027-03-04")
+      .replace(
+        `"weight": 1, "gives": {"reward": "sword"}`,
+        `"weight": 50, "gives": {"reward": "sword"}`,
+      )
+    _ = worlds.secretly_either(
+      owner: producer(),
+      outsiders: [anonymous()],
+      () => release(chest_with_event(), none),
+      () => release(other_event, none),
+    )
+
+    wait(1m)
+    worlds.also_get(["/odds/chest", "/tables?at=2027-03-02T10:00:00Z"])
   })
 }
 
