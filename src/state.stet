@@ -56,6 +56,18 @@ pub fn State.live_start(self, moment: Moment) -> Moment? {
   @releases.all().through(moment).reversed().limit(1).keys().first()
 }
 
+// When the first release after this moment starts.
+pub fn State.next_start(self, moment: Moment) -> Moment? {
+  claim if result is some(start) { start > moment and @releases.row(start) is not none }
+  claim every other: Moment {
+    if other > moment and @releases.row(other) is not none {
+      result is some(start) and start <= other
+    }
+  }
+
+  @releases.all().after(moment).limit(1).keys().first()
+}
+
 // Every release has the tables that its design calls for at each moment, with their true odds.
 pub spec fn State.is_sound(self) -> Bool {
   every starts_at: Moment {

@@ -1,7 +1,7 @@
 part of season
 
 // The lineup stays the same if no event starts or ends in between.
-proof fn lineup_lasts(design: Design, since: Moment, moment: Moment) {
+pub proof fn lineup_lasts(design: Design, since: Moment, moment: Moment) {
   require since <= moment
   require every change: Moment {
     if is_change(design, change) { change <= since or change > moment }
