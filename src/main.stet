@@ -10,6 +10,7 @@ import server/saved_state
 import ./access
 import ./drafts
 import ./live
+import ./privacy
 import ./releases
 import ./state { database }
 
