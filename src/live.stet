@@ -8,6 +8,7 @@ import server/verbs { Verbs }
 import ./design { Name }
 import ./disclosure { Disclosure }
 import ./edition { Edition }
+import ./saving { Saving }
 import ./season { follows_design, is_change, lineup }
 import ./state { database, Release, State }
 
@@ -42,7 +43,8 @@ data When { at: Moment? }
 When is http.Query { null_is_none = false }
 
 fn from_live(request: Request, when: When, view: View) -> Response {
-  // Nobody is answered about the future.
+  // Nobody is answered about the future, or about a moment that a save may still alter.
+  claim before reply(_, moment, _) { Saving.may_alter(moment) returned false }
   claim before reply(_, moment, _) {
     any Clock.now() returned now { moment == (when.at else now) and moment <= now }
   }
@@ -51,6 +53,13 @@ fn from_live(request: Request, when: When, view: View) -> Response {
   moment = when.at else now
   if moment > now {
     fail error.bad_request("that moment hasn't come yet", code: "in_the_future")
+  }
+
+  if Saving.may_alter(moment) {
+    fail error.unavailable(
+      "a change to the schedule is still being saved",
+      code: "schedule_changing",
+    )
   }
 
   // A cache could go on showing odds after their tables had been replaced.

@@ -12,6 +12,7 @@ import ./drafts
 import ./live
 import ./privacy
 import ./releases
+import ./saving
 import ./state { database }
 
 fn add_routes(edit router: http.Router<Text>) {
@@ -34,7 +35,7 @@ fn main() {
 
   // Check the settings first, since opening the data may upgrade it, and that can't be undone.
   http_config.validate(host)
-  with saved_state.Store = database.open() {
+  with saved_state.Store = database.open(), saving.Saving = saving.Unsaved() {
     cores.each(config.core_count(port), _ => {
       http.serve(
         host,

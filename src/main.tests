@@ -4,7 +4,9 @@ import tasks
 import time
 import server/access_test
 import server/request_search
-import server/scenarios { Reply, TestClient, anonymous, as_user, kill, power_loss, start, wait }
+import server/scenarios {
+  Reply, TestClient, anonymous, as_user, kill, power_loss, set_disk_fault, start, wait,
+}
 import server/two_worlds
 import ./model
 
@@ -410,7 +412,8 @@ test "a player can't tell that a draft exists" {
       () => post_draft(designer(), chest.replace("chest", "vault")),
     )
 
-    // The id of a later release mustn't count the drafts before it.
+    // Neither a refusal nor the id of a later release may count the drafts.
+    expect anonymous().get("/odds").status() == 404
     _ = release(chest, none)
     wait(1m)
     worlds.also_get(["/odds/chest", "/odds/vault"])
@@ -502,6 +505,74 @@ test "whatever fails, a release is saved whole and once" {
     wait(1m)
     tables = anonymous().get("/tables")
     expect tables.int_at("tables.common.0.weight") == 9 and dragon_chance(tables) == "1/40"
+  })
+}
+
+data SlowSave { change: Reply, player: Reply }
+
+// Makes a change while the disk hangs. After `delay`, a player asks what was live at `asked_at`,
+// and only then does the disk recover.
+fn save_slowly(
+  delay: Duration,
+  asked_at: Moment,
+  change: concurrent fn(TestClient) -> Reply,
+) -> SlowSave {
+  set_disk_fault(:slow(1h))
+  replies = tasks.map_index(2, i => {
+    if i == 0 { return change(producer().with_timeout(5m)) }
+    _ = tasks.sleep(delay)
+    told = anonymous().get("/live?at={asked_at}")
+    set_disk_fault(:ok)
+    told
+  })
+
+  SlowSave { change: replies[0], player: replies[1] }
+}
+
+// Each delay is longer than the notice, and the second is longer than a request's time limit.
+test "players aren't sent a release while a slow save may still replace it" {
+  delay = each(15s, 45s)
+  with_server(() => {
+    _ = release(chest, none)
+    body = release_body(post_draft(designer(), chest).text_at("id"), none)
+    wait(1m)
+
+    asked_at = Clock.now() + 12s
+    saved = save_slowly(delay, asked_at, client => client.post("/releases", body))
+    expect saved.player.status() == 503 and saved.player.text_at("error") == "schedule_changing"
+    expect anonymous().get("/live?at={asked_at}").text_at("release") == saved.change.text_at("id")
+  })
+}
+
+test "players aren't sent a release while a slow save may still cancel it" {
+  delay = each(15s, 45s)
+  with_server(() => {
+    first = release(chest, none).text_at("id")
+    starts_at = Clock.now() + 72s
+    second = release(chest, starts_at).text_at("id")
+    wait(1m)
+
+    saved = save_slowly(delay, starts_at, client => client.delete("/releases/{second}"))
+    expect saved.change.status() == 204
+    expect saved.player.status() == 503 and saved.player.text_at("error") == "schedule_changing"
+    expect anonymous().get("/live?at={starts_at}").text_at("release") == first
+  })
+}
+
+test "a slow change to next hour's schedule doesn't hold up players, and nor does a refused one" {
+  with_server(() => {
+    first = release(chest, none)
+    expect producer().post("/releases", release_body("missing", none)).status() == 404
+    wait(1m)
+
+    body = release_body(first.text_at("draft"), Clock.now() + 1h)
+    scheduled = save_slowly(15s, Clock.now() + 12s, client => client.post("/releases", body))
+    path = "/releases/{scheduled.change.text_at("id")}"
+    canceled = save_slowly(15s, Clock.now() + 12s, client => client.delete(path))
+    expect canceled.change.status() == 204
+    for reply in [scheduled.player, canceled.player] {
+      expect reply.text_at("release") == first.text_at("id")
+    }
   })
 }
 

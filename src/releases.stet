@@ -10,6 +10,7 @@ import ./design { Design }
 import ./drafts
 import ./edition { Edition }
 import ./flaw { Flaw }
+import ./saving
 import ./season { Season }
 import ./state { database, notice, Release, State }
 
@@ -102,7 +103,7 @@ fn prepare(state: State, new: NewRelease) -> Prepared {
 
 fn schedule(producer: Producer, request: Request, new: NewRelease) -> Response {
   prepared = database.read(request, state => prepare(state, new))
-  database.write(request, producer.caller, (state, tx) => {
+  saving.change_schedule(request, producer, new.starts_at, (state, tx) => {
     draft = drafts.at_revision(state, new.draft, new.revision)
     season = match prepared {
       :ready(ready) => ready.season
@@ -136,7 +137,8 @@ fn schedule(producer: Producer, request: Request, new: NewRelease) -> Response {
 }
 
 fn cancel(producer: Producer, request: Request, id: Str) -> Response {
-  database.write(request, producer.caller, (state, tx) => {
+  due = database.read(request, state => state.releases.find(it => it.id, id)?.0)
+  saving.change_schedule(request, producer, due, (state, tx) => {
     (starts_at, _) = error.found(state.releases.find(it => it.id, id))
     if starts_at < tx.now + notice {
       fail error.conflict(
