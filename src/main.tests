@@ -83,6 +83,56 @@ test "a draft with a malformed part is refused" {
   })
 }
 
+// A design with this many of each of its parts. Its first table has the entries, and its first
+// treasure has the guarantee.
+data Sizes {
+  tables: Int = 1,
+  entries: Int = 1,
+  treasures: Int = 1,
+  events: Int = 0,
+  rewards: Int = 1,
+  misses: Int = 1,
+  name: Int = 1,
+}
+
+fn members(count: Int, value: fn(Int) -> Text) -> Text {
+  "\{{List.filled_by(count, i => "\"n{i}\":{value(i)}").join(",")}}"
+}
+
+fn Sizes.design(self) -> Text {
+  entry = `{"weight":1,"gives":{"reward":"NAME"}}`.replace("NAME", "x".repeat(@name))
+  tables =
+    members(@tables, i => "[{List.filled(if i == 0 { @entries } else { 1 }, entry).join(",")}]")
+  rewards = json.encode(List.filled_by(@rewards, i => "r{i}"))
+  guarantee = "\{\"rewards\":{rewards},\"after_misses\":{@misses},\"table\":\"n0\"}"
+  treasures = members(
+    @treasures,
+    i => "\{\"table\":\"n0\",\"guarantee\":{if i == 0 { guarantee } else { "null" }}}",
+  )
+  event = `{"starts_at":"2030-01-01T00:00:00Z","ends_at":"2031-01-01T00:00:00Z","tables":{}}`
+  "\{\"tables\":{tables},\"treasures\":{treasures},\"events\":{members(@events, _ => event)}}"
+}
+
+test "a draft may reach each of its limits, but not pass one" {
+  with_server(() => {
+    for (most, too_many) in [
+      (Sizes { tables: 500 }, Sizes { tables: 501 }),
+      (Sizes { entries: 5_000 }, Sizes { entries: 5_001 }),
+      (Sizes { treasures: 100 }, Sizes { treasures: 101 }),
+      (Sizes { events: 50 }, Sizes { events: 51 }),
+      (Sizes { rewards: 1_000 }, Sizes { rewards: 1_001 }),
+      (Sizes { misses: 1_000 }, Sizes { misses: 1_001 }),
+      (Sizes { name: 64 }, Sizes { name: 65 }),
+    ] {
+      expect post_draft(designer(), most.design()).status() == 201
+      expect post_draft(designer(), too_many.design()).status() == 400
+    }
+
+    expect post_draft(designer(), chest.pad_end((1 << 20) - 100)).status() == 201
+    expect post_draft(designer(), chest.pad_end(1 << 20)).status() == 413
+  })
+}
+
 fn put_draft(client: TestClient, id: Str, revision: Int, design: Str) -> Reply {
   client.put(
     "/drafts/{id}",
@@ -220,6 +270,13 @@ test "a release is refused if it's flawed, backdated, too soon or tied with anot
   with_server(() => {
     later = Clock.now() + 1h
     expect release(chest.replace(`["sword", "dragon"]`, `["dragon"]`), later).status() == 422
+    broken_in_the_past = chest_with_event()
+      .replace("2027-03-0", "2020-03-0")
+      .replace(
+        `"weight": 3, "gives": {"reward": "dragon"}`,
+        `"weight": 3, "gives": {"reward": "gold"}`,
+      )
+    expect release(broken_in_the_past, later).text_at("error") == "broken_guarantee"
     expect release(chest, Clock.now() - 1h).text_at("error") == "too_soon"
     expect release(chest, Clock.now() + 9s).text_at("error") == "too_soon"
     expect release(chest, later).status() == 201
@@ -260,6 +317,19 @@ test "a release can be canceled until shortly before it starts" {
   })
 }
 
+test "the list of releases comes in pages, latest first" {
+  with_server(() => {
+    now = Clock.now()
+    ids = [2h, 3h, 1h].map(delay => release(chest, now + delay).text_at("id"))
+    first = designer().get("/releases?limit=2")
+    expect [first.text_at("releases.0.id"), first.text_at("releases.1.id")] == [ids[1], ids[0]]
+
+    last = designer().get("/releases?limit=2&from={first.text_at("next")}")
+    expect last.int_at("releases.size") == 1 and last.text_at("releases.0.id") == ids[2]
+    expect last.json_at("next") == "null"
+  })
+}
+
 fn dragon_chance(reply: Reply) -> Text {
   reply.text_at("odds.chest.rewards.dragon.ordinary_draw.fraction")
 }
@@ -291,6 +361,23 @@ test "tables and odds go live together, and change together for an event" {
     }
 
     expect anonymous().get("/odds/crate").status() == 404
+  })
+}
+
+test "a release can start in the middle of its own event, and ends that of the one before" {
+  with_server(() => {
+    (joined, replaced) = ("2027-03-02T12:00:00.000Z", "2027-03-02T18:00:00.000Z")
+    _ = release(chest_with_event(), time.parse(joined))
+    _ = release(chest, time.parse(replaced))
+    wait(28h)
+    during = anonymous().get("/odds")
+    expect dragon_chance(during) == "3/40" and during.json_at("events") == `["dragon-day"]`
+    expect during.text_at("since") == joined and during.text_at("until") == replaced
+
+    wait(6h)
+    after = anonymous().get("/odds")
+    expect dragon_chance(after) == "1/40" and after.json_at("events") == "[]"
+    expect after.text_at("since") == replaced and after.json_at("until") == "null"
   })
 }
 
