@@ -213,7 +213,21 @@ fn overridden(design: Design, events: [Name]) -> Tables {
 
 // A guarantee is the same through every event, so it may name a reward that only one event gives.
 // It may not tempt players with one that nothing gives.
+pub spec fn gives_all_guaranteed(design: Design, editions: [Edition]) -> Bool {
+  every name, treasure in design.treasures {
+    if treasure.guarantee is some(guarantee) {
+      every reward in guarantee.rewards {
+        any edition in editions {
+          edition.odds.get(name) is some(told) and told.rewards.has(reward)
+        }
+      }
+    }
+  }
+}
+
 fn check_guaranteed_rewards(design: Design, editions: [Edition]) {
+  claim succeeds == gives_all_guaranteed(design, editions)
+
   for name, treasure in design.treasures {
     guarantee = treasure.guarantee else continue
     for reward in guarantee.rewards {
