@@ -1,4 +1,8 @@
-fn of(numerator: Size, denominator: Size) -> Fraction { Fraction(nat(numerator), nat(denominator)) }
+fn of(numerator: Size, denominator: Size) -> Fraction {
+  require numerator > 0 and denominator > 0
+
+  Fraction(nat(numerator), nat(denominator))
+}
 
 test "a fraction is written in its lowest terms" {
   expect of(6, 80).exact_text() == "3/40"
