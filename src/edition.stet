@@ -69,9 +69,6 @@ fn resolve(written: Tables, treasures: Treasures, edit budget: Budget) -> Resolv
 
   var resolved = Resolved()
   for _, treasure in treasures {
-    invariant are_as_written(resolved.tables, written)
-    invariant are_all_in_use(resolved.tables, treasures)
-
     spec earlier = resolved.tables
     resolved.include(written, treasure.table, edit budget)
     proof stay_in_use(earlier, resolved.tables, treasure.table, treasures)
@@ -96,10 +93,6 @@ proof fn stay_in_use(
   require are_all_in_use(before, treasures) and is_drawn_from(treasures, added)
   require nesting.adds_only_needed(before, after, added)
   claim are_all_in_use(after, treasures)
-
-  prove every name: Name {
-    if is_called(before, name) { is_called(after, name) }
-  }
 }
 
 fn pay_for_disclosure(treasure: Treasure, resolved: Resolved, edit budget: Budget) {

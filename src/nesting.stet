@@ -219,7 +219,6 @@ fn Resolved.add(edit self, name: Name, entries: Entries) {
     ends_within(@tables, other, earlier.size) and ends_within(@tables, other, @tables.size)
   } by {
     still_ends(earlier, @tables, other, earlier.size, earlier.size)
-    still_ends(earlier, @tables, other, earlier.size, @tables.size)
   }
 
   prove ends_within(@tables, name, @tables.size)

@@ -139,7 +139,6 @@ fn all_lineups(design: Design) -> List<List<Name>> {
   var lineups: List<List<Name>> = [[]]
   moments = changes(design)
   for at, moment in moments {
-    invariant any events in lineups { events.size == 0 }
     invariant every done in moments[..at] {
       any events in lineups { events == lineup(design, done) }
     }

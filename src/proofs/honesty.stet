@@ -25,9 +25,6 @@ pub proof fn follows_from_draws(
 
   odds_match_table(resolved, treasure.table)
   if treasure.guarantee is some(guarantee) { odds_match_table(resolved, guarantee.table) }
-  prove every reward, line in told.rewards {
-    has_true_chances(line, resolved.tables, treasure, reward)
-  }
 
   prove every reward, line in told.rewards {
     is_longest_wait(line.longest_wait, resolved.tables, treasure, reward)

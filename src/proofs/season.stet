@@ -9,10 +9,6 @@ pub proof fn lineup_lasts(design: Design, since: Moment, moment: Moment) {
 
   claim lineup(design, since) == lineup(design, moment)
 
-  prove every each in design.events.entry_list() {
-    is_change(design, each.value.starts_at) and is_change(design, each.value.ends_at)
-  }
-
   filter_same(
     design.events.entry_list(),
     each => each.value.starts_at <= since < each.value.ends_at,
