@@ -9,7 +9,7 @@ import ./design { Name }
 import ./disclosure { Disclosure }
 import ./edition { Edition }
 import ./saving { Saving }
-import ./season { follows_design, is_change, lineup }
+import ./season { follows_design, lineup }
 import ./state { database, Release, State }
 
 pub fn add_routes(edit router: http.Router<Text>) {
@@ -172,12 +172,13 @@ fn render(view: View, period: Period, edition: Edition) -> Response {
   match view {
     :period => http.json_of(200, period)
     :tables => http.json_of(200, TablesResponse { period: Flat(period), edition: Flat(edition) })
-    :odds(wanted) => {
-      odds = match wanted {
-        none => edition.odds
-        some(treasure) => Map.of_pairs([(treasure, error.found(edition.odds.get(treasure)))])
-      }
-
+    :odds(none) => http.json_of(200, OddsResponse {
+      period: Flat(period),
+      events: edition.events,
+      odds: edition.odds,
+    })
+    :odds(some(treasure)) => {
+      odds = Map.of_pairs([(treasure, error.found(edition.odds.get(treasure)))])
       http.json_of(200, OddsResponse { period: Flat(period), events: edition.events, odds })
     }
   }
