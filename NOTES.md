@@ -12,6 +12,7 @@
 4. The odds that I'm shown come from the tables that are live at that moment.
 5. What was live stays on record as it was, and nobody can backdate a release.
 6. Only a producer decides what goes live, and players see nothing before it does.
+7. The tables that go live are the ones that the designer wrote, with everything that the running events replace.
 
 ## Other rules
 - A release is the whole game's tables, and replaces the one before it, along with that one's events. A release that's already scheduled still starts after a newer, more urgent one, unless it's canceled. To roll back, release the old design again.

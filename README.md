@@ -68,22 +68,36 @@ A producer may also do all that a designer may. The public routes take `?at=TIME
 
 ## What a game server has to do
 
-- Poll `/live` every few seconds and at `until`, and fetch `/tables` when `since` changes.
+- Poll `/live` every few seconds and at `until`, and fetch `/tables` when `since` changes. After a 503, ask again shortly.
 - To draw, pick an entry in proportion to its weight. If that gives a table, draw from that one.
 - Keep a counter for each player and treasure, through events too. One of the guarantee's `rewards` sets it to 0, and anything else adds 1. While it's at least `after_misses`, draw from the guarantee's table.
 
 ## What's proved, and what's tested
 
-Proved:
-- Each table's exact chances add up to one, and follow from its weights and from the tables that it calls. Reducing a fraction keeps its value, given a check on every call that the division is exact.
-- Whatever a treasure's published tables can give, however deeply nested, has a chance listed.
-- The rounded percentage is never 0, is 100 only for a certainty, and is right to half of its last place. Putting the numbers into text, and into the right treasure's fields, is only tested.
-- A published guarantee's table gives only the advertised rewards. With the counter above, nobody misses `within_draws` times in a row, even as events come and go. While the tables stay the same, nobody waits longer than a `longest_wait`. That no shorter `longest_wait` would be true, and that a null one has no limit, is only tested.
-- No route edits a release, or adds or removes one with less than 10 seconds' notice by the server's clock. The lookup of the live release finds the latest one that has started.
+Proved of every release that a route can save, for every moment (`Season.is_sound` in src/season.stet, and src/honesty.stet):
+- **The tables are the designer's,** entry for entry, with all the replacements of the events that are running, and of no others. The treasures are the designer's too. Every draw ends, and no table is published unless a treasure draws from it or another published table calls it.
+- **A reward is listed just if the treasure's tables can give it,** however deeply they're nested.
+- **Each chance is that reward's, in that treasure's table.** The text of its fraction has exactly the value that the published weights give, and one draw's chances add up to one. The text of its percentage is right to half of its last place, or is a true bound. It's never 0%, and is 100% only for a certainty.
+- **A `longest_wait` is exact.** With the counter above, and while the tables stay the same, nobody waits longer and somebody can wait that long. Where it's null, bad luck has no limit.
+- **A guarantee holds.** Nobody misses `within_draws` times in a row, even as the release's events come and go. Each reward that it lists can come up, at least during some event.
+- **With no guarantee,** `overall_percent` is the chance and `expected_draws` is one over it, as rounded. Under a guarantee, it's only proved that `overall_percent` never reads 0%.
 
-Checked on every change: only a producer changes the schedule, only the team changes drafts, and an edit raises a draft's revision.
+Proved of the routes:
+- A public reply is made from the latest release that had started, with its edition for that moment, and never for a moment that's still to come. Neither changes between `since` and `until`. Each treasure that's asked for comes with its own odds.
+- No public reply or refusal depends on a draft, or on what a release holds before it starts (src/privacy.stet). This is about the stored data, and says nothing of timing.
+- No route edits a release, or adds or removes one with less than 10 seconds' notice by the server's clock. An edit raises a draft's revision.
+
+Where the proofs stop:
+- They're about requests that are answered. That a sound design is accepted, and doesn't panic, is only tested.
+- They trust the store to give back what was saved. A release isn't checked again as it's loaded, so they say nothing of one that another build saved.
+- They end at the record that's handed to the JSON writer. Which view each path asks for, and the JSON that's sent, are only tested.
+- The greatest common divisor isn't proved. That dividing by it is exact is checked on every call, and that a fraction ends up in its lowest terms is only tested.
+
+Checked on every change: only a producer changes the schedule, only the team changes drafts, there are at most 1,000 drafts, and a release has the design of the revision that it names.
 
 Only tested:
-- Expected waits and overall percentages, against a model that plays draw by draw.
-- That the published tables are the designer's, with the right events applied, and that the routes send them with their own odds and hide what isn't live yet.
+- Under a guarantee, the values of `expected_draws` and `overall_percent`, against a model that plays draw by draw. Another model checks all that's published for generated designs with several treasures and events, directly and through the routes (src/model.tests).
+- That `since` and `until` are as far apart as they can be, and what the team's own routes send.
+- Sign-in, the limits on a draft, and that a player can't tell what a later event holds.
 - Races, crashes, a failing disk, and the largest designs.
+- That a slow save doesn't take back what a player was told. If the disk fails during a change to the schedule (503 `unsure`), and the server dies before the store has undone that change, it may still be there after the restart. Nothing prevents that.
