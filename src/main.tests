@@ -663,6 +663,42 @@ test "a slow change to next hour's schedule doesn't hold up players, and nor doe
   })
 }
 
+// The change reaches the file, but then the disk turns read-only, so the store can neither sync it
+// nor take it out again. After a crash, it's there.
+const failed_undo = "error(Disk.sync_yielding, 1, failed(other)), error(Disk.truncate_and_reopen, 1, failed(read_only))"
+
+test "a change that the disk failed to save doesn't come back and alter what a player was told" {
+  is_cancel = each(false, true)
+  with_server(() => {
+    draft = release(chest, none).text_at("draft")
+    starts_at = Clock.now() + 90s
+    path = if is_cancel {
+      "/releases/{release(chest, starts_at).text_at("id")}"
+    } else {
+      "/releases"
+    }
+
+    wait(70s)
+
+    told = simulate(except: [:power_loss], replay: failed_undo, () => {
+      change = if is_cancel {
+        producer().delete(path)
+      } else {
+        producer().post(path, release_body(draft, starts_at))
+      }
+
+      expect change.text_at("error") == "unsure"
+      wait(30s)
+      live = anonymous().get("/live")
+      kill()
+      live
+    })
+
+    start([])
+    expect anonymous().get("/live?at={starts_at}").text_at("release") == told.text_at("release")
+  })
+}
+
 test "a release that comes due while the server is down is live once it's back" {
   with_server(() => {
     _ = release(chest, Clock.now() + 1h)
