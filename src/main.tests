@@ -5,7 +5,8 @@ import time
 import server/access_test
 import server/request_search
 import server/scenarios {
-  Reply, TestClient, anonymous, as_user, kill, power_loss, set_disk_fault, start, wait,
+  Reply, TestClient, anonymous, as_user, kill, power_loss, send_sigterm, set_disk_fault, start,
+  wait,
 }
 import server/two_worlds
 import ./model
@@ -696,6 +697,49 @@ test "a change that the disk failed to save doesn't come back and alter what a p
 
     start([])
     expect anonymous().get("/live?at={starts_at}").text_at("release") == told.text_at("release")
+  })
+}
+
+type Recovery = disk_recovers | crash | power_failure | shutdown
+
+test "while the disk fails, players are only refused what's in doubt, and only until it's known" {
+  (is_cancel, recovery) = (each(false, true), each(Recovery.all))
+  with_server(() => {
+    first = release(chest, none)
+    starts_at = Clock.now() + 90s
+    second = if is_cancel { some(release(chest, starts_at).text_at("id")) } else { none }
+    wait(70s)
+
+    set_disk_fault(:error)
+    change = match second {
+      none => producer().post("/releases", release_body(first.text_at("draft"), starts_at))
+      some(id) => producer().delete("/releases/{id}")
+    }
+
+    expect change.text_at("error") == "unsure"
+    wait(10m)
+    expect anonymous().get("/live").text_at("error") == "schedule_changing"
+    expect anonymous().get("/live?at={starts_at - 1us}").text_at("release") == first.text_at("id")
+
+    match recovery {
+      :disk_recovers => {}
+      :crash => kill()
+      :power_failure => power_loss()
+      :shutdown => {
+        send_sigterm()
+        wait(1m)
+      }
+    }
+
+    set_disk_fault(:ok)
+    if recovery is :disk_recovers { wait(2s) } else { start([]) }
+
+    // The store has undone the change, for good.
+    unchanged = second else first.text_at("id")
+    expect anonymous().get("/live").text_at("release") == unchanged
+    power_loss()
+    start([])
+    expect anonymous().get("/live?at={starts_at}").text_at("release") == unchanged
   })
 }
 

@@ -3,7 +3,7 @@
 // the moment that the change is about, so players mustn't be told.
 import tasks
 import server/http { Request, Response }
-import server/saved_state
+import server/saved_state { Database }
 import ./access { Producer }
 import ./state { database, notice, State }
 
@@ -35,6 +35,11 @@ pub fn change_schedule(
   starts_at: Moment?,
   change: saved_state.Edit<State, Response>,
 ) -> Response {
+  // The doubt only ends here if it's known whether the change was saved.
+  claim before Saving.end(_) {
+    Database.write returned _ or any Database.write failed failure { failure.had_no_effect() }
+  }
+
   soonest = Clock.now() + notice - 1ms  // A change's time is rounded down to a millisecond.
   _change = Change { id: Saving.begin(max(starts_at else soonest, soonest)) }
 
