@@ -100,4 +100,4 @@ Only tested:
 - That `since` and `until` are as far apart as they can be, and what the team's own routes send.
 - Sign-in, the limits on a draft, and that a player can't tell what a later event holds.
 - Races, crashes, a failing disk, and the largest designs.
-- That a slow save doesn't take back what a player was told. If the disk fails during a change to the schedule (503 `unsure`), and the server dies before the store has undone that change, it may still be there after the restart. Nothing prevents that.
+- That a slow or failed save doesn't take back what a player was told. It's only proved that a change stays in doubt until the store has answered for it or has saved a later one, and that no moment in doubt is answered about.

@@ -57,7 +57,7 @@ fn from_live(request: Request, when: When, view: View) -> Response {
 
   if Saving.may_alter(moment) {
     fail error.unavailable(
-      "a change to the schedule is still being saved",
+      "it isn't yet known whether a change to the schedule was saved",
       code: "schedule_changing",
     )
   }

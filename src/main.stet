@@ -19,6 +19,7 @@ fn add_routes(edit router: http.Router<Text>) {
   drafts.add_routes(edit router)
   releases.add_routes(edit router)
   live.add_routes(edit router)
+  router.background(saving.keep_settling)
   router.health("/healthz", () => true)
 }
 

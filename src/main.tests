@@ -5,8 +5,8 @@ import time
 import server/access_test
 import server/request_search
 import server/scenarios {
-  Reply, TestClient, anonymous, as_user, kill, power_loss, send_sigterm, set_disk_fault, start,
-  wait,
+  DiskFault, Reply, TestClient, anonymous, as_user, kill, power_loss, send_sigterm, set_disk_fault,
+  start, wait,
 }
 import server/two_worlds
 import ./model
@@ -740,6 +740,24 @@ test "while the disk fails, players are only refused what's in doubt, and only u
     power_loss()
     start([])
     expect anonymous().get("/live?at={starts_at}").text_at("release") == unchanged
+  })
+}
+
+test "a change that certainly wasn't saved doesn't hold up players, though the disk stays bad" {
+  (fault, status) = each((DiskFault.full, 507), (DiskFault.error, 503))
+  with_server(() => {
+    first = release(chest, none)
+    wait(1m)
+
+    set_disk_fault(fault)
+    expect producer().delete("/releases/{first.text_at("id")}").text_at("error") == "too_late"
+    expect post_draft(designer(), chest).status() == status
+
+    // By now the store knows that it can't write.
+    refusal = producer().post("/releases", release_body(first.text_at("draft"), none))
+    expect refusal.status() == status
+    wait(1m)
+    expect anonymous().get("/live").text_at("release") == first.text_at("id")
   })
 }
 

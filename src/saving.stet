@@ -1,16 +1,23 @@
-// The changes to the schedule that are still being saved. Readers only see a change once it's on
-// disk, and a slow disk can take longer than the notice. Until then, nobody knows what's live from
-// the moment that the change is about, so players mustn't be told.
+// The changes to the schedule that are in doubt. Readers only see a change once it's on disk, and a
+// slow disk can take longer than the notice. A failing one can leave a change that only shows after
+// a restart. Until that's settled, nobody knows what's live from the moment that the change is
+// about, so players mustn't be told.
 import tasks
 import server/http { Request, Response }
+import server/rules
 import server/saved_state { Database }
 import ./access { Producer }
 import ./state { database, notice, State }
 
-// For each of those changes, the first moment that it could alter.
-pub type Unsaved { changes: Map<Int, Moment> = Map(), last_id: Int = 0 }
+pub type Unsaved {
+  changes: Map<Int, Moment> = Map(),  // For each of those changes, the first moment it could alter.
+  abandoned: Set<Int> = Set(),        // Those whose requests ended without learning the outcome.
+  last_id: Int = 0,
+}
 
-pub locked port Saving = Unsaved { begin, end, may_alter }
+pub locked port Saving = Unsaved { begin, end, abandon, all_abandoned, may_alter }
+
+const was_abandoned = tasks.Notify.new()
 
 pub fn Unsaved.new() -> Unsaved { Unsaved {} }
 
@@ -20,12 +27,23 @@ fn Unsaved.begin(edit self, from: Moment) -> Int {
   @last_id
 }
 
-fn Unsaved.end(edit self, id: Int) { _ = @changes.swap_remove(id) }
+fn Unsaved.end(edit self, id: Int) {
+  _ = @changes.swap_remove(id)
+  _ = @abandoned.swap_remove(id)
+}
+
+fn Unsaved.abandon(edit self, id: Int) {
+  if not @changes.has(id) { return }
+  @abandoned.add(id)
+  was_abandoned.wake_all()
+}
+
+fn Unsaved.all_abandoned(self) -> List<Int> { @abandoned.keys() }
 
 // Ask this after reading the clock, and before reading the schedule.
 pub fn Unsaved.may_alter(self, moment: Moment) -> Bool { @changes.any((_, from) => from <= moment) }
 
-unique type Change { id: Int } cleanup Saving.end(id)
+unique type Change { id: Int } cleanup Saving.abandon(id)
 
 // Saves `change`, which adds or removes the release at `starts_at`. With none, that may be as soon
 // as the notice allows.
@@ -41,8 +59,40 @@ pub fn change_schedule(
   }
 
   soonest = Clock.now() + notice - 1ms  // A change's time is rounded down to a millisecond.
-  _change = Change { id: Saving.begin(max(starts_at else soonest, soonest)) }
+  pending = Change { id: Saving.begin(max(starts_at else soonest, soonest)) }
 
   // If the request gave up waiting, the change could still be saved afterward.
-  tasks.uncanceled(forever, () => database.write(request, producer.caller, change))
+  tasks.uncanceled(forever, () => {
+    response = database.write(request, producer.caller, change) catch failure {
+      if failure.had_no_effect() { Saving.end(pending.id) }
+      fail failure
+    }
+
+    Saving.end(pending.id)
+    response
+  })
+}
+
+// Runs in the background, and ends the doubt about abandoned changes as soon as the disk allows.
+pub fn keep_settling() {
+  while was_abandoned.wait_until(forever, () => not Saving.all_abandoned().is_empty()) {
+    settle(Saving.all_abandoned()) catch _ {
+      // The store has logged what's wrong with the disk.
+      _ = tasks.sleep(1s)
+      if tasks.is_canceled() { return }
+    }
+  }
+}
+
+// The store saves nothing more until it has finished or undone every earlier change. So once it has
+// saved another, what readers see of these is final.
+fn settle(abandoned: [Int]) {
+  claim before Saving.end(_) { Database.change returned _ }
+
+  database.change(rules.no_caller(), (_, tx) => {
+    tx.allow_when_full()
+    _ = tx.new_id()  // The store saves its latest id, so this has to reach the disk.
+  })
+
+  for id in abandoned { Saving.end(id) }
 }
