@@ -1,15 +1,15 @@
-// Fills the built server's memory with drafts, and checks that the team can still see what's stored
-// and remove it. The program's path is in PROGRAM, and its address in URL.
+// Gives the built server releases and drafts until it takes no more, and checks that all else still
+// works, before and after a restart. The program's path is in PROGRAM, and its address in URL.
 import exec
 import json { Json }
 import settings
+import tasks
 import web
 
 const token = "the-producer's-token"
 
 data Saved is Json { id: Text }
 
-// When memory is full, a request may use about a seventieth of it, which here is under 4 MB.
 fn start() -> exec.Child {
   program = settings.program("PROGRAM") else panic("PROGRAM isn't set")
   options = exec.Start {
@@ -18,7 +18,7 @@ fn start() -> exec.Child {
     env: [
       exec.Variable { name: "DESIGNER_TOKENS", value: "dee:the-designer's-token" },
       exec.Variable { name: "PRODUCER_TOKENS", value: "pat:{token}" },
-      exec.Variable { name: "STET_MEMORY", value: "256M" },
+      exec.Variable { name: "STET_MEMORY", value: "384M" },
     ],
     overrides: exec.any_environment(),
   }
@@ -35,29 +35,61 @@ fn draft(treasures: Int) -> Text {
   "\{\"title\":\"Large\",\"design\":\{\"tables\":\{\"all\":[{entries}]},\"treasures\":\{{listed}}}}"
 }
 
-fn main() {
-  url = settings.url("URL") else panic("URL isn't set")
-  api = web.Client { site: web.site(url), auth: web.bearer_from_secret(copy token, url) }
-  server = start()
-
-  written = draft(treasures: 10)
-  first = api.post_json<Saved>("/drafts", written).id
-  body = json.object().put("draft", first).put("revision", 1)
-  release =
-    api.post_json<Saved>("/releases", body.put("starts_at", "2100-01-01T00:00:00Z").finish())
-
-  // The server refuses with a 507, or with a 503 if there's no room even to read the request.
-  another = web.Request { method: "POST", body: :json(copy written) }
+// Posts one body after another until the server has no room, and returns the ids of those it saved.
+fn fill(api: web.Client, path: Url, body: fn(Int) -> Text) -> List<Text> {
+  var ids = List<Text>()
   loop {
-    :response(response) = api.send("/drafts", another) else panic("there was no response")
-    if response.status is 503 | 507 { break }
-    if response.status != 201 { panic("a draft was refused, but not for memory") }
+    :response(response) = api.send(path, web.Request {
+      method: "POST",
+      body: :json(body(ids.size)),
+    }) else panic("there was no response")
+
+    if response.status is 503 | 507 { return ids }
+    if response.status != 201 { panic("it was refused, but not for want of room") }
+    ids.push(json.decode<Saved>(response.body).id)
+  }
+}
+
+fn expect_working(api: web.Client, live: Str, spare_draft: Str, spare_release: Str) {
+  large = web.Request { max_body: 64 << 20 }
+  for response in [api.request("/tables", large), api.request("/odds", large)] {
+    sent = json.parse(response.body)
+    if sent.at("release").text() != live { panic("the wrong release is live") }
   }
 
   _ = api.get("/drafts")
   _ = api.get("/releases")
-  _ = api.request("/drafts/{first}", web.Request { method: "DELETE" })
-  _ = api.request("/releases/{release.id}", web.Request { method: "DELETE" })
+  _ = api.request("/drafts/{spare_draft}/odds", large)
+  _ = api.request("/releases/{spare_release}", large)
+  _ = api.request("/releases/{spare_release}", web.Request { method: "DELETE" })
+  _ = api.request("/drafts/{spare_draft}", web.Request { method: "DELETE" })
+}
 
+fn main() {
+  url = settings.url("URL") else panic("URL isn't set")
+  api = web.Client { site: web.site(url), auth: web.bearer_from_secret(copy token, url) }
+  var server = start()
+
+  // However many drafts the designers save, a producer can still release one.
+  written = draft(treasures: 10)
+  drafts = fill(api, "/drafts", _ => copy written)
+  release = json.object().put("draft", drafts[0]).put("revision", 1)
+  live = api.post_json<Saved>("/releases", (copy release).finish()).id
+  later = fill(
+    api,
+    "/releases",
+    i => (copy release).put("starts_at", "{2100 + i}-01-01T00:00:00Z").finish(),
+  )
+
+  _ = tasks.sleep(10s)
+  expect_working(api, live, drafts[1], later[0])
+
+  // What was removed makes room for as much again.
+  _ = api.post_json<Saved>("/drafts", written)
+  _ = api.post_json<Saved>("/releases", release.put("starts_at", "2099-01-01T00:00:00Z").finish())
+
+  _ = exec.stop(server, :kill, 0s)
+  server = start()
+  expect_working(api, live, drafts[2], later[1])
   if exec.stop(server, :term, 10s) is not :exited(0) { panic("the server didn't stop cleanly") }
 }
