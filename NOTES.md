@@ -25,6 +25,7 @@
 - If ordinary draws never miss, a reward that only the guarantee's table gives needs a counter from earlier. It's listed, with null for its averages.
 - Names are 1 to 64 of a-z, 0-9, - and _. A reward is just a name, so "100 gold" and "nothing" are rewards like any other. Weights are whole numbers from 1 to 1,000,000,000.
 - A draft has at most 1 MiB, 500 tables of 5,000 entries, 100 treasures and 50 events. A guarantee has at most 1,000 rewards and 1,000 misses. There are at most 1,000 drafts, and releases are kept forever.
+- Drafts together may take a tenth of the server's memory limit, and releases a quarter. A save that would pass its share gets 507 `no_room`. An edit that doesn't grow a draft is always taken, and so is a removal.
 - A design gets `too_large` if its nested tables need a common denominator of over 1,024 bits, or its odds are too much work (src/budget.stet). That allows some 80,000 listed rewards, over all treasures and combinations of events, and fewer with long guarantees.
 - If saving a release or its cancellation takes longer than the 10 seconds' notice, the public routes answer 503 `schedule_changing` about the moments that it could alter, until it's saved. They do the same if the disk fails during that save (503 `unsure`), until the disk works again or the server is restarted. Only then does the list of releases show for sure whether the change was made.
 - What's live goes by the server's clock. If that's set back, an earlier release can be live again, and one that had started can be canceled.

@@ -7,7 +7,7 @@ An HTTP service that releases a game's reward tables together with their true od
     stet build
     DESIGNER_TOKENS=dee:[REDACTED] PRODUCER_TOKENS=pat:[REDACTED] tmp/main
 
-Each setting is a list of `name:token` pairs, separated by commas. It listens on `HOST` and `PORT` (127.0.0.1:8080), and keeps its data in the folder `DATA` (data).
+Each setting is a list of `name:token` pairs, separated by commas. It listens on `HOST` and `PORT` (127.0.0.1:8080), and keeps its data in the folder `DATA` (data). All of that data is also in memory, and `STET_MEMORY` (the machine's or container's) sets how much it will take. The largest releases need about 35 MB each, so `STET_MEMORY=4G` holds some 30 of those, or thousands of small ones.
 
 Save a draft, look at its odds, release it, and read them as a player:
 
@@ -100,4 +100,5 @@ Only tested:
 - That `since` and `until` are as far apart as they can be, and what the team's own routes send.
 - Sign-in, the limits on a draft, and that a player can't tell what a later event holds.
 - Races, crashes, a failing disk, and the largest designs.
+- That a server with no room for more drafts or releases still sends its tables, cancels a release and restarts (test/full_memory.stet).
 - That a slow or failed save doesn't take back what a player was told. It's only proved that a change stays in doubt until the store has answered for it or has saved a later one, and that no moment in doubt is answered about.

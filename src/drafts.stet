@@ -9,6 +9,7 @@ import ./budget
 import ./design { Design }
 import ./edition { Edition }
 import ./flaw { Flaw }
+import ./room { Room }
 import ./season { Season }
 import ./state { database, Draft, State, Title }
 
@@ -68,6 +69,7 @@ fn preview(_: Designer, request: Request, id: Str) -> Response {
 data NewDraft is Json { title: Title, design: Design }
 
 fn create(designer: Designer, request: Request, new: NewDraft) -> Response {
+  room = Room.of(:drafts)
   database.write(request, designer.caller, (state, tx) => {
     id = tx.new_id()
     draft = Draft {
@@ -78,7 +80,9 @@ fn create(designer: Designer, request: Request, new: NewDraft) -> Response {
       edited_at: tx.now,
     }
 
+    size_before = state.size_of_drafts()
     state.drafts.insert(id, draft)
+    room.check(size_before, state.size_of_drafts())
     Created(summary(id, draft)).respond()
   })
 }
@@ -97,6 +101,7 @@ pub fn at_revision(state: State, id: Str, revision: Int) -> Draft {
 data Revised is Json { revision: Int, title: Title, design: Design }
 
 fn revise(designer: Designer, request: Request, id: Str, revised: Revised) -> Response {
+  room = Room.of(:drafts)
   database.write(request, designer.caller, (state, tx) => {
     draft = Draft {
       title: revised.title,
@@ -106,7 +111,9 @@ fn revise(designer: Designer, request: Request, id: Str, revised: Revised) -> Re
       edited_at: tx.now,
     }
 
+    size_before = state.size_of_drafts()
     state.drafts.put(id, draft)
+    room.check(size_before, state.size_of_drafts())
     http.json_of(200, summary(id, draft))
   })
 }

@@ -10,6 +10,7 @@ import ./design { Design }
 import ./drafts
 import ./edition { Edition }
 import ./flaw { Flaw }
+import ./room { Room }
 import ./saving
 import ./season { Season }
 import ./state { database, notice, Release, State }
@@ -103,6 +104,7 @@ fn prepare(state: State, new: NewRelease) -> Prepared {
 
 fn schedule(producer: Producer, request: Request, new: NewRelease) -> Response {
   prepared = database.read(request, state => prepare(state, new))
+  room = Room.of(:releases)
   saving.change_schedule(request, producer, new.starts_at, (state, tx) => {
     draft = drafts.at_revision(state, new.draft, new.revision)
     season = match prepared {
@@ -131,7 +133,9 @@ fn schedule(producer: Producer, request: Request, new: NewRelease) -> Response {
     }
 
     created = summary(state, starts_at, release, tx.now)
+    size_before = state.size_of_releases()
     state.releases.insert(starts_at, release)
+    room.check(size_before, state.size_of_releases())
     Created(created).respond()
   })
 }

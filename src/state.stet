@@ -3,6 +3,7 @@ import server/saved_state { Tx }
 import server/store
 import ./access
 import ./design { Design }
+import ./room
 import ./season { Season }
 
 pub type Title = Text where 1 <= it.char_count() <= 200, "must have 1 to 200 characters"
@@ -10,6 +11,17 @@ pub type Title = Text where 1 <= it.char_count() <= 200, "must have 1 to 200 cha
 // The revision goes up with each edit, so that nobody overwrites or releases what they haven't
 // seen.
 pub data Draft { title: Title, revision: Int, design: Design, edited_by: Text, edited_at: Moment }
+
+// The index `size` has just one key, under which it adds up the memory that the rows take.
+const all_rows = 0
+
+pub data DraftIndexes { size: store.Index<Int> }
+
+pub DraftIndexes is store.Indexes<Text, Draft> {
+  fn add_keys(edit self, _id: Text, draft: Draft) {
+    @size.add_amount(all_rows, room.size_of(draft))
+  }
+}
 
 // A copy of one revision of a draft, with all of its odds. They're one row, so they're saved
 // together.
@@ -23,22 +35,28 @@ pub data Release {
   scheduled_at: Moment,
 }
 
-pub data ReleaseIndexes { id: store.Index<Text> }
+pub data ReleaseIndexes { id: store.Index<Text>, size: store.Index<Int> }
 
 pub ReleaseIndexes is store.Indexes<Moment, Release> {
-  fn add_keys(edit self, _starts_at: Moment, release: Release) { @id.add_unique(release.id) }
+  fn add_keys(edit self, _starts_at: Moment, release: Release) {
+    @id.add_unique(release.id)
+    @size.add_amount(all_rows, room.size_of(release))
+  }
 }
 
 // A release's key is the moment that it goes live, and it stays live until the next one does.
 // Nothing is written at that moment, so nothing can be half done or late.
 pub type State {
-  pub drafts: store.Table<Text, Draft> = store.Table(),
+  pub drafts: store.Table<Text, Draft, store.InMemory, DraftIndexes> = store.Table(),
   pub releases: store.Table<Moment, Release, store.InMemory, ReleaseIndexes> = store.Table(),
 }
 
 pub State is store.Tables
 
 pub const database = saved_state.Database<State>.new()
+
+pub fn State.size_of_drafts(self) -> Size { @drafts.sum_by(it => it.size, all_rows) }
+pub fn State.size_of_releases(self) -> Size { @releases.sum_by(it => it.size, all_rows) }
 
 // The schedule is fixed this far ahead. Otherwise a change that was still being saved could alter
 // what a player had just been told is live, and a game server couldn't rely on an answer at all.

@@ -44,7 +44,7 @@ fn fill(api: web.Client, path: Url, body: fn(Int) -> Text) -> List<Text> {
       body: :json(body(ids.size)),
     }) else panic("there was no response")
 
-    if response.status is 503 | 507 { return ids }
+    if response.status == 507 { return ids }
     if response.status != 201 { panic("it was refused, but not for want of room") }
     ids.push(json.decode<Saved>(response.body).id)
   }
@@ -70,9 +70,23 @@ fn main() {
   api = web.Client { site: web.site(url), auth: web.bearer_from_secret(copy token, url) }
   var server = start()
 
-  // However many drafts the designers save, a producer can still release one.
+  small = api.post_json<Saved>("/drafts", `{"title":"Small","design":{"tables":{},"treasures":{}}}`)
   written = draft(treasures: 10)
   drafts = fill(api, "/drafts", _ => copy written)
+
+  // A draft can still be edited, unless that takes more room.
+  edit_request = web.Request {
+    method: "PUT",
+    body: :json(written.replace(`"title"`, `"revision":1,"title"`)),
+  }
+
+  _ = api.request("/drafts/{drafts[3]}", edit_request)
+  if not (api.send("/drafts/{small.id}", edit_request) is :response(grown)
+      and grown.status == 507) {
+    panic("a draft grew past the room for drafts")
+  }
+
+  // However many drafts the designers have saved, a producer can still release one.
   release = json.object().put("draft", drafts[0]).put("revision", 1)
   live = api.post_json<Saved>("/releases", (copy release).finish()).id
   later = fill(
