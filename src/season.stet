@@ -14,14 +14,17 @@ pub type Season { pub readonly design: Design, pub readonly editions: List<Editi
 pub Season is Equal
 pub Season is store.Row
 
-// Every moment has an edition, and each edition is the design as its events leave it. This isn't a
-// claim on the type, since the store would then have to test it of each release that it loads.
+// Every moment has an edition, each edition is the design as its events leave it, and a guarantee
+// lists nothing that none of them gives. This isn't a claim on the type, since the store would then
+// have to test it of each release that it loads.
 pub spec fn Season.is_sound(self) -> Bool {
   opaque
 
-  (every edition in @editions { follows_design(edition, @design) }) and every moment: Moment {
-    any edition in @editions { edition.events == lineup(@design, moment) }
-  }
+  gives_all_guaranteed(@design, @editions)
+    and (every edition in @editions { follows_design(edition, @design) })
+    and every moment: Moment {
+      any edition in @editions { edition.events == lineup(@design, moment) }
+    }
 }
 
 pub spec fn follows_design(edition: Edition, design: Design) -> Bool {
