@@ -761,6 +761,29 @@ test "a change that certainly wasn't saved doesn't hold up players, though the d
   })
 }
 
+// A clock that's set back can break this, which is an open question in NOTES.md.
+test "whatever else fails during a release, what a player is told stays on record" {
+  with_server(() => {
+    body = release_body(release(chest, none).text_at("draft"), none)
+    wait(1m)
+    told = simulate(except: [:clock_jump], () => {
+      _ = producer().post("/releases", body)
+      wait(15s)
+      moment = Clock.now()
+      (moment, anonymous().get("/live?at={moment}"))
+    })
+
+    (moment, reply) = told
+    wait(1m)
+    settled = anonymous().get("/live?at={moment}").text_at("release")
+    if reply.end is :status(200) { expect reply.text_at("release") == settled }
+
+    power_loss()
+    start([])
+    expect anonymous().get("/live?at={moment}").text_at("release") == settled
+  })
+}
+
 test "a release that comes due while the server is down is live once it's back" {
   with_server(() => {
     _ = release(chest, Clock.now() + 1h)
