@@ -1,9 +1,14 @@
 # Notes
 
 ## Open questions
-- **What happens to a player's counter when a new release changes the guarantee?** The spec doesn't say, and the counters live in the game servers. A guarantee is promised for as long as its release is live, through all of its events. The producer has to decide whether the next release honors the old one.
+- **What happens to a player's counter when a new release changes the guarantee?** The spec doesn't say, and the counters live in the game servers. A guarantee is promised for as long as its release is live, through all of its events. Nothing stops the next release from lengthening or dropping it, so a player who was told "within 10" can then wait longer, against rule 3. The producer has to decide whether to honor the old one.
 - **May a table lead back to itself, as a "roll again" does?** It's refused here, since such a draw has no last step.
 - **May players see the tables, or only the odds?** Both are public here once they're live, so that anyone can check one against the other.
+- **Should the record be protected from a clock that's set back?** What's live goes by the server's clock. If that goes back by more than the 10 seconds' notice, an earlier release can be live again, and a producer can cancel one that had been live, or schedule one over it. That breaks rule 5. The server could refuse to go back, but a clock that was once too fast would then put later releases live and freeze the schedule. For now, don't let the clock step.
+- **May a guarantee list a reward that can't be won just now?** It may if any event gives it. So players see a later event's reward early, against rule 6. They're also shown one whose event was over before the release began, which they can never win. The guarantee is still true of the others. Listing only what the live tables give would mend both, but `any_of` would then change with events.
+- **Should game servers have a way in that the public can't crowd?** Both are anonymous, and large replies share a quarter of the memory. With 2 GB and the largest release, 30 strangers who ask for `/tables` and don't read it get everyone else a 503 there for some 10 seconds, and can do so again. `/live` and one treasure's odds still answer. For now, put a buffering proxy in front.
+- **May old releases be archived?** They're all kept, in memory. Once they fill their share, no more can be scheduled, even to roll back, until `STET_MEMORY` is raised.
+- **May a release have no treasures?** It's accepted, and takes every treasure out of the game.
 
 ## Rules that must always hold
 1. The chances of everything that one draw can give add up to exactly one.
@@ -20,7 +25,8 @@
 - An event runs from `starts_at` until just before `ends_at`. It replaces whole tables, which have to exist, and can't change a treasure or a guarantee. Events may overlap unless they replace the same table.
 - A draft may be saved with flaws. Its preview and its release are refused if any combination of its events has one, even a combination that's already past.
 - A table that no treasure can reach isn't checked or published. That's where to keep one that only an event calls.
-- A guarantee can't list a reward that its treasure never gives. It may list one that only an event gives, and players then see that name early. They also see when the next change is due, but not what it is.
+- A guarantee can't list a reward that its treasure never gives, with or without events.
+- Players see when the next change is due, but not what it is.
 - Percentages have six places, and beyond those read "<0.000001%" or ">99.999999%". Waits have two places, and beyond 10^15 read ">1000000000000000". A half rounds up.
 - If ordinary draws never miss, a reward that only the guarantee's table gives needs a counter from earlier. It's listed, with null for its averages.
 - Names are 1 to 64 of a-z, 0-9, - and _. A reward is just a name, so "100 gold" and "nothing" are rewards like any other. Weights are whole numbers from 1 to 1,000,000,000.
@@ -28,4 +34,3 @@
 - Drafts together may take a tenth of the server's memory limit, and releases a quarter. A save that would pass its share gets 507 `no_room`. An edit that doesn't grow a draft is always taken, and so is a removal.
 - A design gets `too_large` if its nested tables need a common denominator of over 1,024 bits, or its odds are too much work (src/budget.stet). That allows some 80,000 listed rewards, over all treasures and combinations of events, and fewer with long guarantees.
 - If saving a release or its cancellation takes longer than the 10 seconds' notice, the public routes answer 503 `schedule_changing` about the moments that it could alter, until it's saved. They do the same if the disk fails during that save (503 `unsure`), until the disk works again or the server is restarted. Only then does the list of releases show for sure whether the change was made.
-- What's live goes by the server's clock. If that's set back, an earlier release can be live again, and one that had started can be canceled.

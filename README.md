@@ -79,16 +79,17 @@ Proved of every release that a route can save, for every moment (`Season.is_soun
 - **A reward is listed just if the treasure's tables can give it,** however deeply they're nested.
 - **Each chance is that reward's, in that treasure's table.** The text of its fraction has exactly the value that the published weights give, and one draw's chances add up to one. The text of its percentage is right to half of its last place, or is a true bound. It's never 0%, and is 100% only for a certainty.
 - **A `longest_wait` is exact.** With the counter above, and while the tables stay the same, nobody waits longer and somebody can wait that long. Where it's null, bad luck has no limit.
-- **A guarantee holds.** Nobody misses `within_draws` times in a row, even as the release's events come and go. Each reward that it lists can come up, at least during some event.
+- **A guarantee holds.** Nobody misses `within_draws` times in a row, even as the release's events come and go. Each reward that it lists can come from the design's own tables or an event's, though that event may be over. Nothing is promised from one release to the next.
 - **With no guarantee,** `overall_percent` is the chance and `expected_draws` is one over it, as rounded. Under a guarantee, it's only proved that `overall_percent` never reads 0%.
 
 Proved of the routes:
-- A public reply is made from the latest release that had started, with its edition for that moment, and never for a moment that's still to come. Neither changes between `since` and `until`. Each treasure that's asked for comes with its own odds.
+- A public reply is made from the latest release that had started, with its edition for that moment, and never for a moment that's still to come. Neither changes between `since` and `until`, unless a producer changes the schedule afterward. Each treasure that's asked for comes with its own odds.
 - No public reply or refusal depends on a draft, or on what a release holds before it starts (src/privacy.stet). This is about the stored data, and says nothing of timing.
 - No route edits a release, or adds or removes one with less than 10 seconds' notice by the server's clock. An edit raises a draft's revision.
 
 Where the proofs stop:
 - They're about requests that are answered. That a sound design is accepted, and doesn't panic, is only tested.
+- They trust the server's clock. If it's set back, what was live can be changed (NOTES.md).
 - They trust the store to give back what was saved. A release isn't checked again as it's loaded, so they say nothing of one that another build saved.
 - They end at the record that's handed to the JSON writer. Which view each path asks for, and the JSON that's sent, are only tested.
 - The greatest common divisor isn't proved. That dividing by it is exact is checked on every call, and that a fraction ends up in its lowest terms is only tested.
