@@ -102,4 +102,4 @@ Only tested:
 - Sign-in, the limits on a draft, and that a player can't tell what a later event holds.
 - Races, crashes, a failing disk, and the largest designs.
 - That a server with no room for more drafts or releases still sends its tables, cancels a release and restarts (test/full_memory.stet).
-- That a slow or failed save doesn't take back what a player was told. It's only proved that a change stays in doubt until the store has answered for it or has saved a later one, and that no moment in doubt is answered about.
+- That a slow or failed save doesn't take back what a player was told. The claims in src/saving.stet cover just one part: its code only ends the doubt about a change once the store has given its outcome, or has saved another.
