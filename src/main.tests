@@ -763,6 +763,7 @@ test "a change that certainly wasn't saved doesn't hold up players, though the d
 
 // A clock that's set back can break this, which is an open question in NOTES.md.
 test "whatever else fails during a release, what a player is told stays on record" {
+  set_time_limit(120s)
   with_server(() => {
     body = release_body(release(chest, none).text_at("draft"), none)
     wait(1m)
