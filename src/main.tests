@@ -9,6 +9,7 @@ import server/scenarios {
   start, wait,
 }
 import server/two_worlds
+import ./design { Design }
 import ./model
 
 with scenarios
@@ -438,6 +439,130 @@ test "each treasure is sent with its own odds, on every route" {
 
     // A table's name isn't a treasure's.
     expect anonymous().get("/odds/rare").status() == 404
+  })
+}
+
+// Only the dragon can be won from this chest. The phoenix is the prize of an event that's a day
+// away, and the yeti was that of one that's over.
+const seasonal_chest = `
+  {
+    "tables": {
+      "top": [{"weight": 9, "gives": {"reward": "gold"}}, {"weight": 1, "gives": {"reward": "dragon"}}],
+      "jack": [{"weight": 1, "gives": {"reward": "dragon"}}]
+    },
+    "treasures": {
+      "chest": {
+        "table": "top",
+        "guarantee": {"rewards": ["phoenix", "dragon", "yeti"], "after_misses": 9, "table": "jack"}
+      }
+    },
+    "events": {
+      "spring": {
+        "starts_at": "2027-03-02T09:00:00Z",
+        "ends_at": "2027-03-03T09:00:00Z",
+        "tables": {
+          "top": [
+            {"weight": 8, "gives": {"reward": "gold"}},
+            {"weight": 1, "gives": {"reward": "dragon"}},
+            {"weight": 1, "gives": {"reward": "phoenix"}}
+          ]
+        }
+      },
+      "winter": {
+        "starts_at": "2026-12-01T00:00:00Z",
+        "ends_at": "2027-01-01T00:00:00Z",
+        "tables": {"jack": [{"weight": 1, "gives": {"reward": "yeti"}}]}
+      }
+    }
+  }
+  `
+
+// Checks that chest's guarantee on each public route that has it.
+fn expect_guarantee(rewards: Str, percent: Str, draws: Str, query: Str = "") {
+  for path in ["/odds/chest", "/odds", "/tables"] {
+    expect anonymous().get("{path}{query}").json_at("odds.chest.guarantee")
+      == "\{\"any_of\":{rewards},\"within_draws\":10,"
+        + "\"overall_percent\":\"{percent}\",\"expected_draws\":\"{draws}\"}"
+  }
+
+  expect anonymous().get("/tables{query}").json_at("treasures.chest")
+    == "\{\"table\":\"top\",\"guarantee\":\{\"rewards\":{rewards},\"after_misses\":9,\"table\":\"jack\"}}"
+}
+
+test "a guarantee only names an event's reward while that event runs" {
+  with_server(() => {
+    _ = release(seasonal_chest, none)
+    wait(1m)
+    expect_guarantee(`["dragon"]`, "15.353399%", "6.51")
+    for path in ["/live", "/tables", "/odds", "/odds/chest"] {
+      reply = anonymous().get(path)
+      expect not reply.contains("phoenix") and not reply.contains("yeti")
+    }
+
+    wait(24h)
+    expect_guarantee(`["phoenix","dragon"]`, "22.405805%", "4.46")
+    wait(24h)
+    expect_guarantee(`["dragon"]`, "15.353399%", "6.51")
+    expect_guarantee(`["phoenix","dragon"]`, "22.405805%", "4.46", "?at=2027-03-02T12:00:00Z")
+  })
+}
+
+test "the team sees each edition's list of guaranteed rewards, and the design's whole list" {
+  with_server(() => {
+    scheduled = release(seasonal_chest, none)
+    (draft, released) =
+      ("/drafts/{scheduled.text_at("draft")}", "/releases/{scheduled.text_at("id")}")
+    for path in ["{draft}/odds", released] {
+      reply = designer().get(path)
+      for at, (events, rewards) in [
+        ("[]", `["dragon"]`),
+        (`["winter"]`, `["dragon","yeti"]`),
+        (`["spring"]`, `["phoenix","dragon"]`),
+      ] {
+        expect reply.json_at("editions.{at}.events") == events
+        expect reply.json_at("editions.{at}.odds.chest.guarantee.any_of") == rewards
+        expect reply.json_at("editions.{at}.treasures.chest.guarantee.rewards") == rewards
+      }
+    }
+
+    for path in [draft, released] {
+      expect designer().get(path).json_at("design.treasures.chest.guarantee.rewards")
+        == `["phoenix","dragon","yeti"]`
+    }
+
+    var no_winter = json.decode<Design>(seasonal_chest)
+    _ = no_winter.events.swap_remove("winter")
+    refusal = preview(json.encode(no_winter))
+    expect refusal.status() == 422 and refusal.text_at("error") == "unreachable_reward"
+  })
+}
+
+test "a guarantee doesn't name what only another treasure gives, or what an event takes away" {
+  jack = `"jack": [{"weight": 1, "gives": {"reward": "dragon"}}]`
+  ashes = `"ashes": [{"weight": 1, "gives": {"reward": "phoenix"}}]`
+  drought = `
+    "events": {
+      "drought": {
+        "starts_at": "2027-03-01T10:00:00Z",
+        "ends_at": "2027-03-01T12:00:00Z",
+        "tables": {
+          "top": [{"weight": 1, "gives": {"reward": "gold"}}],
+          "jack": [{"weight": 1, "gives": {"reward": "yeti"}}]
+        }
+      },
+    `
+
+  with_urn = seasonal_chest
+    .replace(jack, "{jack}, {ashes}")
+    .replace(`"treasures": {`, `"treasures": {"urn": {"table": "ashes"},`)
+    .replace(`"events": {`, drought)
+  with_server(() => {
+    _ = release(with_urn, none)
+    wait(1m)
+    expect anonymous().get("/odds/urn").contains("phoenix")
+    expect_guarantee(`["dragon"]`, "15.353399%", "6.51")
+    wait(1h)
+    expect_guarantee(`["yeti"]`, "10%", "10")
   })
 }
 
