@@ -5,7 +5,7 @@ import server/store
 import ./budget { Budget }
 import ./design { Name, Tables, Treasure, Treasures }
 import ./disclosure { Disclosure }
-import ./honesty { is_honest }
+import ./honesty { is_as_designed, is_honest }
 import ./nesting { Resolved, are_as_written, ends_within, is_called }
 import ./streaks { Draws, Pity }
 
@@ -28,10 +28,7 @@ pub fn Edition.new(
   edit budget: Budget,
 ) -> Edition {
   claim if succeeds { are_as_written(result.tables, written) }
-  claim if succeeds {
-    result.events == events and identical(result.treasures, treasures)
-  }
-
+  claim if succeeds { result.events == events and result.has_treasures(treasures) }
   claim if succeeds { result.is_sound() }
 
   resolved = resolve(written, treasures, edit budget)
@@ -50,6 +47,12 @@ pub spec fn Edition.is_sound(self) -> Bool {
     and every name, treasure in @treasures {
       @odds.get(name) is some(told) and is_honest(told, treasure, @tables)
     }
+}
+
+pub spec fn Edition.has_treasures(self, designed: Treasures) -> Bool {
+  @treasures.keys() == designed.keys() and every name, treasure in designed {
+    @treasures.get(name) is some(published) and is_as_designed(published, treasure, @tables)
+  }
 }
 
 // Each table is one that a treasure draws from, or that one of the others calls.

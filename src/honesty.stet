@@ -65,7 +65,8 @@ spec fn is_chance_of(chance: Ratio, tables: Map<Name, Entries>, table: Name, rew
   chance.equals(true_chance(tables, table, reward, tables.size))
 }
 
-// A guarantee is advertised as the counter works, and its table can't miss.
+// A guarantee is advertised as the counter works, names only what can be won, and its table can't
+// miss.
 spec fn has_true_guarantee(
   told: Disclosure,
   treasure: Treasure,
@@ -75,11 +76,32 @@ spec fn has_true_guarantee(
   told.guarantee is some(advertised)
     and advertised.within_draws == guarantee.after_misses + 1
     and identical(advertised.any_of, guarantee.rewards)
+    and (every reward in advertised.any_of { is_possible(tables, treasure, reward) })
     and is_never_zero(advertised.overall_percent)
     and tables.has(guarantee.table)
     and every reward: Name {
       if gives(tables, guarantee.table, reward) { advertised.any_of.has(reward) }
     }
+}
+
+// It's the designer's treasure, but its guarantee lists just those of the designer's rewards that
+// it can give from these tables, in the same order.
+pub spec fn is_as_designed(
+  published: Treasure,
+  designed: Treasure,
+  tables: Map<Name, Entries>,
+) -> Bool {
+  published.table == designed.table and match designed.guarantee {
+    none => published.guarantee is none
+    some(whole) => published.guarantee is some(listed)
+      and listed.table == whole.table
+      and listed.after_misses == whole.after_misses
+      and (every reward: Name {
+        listed.rewards.has(reward)
+          == (whole.rewards.has(reward) and is_possible(tables, designed, reward))
+      })
+      and listed.rewards.keys() == whole.rewards.keys().filter(reward => listed.rewards.has(reward))
+  }
 }
 
 // The table that a game server draws from, for a player whose counter stands at `misses`.

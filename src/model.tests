@@ -217,7 +217,16 @@ fn expect_averages(percent: Text?, draws: Text?, by_counter: [List<Outcome>], wa
   }
 }
 
-// Checks every number that a player is told about this treasure.
+// Its guarantee keeps the designer's rewards that either kind of draw can give from these tables.
+fn as_published(designed: Treasure, tables: Tables) -> Treasure {
+  guarantee = designed.guarantee else return designed
+  winnable = chances(tables, designed.table).keys() + chances(tables, guarantee.table).keys()
+  rewards = Set.of(guarantee.rewards.keys().filter(reward => winnable.has(reward)))
+  Treasure { ..designed, guarantee: Guarantee { ..guarantee, rewards } }
+}
+
+// Checks every number that a player is told about this treasure, with the designer's whole list of
+// rewards resetting the counter.
 fn expect_true(told: Disclosure, treasure: Treasure, tables: Tables) {
   by_counter = outcomes(tables, treasure)
   ordinary = chances(tables, treasure.table)
@@ -232,7 +241,7 @@ fn expect_true(told: Disclosure, treasure: Treasure, tables: Tables) {
 
   expect (told.guarantee is none) == (treasure.guarantee is none)
   (some(advertised), some(guarantee)) = (told.guarantee, treasure.guarantee) else return
-  expect advertised.any_of == guarantee.rewards and advertised.within_draws == by_counter.size
+  expect advertised.within_draws == by_counter.size
   expect_averages(
     advertised.overall_percent,
     advertised.expected_draws,
@@ -251,6 +260,16 @@ pub data Published is Json {
 pub fn expect_published(live: Published, design: Design, moment: Moment) {
   expect live.events == events_at(design, moment)
   expect live.tables == published_at(design, moment)
-  expect live.treasures == design.treasures and live.odds.keys() == design.treasures.keys()
-  for name, treasure in design.treasures { expect_true(live.odds[name], treasure, live.tables) }
+  expect live.treasures.keys() == design.treasures.keys()
+  expect live.odds.keys() == design.treasures.keys()
+  for name, treasure in design.treasures {
+    expect_true(live.odds[name], treasure, live.tables)
+    published = as_published(treasure, live.tables)
+    expect live.treasures[name] == published
+
+    // `==` ignores the order of a Set.
+    listed = published.guarantee?.rewards.keys()
+    expect live.treasures[name].guarantee?.rewards.keys() == listed
+    expect live.odds[name].guarantee?.any_of.keys() == listed
+  }
 }

@@ -2,7 +2,7 @@
 // live, so an event never starts without its odds.
 import server/store
 import ./budget { Budget }
-import ./design { Design, Entries, Event, Name, Rewards, Tables }
+import ./design { Design, Entries, Event, Name, Tables }
 import ./edition { Edition }
 import ./flaw { Flaw }
 import ./honesty { gives, next_counter, next_table }
@@ -29,7 +29,7 @@ pub spec fn Season.is_sound(self) -> Bool {
 
 pub spec fn follows_design(edition: Edition, design: Design) -> Bool {
   edition.is_sound()
-    and identical(edition.treasures, design.treasures)
+    and edition.has_treasures(design.treasures)
     and every name, entries in edition.tables { is_in_force(design, edition.events, name, entries) }
 }
 
@@ -88,22 +88,16 @@ pub fn Season.edition_at(self, moment: Moment) -> read Edition {
     else panic("every lineup has an edition")
 }
 
-// Whether a player whose counter stands at `misses` can open this treasure `count` times and get
-// none of `wanted`, if any of the season's editions may be live at each draw.
-pub spec fn Season.can_keep_missing(
-  self,
-  name: Name,
-  wanted: Rewards,
-  misses: Int,
-  count: Int,
-) -> Bool {
+// Whether a player whose counter stands at `misses` can open this treasure `count` times, and never
+// get a reward that its guarantee lists at the time. Any of the editions may be live at each draw.
+pub spec fn Season.can_keep_missing(self, name: Name, misses: Int, count: Int) -> Bool {
   decreases count
 
   count <= 0 or any edition in @editions {
     edition.treasures.get(name) is some(treasure) and any reward: Name {
-      not wanted.has(reward)
+      not (edition.odds.get(name)?.guarantee is some(listed) and listed.any_of.has(reward))
         and gives(edition.tables, next_table(treasure, misses), reward)
-        and @can_keep_missing(name, wanted, next_counter(treasure, misses, reward), count - 1)
+        and @can_keep_missing(name, next_counter(treasure, misses, reward), count - 1)
     }
   }
 }
@@ -112,11 +106,12 @@ pub spec fn Season.can_keep_missing(
 pub proof fn guarantee_outlasts_events(season: Season, seen: Edition, name: Name, misses: Size) {
   require season.is_sound() and any edition in season.editions { identical(edition, seen) }
   claim if seen.odds.get(name)?.guarantee is some(advertised) {
-    not season.can_keep_missing(name, advertised.any_of, misses, advertised.within_draws)
+    not season.can_keep_missing(name, misses, advertised.within_draws)
   }
 
   if seen.odds.get(name)?.guarantee is some(advertised) {
-    misses_run_out(season, name, advertised.any_of, misses, advertised.within_draws)
+    has_designed_counter(seen, season.design, name)
+    misses_run_out(season, name, misses, advertised.within_draws)
   }
 }
 

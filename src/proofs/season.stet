@@ -30,14 +30,38 @@ proof fn lineup_began_at_change(design: Design, moments: [Moment], moment: Momen
 }
 
 // Each miss raises the counter, and no edition's forced draw can miss.
-proof fn misses_run_out(season: Season, name: Name, wanted: Rewards, misses: Int, count: Int) {
+proof fn misses_run_out(season: Season, name: Name, misses: Int, count: Int) {
   require season.is_sound()
   require season.design.treasures.get(name)?.guarantee is some(guarantee)
-    and identical(wanted, guarantee.rewards)
     and count > 0
     and misses + count > guarantee.after_misses
-  claim not season.can_keep_missing(name, wanted, misses, count)
+  claim not season.can_keep_missing(name, misses, count)
   decreases count
 
-  if count > 1 { misses_run_out(season, name, wanted, misses + 1, count - 1) }
+  prove every edition in season.editions { keeps_counter(edition, season.design, name) } by {
+    has_designed_counter(edition, season.design, name)
+  }
+
+  if count > 1 { misses_run_out(season, name, misses + 1, count - 1) }
+}
+
+// The edition's guarantee comes after the designer's number of misses, advertises the rewards that
+// reset the counter, and forces one of them.
+spec fn keeps_counter(edition: Edition, design: Design, name: Name) -> Bool {
+  design.treasures.get(name)?.guarantee is some(designed)
+    and edition.treasures.get(name)?.guarantee is some(published)
+    and edition.odds.get(name)?.guarantee is some(advertised)
+    and published.after_misses == designed.after_misses
+    and advertised.within_draws == designed.after_misses + 1
+    and identical(advertised.any_of, published.rewards)
+    and every reward: Name {
+      if gives(edition.tables, published.table, reward) { published.rewards.has(reward) }
+    }
+}
+
+proof fn has_designed_counter(edition: Edition, design: Design, name: Name) {
+  require follows_design(edition, design)
+  require design.treasures.get(name)?.guarantee is not none
+    or edition.odds.get(name)?.guarantee is not none
+  claim keeps_counter(edition, design, name)
 }
