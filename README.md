@@ -48,7 +48,9 @@ The last reply has this for the dragon:
 | `expected_draws` | The average wait for it, from a counter of 0 |
 | `longest_wait` | The most draws that it can take from any counter, while these tables stay live. It's null if there's no limit |
 
-A treasure's `guarantee` says that one of `any_of` comes within `within_draws`. That holds through all of the release's events.
+A treasure's `guarantee` says that one of `any_of` comes within `within_draws`. That list, like the guarantee's `rewards` in `/tables`, has just those of the designer's rewards that the treasure can then give, by either kind of draw, in the designer's order. So it can change with events, while the counter carries through them. The promise is that nobody goes `within_draws` draws without a reward that was on the list at the time of its draw. A draft's or a release's `design` keeps the whole list.
+
+A saved release keeps exactly what it has. One from an earlier build names the whole list at all times, so release it again to get the shorter lists.
 
 ## Routes
 
@@ -75,11 +77,12 @@ A producer may also do all that a designer may. The public routes take `?at=TIME
 ## What's proved, and what's tested
 
 Proved of every release that a route can save, for every moment (`Season.is_sound` in src/season.stet, and src/honesty.stet):
-- **The tables are the designer's,** entry for entry, with all the replacements of the events that are running, and of no others. The treasures are the designer's too. Every draw ends, and no table is published unless a treasure draws from it or another published table calls it.
+- **The tables are the designer's,** entry for entry, with all the replacements of the events that are running, and of no others. The treasures are the designer's too, but for the shorter lists below. Every draw ends, and no table is published unless a treasure draws from it or another published table calls it.
 - **A reward is listed just if the treasure's tables can give it,** however deeply they're nested.
 - **Each chance is that reward's, in that treasure's table.** The text of its fraction has exactly the value that the published weights give, and one draw's chances add up to one. The text of its percentage is right to half of its last place, or is a true bound. It's never 0%, and is 100% only for a certainty.
 - **A `longest_wait` is exact.** With the counter above, and while the tables stay the same, nobody waits longer and somebody can wait that long. Where it's null, bad luck has no limit.
-- **A guarantee holds.** Nobody misses `within_draws` times in a row, even as the release's events come and go. Each reward that it lists can come from the design's own tables or an event's, though that event may be over. Nothing is promised from one release to the next.
+- **A guarantee lists just those of the designer's rewards that its treasure can then give,** in the designer's order, and its odds and its treasure have the same list. Each of the designer's rewards is listed in some edition, though its event may be over.
+- **A guarantee holds.** Nobody goes `within_draws` draws without a reward that was listed at the time of its draw, even as the release's events come and go. Nothing is promised from one release to the next.
 - **With no guarantee,** `overall_percent` is the chance and `expected_draws` is one over it, as rounded. Under a guarantee, it's only proved that `overall_percent` never reads 0%.
 
 Proved of the routes:

@@ -25,7 +25,7 @@ pub type Rewards = Set<Name> where 1 <= it.size <= 1_000, "must have 1 to 1000 r
 
 // A game server keeps a counter for each player and treasure. Any of `rewards` sets it to 0, and
 // anything else is a miss, which adds 1. While it's at least `after_misses`, the player draws from
-// this table in place of the treasure's own.
+// this table in place of the treasure's own. An edition lists just the `rewards` that it can give.
 pub data Guarantee { rewards: Rewards, after_misses: Misses, table: Name }
 
 // Something that a player opens, such as a chest. Opening it is one draw from its table.

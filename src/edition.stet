@@ -32,9 +32,14 @@ pub fn Edition.new(
   claim if succeeds { result.is_sound() }
 
   resolved = resolve(written, treasures, edit budget)
-  var odds = Map<Name, Disclosure>()
-  for name, treasure in treasures { odds[name] = disclose(treasure, resolved) }
-  Edition { events: copy events, tables: resolved.tables, treasures, odds }
+  var published = Map<Name, Treasure>(), odds = Map<Name, Disclosure>()
+  for name, designed in treasures {
+    (treasure, told) = disclose(designed, resolved)
+    published[name] = treasure
+    odds[name] = told
+  }
+
+  Edition { events: copy events, tables: resolved.tables, treasures: published, odds }
 }
 
 // It has no spare table and no endless draw, and tells the truth about each of its treasures.
@@ -110,16 +115,25 @@ fn pay_for_disclosure(treasure: Treasure, resolved: Resolved, edit budget: Budge
   budget.spend_on_rewards(guarantee.rewards.size, bits, guarantee.after_misses)
 }
 
-fn disclose(treasure: Treasure, resolved: Resolved) -> Disclosure {
-  claim if succeeds { is_honest(result, treasure, resolved.tables) }
+// Returns the treasure as it's published with these tables, and its odds.
+fn disclose(designed: Treasure, resolved: Resolved) -> (Treasure, Disclosure) {
+  claim if succeeds { is_as_designed(result.0, designed, resolved.tables) }
+  claim if succeeds { is_honest(result.1, result.0, resolved.tables) }
 
-  pity = match treasure.guarantee {
+  ordinary = resolved.odds[designed.table]
+  pity = match designed.guarantee {
     none => none
-    some(guarantee) => some(Pity(guarantee, resolved.odds[guarantee.table]))
+    some(guarantee) => some(Pity(guarantee, resolved.odds[guarantee.table]).narrowed(ordinary))
   }
 
-  draws = Draws { ordinary: resolved.odds[treasure.table], pity }
+  treasure = Treasure { ..designed, guarantee: pity?.guarantee }
+  draws = Draws { ordinary, pity }
   told = Disclosure.of(draws)
   proof honesty.follows_from_draws(told, draws, treasure, resolved)
-  told
+  proof honesty.odds_match_table(resolved, designed.table)
+  if designed.guarantee is some(guarantee) {
+    proof honesty.odds_match_table(resolved, guarantee.table)
+  }
+
+  (treasure, told)
 }

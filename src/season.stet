@@ -14,9 +14,9 @@ pub type Season { pub readonly design: Design, pub readonly editions: List<Editi
 pub Season is Equal
 pub Season is store.Row
 
-// Every moment has an edition, each edition is the design as its events leave it, and a guarantee
-// lists nothing that none of them gives. This isn't a claim on the type, since the store would then
-// have to test it of each release that it loads.
+// Every moment has an edition, each edition is the design as its events leave it, and the
+// design's guarantees list nothing that none of them gives. This isn't a claim on the type, since
+// the store would then have to test it of each release that it loads.
 pub spec fn Season.is_sound(self) -> Bool {
   opaque
 
@@ -208,8 +208,8 @@ fn overridden(design: Design, events: [Name]) -> Tables {
   tables
 }
 
-// A guarantee is the same through every event, so it may name a reward that only one event gives.
-// It may not tempt players with one that nothing gives.
+// A design's guarantee serves through every event, so it may name a reward that only one event
+// gives. It may not name one that nothing gives.
 pub spec fn gives_all_guaranteed(design: Design, editions: [Edition]) -> Bool {
   every name, treasure in design.treasures {
     if treasure.guarantee is some(guarantee) {

@@ -25,6 +25,14 @@ pub fn Pity.new(guarantee: Guarantee, forced: Odds) -> Pity {
   Pity { guarantee, forced }
 }
 
+// Leaves out the rewards that neither kind of draw can give. They never come up, so no number
+// changes, and what the forced draw gives is still there.
+pub fn Pity.narrowed(self, ordinary: Odds) -> Pity {
+  rewards =
+    @guarantee.rewards.filter(reward => ordinary.shares.has(reward) or @forced.shares.has(reward))
+  Pity { guarantee: Guarantee { ..@guarantee, rewards }, forced: @forced }
+}
+
 // The number that's advertised: one of the guaranteed rewards comes within this many draws.
 pub fn Pity.within_draws(self) -> Int { @guarantee.after_misses + 1 }
 

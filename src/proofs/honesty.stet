@@ -21,6 +21,10 @@ pub proof fn follows_from_draws(
   resolved: Resolved,
 ) {
   require told.is_about(draws) and are_draws_of(draws, treasure, resolved)
+  require if treasure.guarantee is some(guarantee) {
+    every reward in guarantee.rewards { disclosure.is_offered(draws, reward) }
+  }
+
   claim is_honest(told, treasure, resolved.tables)
 
   odds_match_table(resolved, treasure.table)
@@ -33,7 +37,7 @@ pub proof fn follows_from_draws(
   }
 }
 
-proof fn odds_match_table(resolved: Resolved, table: Name) {
+pub proof fn odds_match_table(resolved: Resolved, table: Name) {
   require resolved.odds.has(table)
   claim every reward: Name {
     resolved.odds[table].shares.has(reward) == gives(resolved.tables, table, reward)
