@@ -566,6 +566,32 @@ test "a guarantee doesn't name what only another treasure gives, or what an even
   })
 }
 
+// The data of a build that published whole lists, once it had released `seasonal_chest`, and its
+// reply to /tables.
+const earlier_data: [(Str, [u8])] = embed "earlier-build/data/"
+const earlier_tables: Str = embed "earlier-build/tables.json"
+
+test "a release from an earlier build keeps its whole list, until it's released again" {
+  scenarios.run(main, autostart: false, settings: tokens, () => {
+    for (name, contents) in earlier_data { scenarios.write_file("data/{name}", contents) }
+    start([])
+    before = anonymous().get("/tables")
+    expect before.body == earlier_tables
+    expect_guarantee(`["phoenix","dragon","yeti"]`, "15.353399%", "6.51")
+
+    draft = designer().get("/drafts").text_at("drafts.0.id")
+    expect producer().post("/releases", release_body(draft, none)).status() == 201
+    wait(1m)
+    expect_guarantee(`["dragon"]`, "15.353399%", "6.51")
+    expect_guarantee(
+      `["phoenix","dragon","yeti"]`,
+      "15.353399%",
+      "6.51",
+      "?at={before.text_at("since")}",
+    )
+  })
+}
+
 test "what was live can be fetched again, to the microsecond" {
   with_server(() => {
     _ = release(chest, none)

@@ -1,0 +1,2 @@
+
+1861200730 3753 7 2 1960
