@@ -110,7 +110,7 @@ spec fn is_live(state: State, moment: Moment, period: Period, edition: Edition) 
       and (every other: Moment {
         if period.has(other) { edition.events == lineup(release.season.design, other) }
       })
-      and (not state.is_sound() or follows_design(edition, release.season.design))
+      and (not release.season.is_sound() or follows_design(edition, release.season.design))
   }
 }
 

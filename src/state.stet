@@ -86,15 +86,6 @@ pub fn State.next_start(self, moment: Moment) -> Moment? {
   @releases.all().after(moment).limit(1).keys().first()
 }
 
-// Every release has the tables that its design calls for at each moment, with their true odds.
-pub spec fn State.is_sound(self) -> Bool {
-  every starts_at: Moment {
-    if @releases.row(starts_at) is some(release) { release.season.is_sound() }
-  }
-}
-
-pub proof fn new_state_is_sound() { claim State {}.is_sound() }
-
 const max_drafts = 1_000
 
 pub State is saved_state.Stored {
@@ -143,9 +134,14 @@ pub State is saved_state.Stored {
 
     tx.guard_rule("a release has the design of the revision that it names", as_drafted)
 
-    // Only tests skip proofs, as package.stet makes sure.
+    // Each release that's added has the tables that its design calls for, with their true odds. One
+    // from an earlier build may not. Only tests skip proofs, as package.stet makes sure.
     if not tx.skips_proof {
-      proved require if before.is_sound() { after.is_sound() }
+      proved require every starts_at: Moment {
+        if releases.row(starts_at) is some(release) {
+          release.season.is_sound() or identical(before.releases.row(starts_at), some(release))
+        }
+      }
     }
   }
 }
