@@ -5,8 +5,8 @@ import time
 import server/access_test
 import server/request_search
 import server/scenarios {
-  DiskFault, Reply, TestClient, anonymous, as_user, kill, power_loss, send_sigterm, set_disk_fault,
-  start, wait,
+  DiskFault, Reply, TestClient, anonymous, as_user, kill, move_clock, power_loss, send_sigterm,
+  set_disk_fault, start, wait,
 }
 import server/two_worlds
 import ./design { Design }
@@ -312,10 +312,7 @@ test "a release can be canceled until shortly before it starts" {
     expect ids.map(id => producer().delete("/releases/{id}").status()) == [409, 409, 409, 204]
     expect producer().delete("/releases/{ids[3]}").status() == 404
 
-    listed = designer().get("/releases")
-    statuses =
-      List.filled_by(listed.int_at("releases.size"), i => listed.text_at("releases.{i}.status"))
-    expect statuses == ["scheduled", "live", "superseded"]
+    expect statuses() == ["scheduled", "live", "superseded"]
   })
 }
 
@@ -943,6 +940,80 @@ test "a release that comes due while the server is down is live once it's back" 
     wait(2h)
     start([])
     expect dragon_chance(anonymous().get("/odds/chest")) == "1/40"
+  })
+}
+
+// A time of day on the date that scenes begin.
+fn today(time_of_day: Str) -> Moment {
+  time.parse("2027-03-01T{time_of_day}Z") else panic("it's a time")
+}
+
+fn server_clock() -> Moment { Moment.from_ms(scenarios.checkpoint().at) }
+fn set_clock(to: Moment) { move_clock(to - server_clock()) }
+
+fn live_release(at: Moment? = none) -> Text {
+  anonymous().get(if at is some(moment) { "/live?at={moment}" } else { "/live" }).text_at("release")
+}
+
+fn statuses() -> List<Text> {
+  listed = designer().get("/releases")
+  List.filled_by(listed.int_at("releases.size"), i => listed.text_at("releases.{i}.status"))
+}
+
+test "setting the clock back doesn't change what's live, or let a producer rewrite it" {
+  with_server(() => {
+    a = release(chest, today("10:00:00")).text_at("id")
+    b = release(chest, today("11:00:00")).text_at("id")
+    set_clock(today("11:05:00"))
+    expect live_release() == b
+
+    set_clock(today("10:55:00"))
+    expect live_release() == b and live_release(today("11:04:00")) == b
+    expect live_release(today("10:59:00")) == a
+    future = anonymous().get("/live?at={today("11:06:00")}")
+    expect future.status() == 400 and future.text_at("error") == "in_the_future"
+    expect statuses() == ["live", "superseded"]
+    expect designer().get("/releases/{b}").text_at("status") == "live"
+
+    canceled = producer().delete("/releases/{b}")
+    expect canceled.status() == 409 and canceled.text_at("error") == "too_late"
+    backdated = release(chest, today("11:02:00"))
+    expect backdated.status() == 409 and backdated.text_at("error") == "too_soon"
+
+    c = release(chest, none)
+    expect c.status() == 201 and c.text_at("status") == "scheduled"
+    expect time.parse(c.text_at("starts_at")) is some(starts_at)
+      and today("11:05:10") <= starts_at < today("11:05:11")
+
+    wait(5m)
+    expect live_release() == b
+    wait(6m)
+    expect live_release() == c.text_at("id") and live_release(today("11:04:00")) == b
+    start([])
+    expect live_release() == c.text_at("id") and live_release(today("11:04:00")) == b
+  })
+}
+
+test "after a clock that was far too fast, a restart trusts the clock again" {
+  with_server(() => {
+    a = release(chest, none).text_at("id")
+    b = release(chest, Clock.now() + 24h * 30).text_at("id")
+    wait(1m)
+
+    // No request went by this time, so it's forgotten.
+    move_clock(24h * 365)
+    wait(1m)
+    move_clock(-24h * 365)
+    expect live_release() == a
+
+    move_clock(24h * 365)
+    expect live_release() == b
+    move_clock(-24h * 365)
+    expect live_release() == b
+
+    start([])
+    expect live_release() == a
+    expect producer().delete("/releases/{b}").status() == 204
   })
 }
 
