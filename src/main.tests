@@ -1,5 +1,6 @@
 // These tests run the real server on a simulated network, disk and clock.
 import json
+import sim
 import tasks
 import time
 import server/access_test
@@ -909,13 +910,12 @@ test "a change that certainly wasn't saved doesn't hold up players, though the d
   })
 }
 
-// A clock that's set back can break this, which is an open question in NOTES.md.
-test "whatever else fails during a release, what a player is told stays on record" {
+test "whatever fails during a release, what a player is told stays on record" {
   set_time_limit(120s)
   with_server(() => {
     body = release_body(release(chest, none).text_at("draft"), none)
     wait(1m)
-    told = simulate(except: [:clock_jump], () => {
+    told = simulate(() => {
       _ = producer().post("/releases", body)
       wait(15s)
       moment = Clock.now()
@@ -923,6 +923,7 @@ test "whatever else fails during a release, what a player is told stays on recor
     })
 
     (moment, reply) = told
+    set_clock(max(server_clock(), moment))  // If it has jumped back, `moment` may be still to come.
     wait(1m)
     settled = anonymous().get("/live?at={moment}").text_at("release")
     if reply.end is :status(200) { expect reply.text_at("release") == settled }
@@ -1017,16 +1018,77 @@ test "after a clock that was far too fast, a restart trusts the clock again" {
   })
 }
 
+test "the service keeps to the time of any request that went by the clock" {
+  which = each(0..11)
+  with_server(() => {
+    draft = release(chest, today("10:00:00")).text_at("draft")
+    b = release(chest, today("11:00:00")).text_at("id")
+    set_clock(today("11:05:00"))
+    _ = match which {
+      0 => anonymous().get("/tables")
+      1 => anonymous().get("/odds/missing")
+      2 => anonymous().get("/live?at={today("10:30:00")}")
+      3 => anonymous().get("/live?at={today("12:00:00")}")
+      4 => designer().get("/releases")
+      5 => designer().get("/releases/{b}")
+      6 => producer().delete("/releases/{b}")
+      7 => producer().post("/releases", release_body(draft, none))
+      8 => producer().post("/releases", release_body(draft, today("11:02:00")))
+      9 => post_draft(designer(), chest)
+      else => put_draft(designer(), draft, 1, chest)
+    }
+
+    // The store has its own way with a step of under a minute.
+    move_clock(-each(30s, 10m))
+    expect live_release() == b and live_release(today("11:05:00")) == b
+    later = release(chest, today("12:00:00"))
+    edited = put_draft(designer(), later.text_at("draft"), 1, chest)
+    for saved_at in [later.text_at("scheduled_at"), edited.text_at("edited_at")] {
+      expect time.parse(saved_at) is some(moment)
+        and today("11:05:00") <= moment < today("11:05:01")
+    }
+  })
+}
+
+test "what a player is told stays on record, though the clock jumps about during a change" {
+  is_cancel = each(false, true)
+  with_server(() => {
+    draft = release(chest, none).text_at("draft")
+    starts_at = today("10:00:00")
+    second = if is_cancel { some(release(chest, starts_at).text_at("id")) } else { none }
+    wait(1m)
+
+    replies = simulate(only: [], () => tasks.map_index(2, i => {
+      if i == 0 {
+        id = second else return producer().post("/releases", release_body(draft, starts_at))
+        return producer().delete("/releases/{id}")
+      }
+
+      _ = tasks.sleep(1ms * Sim.below(10))
+      move_clock(2h)
+      told = anonymous().get("/live?at={starts_at}")
+      move_clock(-2h)
+      told
+    }))
+
+    if replies[1].status() == 200 {
+      expect live_release(starts_at) == replies[1].text_at("release")
+    } else {
+      expect replies[1].text_at("error") == "schedule_changing"
+    }
+  })
+}
+
 type Hour = Int where 0 <= it <= 5
-type Action = schedule(Hour) | cancel(Hour) | pass_an_hour | crash
+type Action = schedule(Hour) | cancel(Hour) | pass_an_hour | set_clock(Hour) | crash
 type Actions = List<Action> where it.size <= 16
 
 // Releases start on the hour, and everything else happens at half past. Each release's chest has a
-// reward named for its hour.
+// reward named for its hour. `hour` is the latest that the clock has shown since the last crash.
 test "what's live, now and before, agrees with a plain calendar" (actions: Actions) {
   with_server(() => {
     origin = Clock.now() - 30m
-    var calendar = Map<Int, Text>(), hour = 0
+    var calendar = Map<Int, Text>(), clock = 0, hour = 0
     for action in actions {
       match action {
         :schedule(at) => {
@@ -1040,14 +1102,28 @@ test "what's live, now and before, agrees with a plain calendar" (actions: Actio
         }
         :pass_an_hour => {
           wait(1h)
-          hour += 1
+          clock += 1
+        }
+        :set_clock(to) => {
+          move_clock(1h * (to - clock))
+          clock = to
         }
         :crash => {
           kill()
           start([])
+          hour = clock
         }
       }
 
+      hour = max(hour, clock)
+      live = calendar.keys().filter(at => at <= hour).max()
+      expected = calendar.keys().sorted().reversed().map(at => {
+        if at > hour { "scheduled" } else if live == at { "live" } else { "superseded" }
+      })
+
+      expect statuses().join(" ") == expected.join(" ")
+      next_hour = anonymous().get("/live?at={origin + 1h * (hour + 1)}")
+      expect next_hour.text_at("error") == "in_the_future"
       for asked in 0..=hour {
         reply = anonymous()
           .get(if asked == hour { "/tables" } else { "/tables?at={origin + 1h * asked}" })
