@@ -4,7 +4,6 @@
 - **What happens to a player's counter when a new release changes the guarantee?** The spec doesn't say, and the counters live in the game servers. A guarantee is promised for as long as its release is live, through all of its events. Nothing stops the next release from lengthening or dropping it, so a player who was told "within 10" can then wait longer, against rule 3. The producer has to decide whether to honor the old one.
 - **May a table lead back to itself, as a "roll again" does?** It's refused here, since such a draw has no last step.
 - **May players see the tables, or only the odds?** Both are public here once they're live, so that anyone can check one against the other.
-- **Should the record be protected from a clock that's set back?** What's live goes by the server's clock. If that goes back by more than the 10 seconds' notice, an earlier release can be live again, and a producer can cancel one that had been live, or schedule one over it. That breaks rule 5. The server could refuse to go back, but a clock that was once too fast would then put later releases live and freeze the schedule. For now, don't let the clock step.
 - **Should game servers have a way in that the public can't crowd?** Both are anonymous, and large replies share a quarter of the memory. With 2 GB and the largest release, 30 strangers who ask for `/tables` and don't read it get everyone else a 503 there for some 10 seconds, and can do so again. `/live` and one treasure's odds still answer. For now, put a buffering proxy in front.
 - **May old releases be archived?** They're all kept, in memory. Once they fill their share, no more can be scheduled, even to roll back, until `STET_MEMORY` is raised.
 - **May a release have no treasures?** It's accepted, and takes every treasure out of the game.
@@ -18,10 +17,12 @@
 6. Only a producer decides what goes live, and players see nothing before it does.
 7. The tables that go live are the ones that the designer wrote, with everything that the running events replace.
 8. Every reward that a guarantee shows me is one that this treasure's live tables can give, and every reward that they can give and that resets my counter is shown. A release that an earlier build saved keeps its longer lists.
+9. While the service runs, what I've been told was live stays on record, whatever its clock does. After a restart, rule 5 depends on the clock.
 
 ## Other rules
 - A release is the whole game's tables, and replaces the one before it, along with that one's events. A release that's already scheduled still starts after a newer, more urgent one, unless it's canceled. To roll back, release the old design again.
 - Two releases can't start at the same moment. A release is a copy, so editing or deleting its draft doesn't change it.
+- Every request that reads the schedule or makes a change moves the service's time on, even if it's then refused. `edited_at` and `scheduled_at` follow that time. While it stands still, so does the default start, so a second release with no `starts_at` gets `time_taken`. Give it a start, or cancel the first.
 - An event runs from `starts_at` until just before `ends_at`. It replaces whole tables, which have to exist, and can't otherwise change a treasure or a guarantee. Events may overlap unless they replace the same table.
 - A draft may be saved with flaws. Its preview and its release are refused if any combination of its events has one, even a combination that's already past.
 - A table that no treasure can reach isn't checked or published. That's where to keep one that only an event calls.

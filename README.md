@@ -68,6 +68,12 @@ A saved release keeps exactly what it has. One from an earlier build names the w
 
 A producer may also do all that a designer may. The public routes take `?at=TIME` for what was live at a past moment, so `?at=` with one reply's `since` always gets the matching tables or odds.
 
+## If the clock is wrong
+
+While the service runs, its time never goes back. When the clock is behind the latest time that it has gone by for a request, it goes by that time until the clock catches up, and goes on answering. What's live, what's `in_the_future`, a release's status, its default start and the 10 seconds' notice all follow that time.
+
+After a restart it trusts the clock again. So if the clock was set back, wait for it to catch up before you restart, or what was live in between can be changed. If it was far too fast, put it right and restart, which is how to recover. Then cancel any release that got its default start from the wrong time.
+
 ## What a game server has to do
 
 - Poll `/live` every few seconds and at `until`, and fetch `/tables` when `since` changes. After a 503, ask again shortly.
@@ -88,11 +94,12 @@ Proved of every release that a route can save, for every moment (`Season.is_soun
 Proved of the routes:
 - A public reply is made from the latest release that had started, with its edition for that moment, and never for a moment that's still to come. Neither changes between `since` and `until`, unless a producer changes the schedule afterward. Each treasure that's asked for comes with its own odds.
 - No public reply or refusal depends on a draft, or on what a release holds before it starts (src/privacy.stet). This is about the stored data, and says nothing of timing.
-- No route edits a release, or adds or removes one with less than 10 seconds' notice by the server's clock. An edit raises a draft's revision.
+- The service's time is the latest of the clock's readings that it has taken, so it never goes back. The public routes go by it.
+- No route edits a release, or adds or removes one with less than 10 seconds' notice, by the store's clock or by the service's time to the millisecond. An edit raises a draft's revision.
 
 Where the proofs stop:
 - They're about requests that are answered. That a sound design is accepted, and doesn't panic, is only tested.
-- They trust the server's clock. If it's set back, what was live can be changed (NOTES.md).
+- They're about one run of the service, and one request at a time. That what a player was told stays on record while the clock jumps about and producers make changes is only tested.
 - They trust the store to give back what was saved. A release isn't checked again as it's loaded, so they say nothing of one that another build saved.
 - They end at the record that's handed to the JSON writer. Which view each path asks for, and the JSON that's sent, are only tested.
 - The greatest common divisor isn't proved. That dividing by it is exact is checked on every call, and that a fraction ends up in its lowest terms is only tested.
@@ -101,6 +108,7 @@ Checked on every change: only a producer changes the schedule, only the team cha
 
 Only tested:
 - Under a guarantee, the values of `expected_draws` and `overall_percent`, against a model that plays draw by draw. Another model checks all that's published for generated designs with several treasures and events, directly and through the routes (src/model.tests).
+- That a release's status, its default start and the times that are saved follow the service's time. A change that waits for its turn goes by the time of that turn. If the clock is set back before it ends, the service only keeps the time at which it began to wait.
 - That `since` and `until` are as far apart as they can be, and what the team's own routes send.
 - Sign-in, the limits on a draft, and that a player can't tell what a later event holds.
 - Races, crashes, a failing disk, and the largest designs.

@@ -11,6 +11,7 @@ import ./edition { Edition }
 import ./flaw { Flaw }
 import ./room { Room }
 import ./season { Season }
+import ./service_time
 import ./state { database, Draft, State, Title }
 
 pub fn add_routes(edit router: http.Router<Text>) {
@@ -70,14 +71,14 @@ data NewDraft is Json { title: Title, design: Design }
 
 fn create(designer: Designer, request: Request, new: NewDraft) -> Response {
   room = Room.of(:drafts)
-  database.write(request, designer.caller, (state, tx) => {
+  service_time.write(request, designer.caller, (state, tx, now) => {
     id = tx.new_id()
     draft = Draft {
       title: new.title,
       revision: 1,
       design: new.design,
       edited_by: tx.user_id,
-      edited_at: tx.now,
+      edited_at: now,
     }
 
     size_before = state.size_of_drafts()
@@ -102,13 +103,13 @@ data Revised is Json { revision: Int, title: Title, design: Design }
 
 fn revise(designer: Designer, request: Request, id: Str, revised: Revised) -> Response {
   room = Room.of(:drafts)
-  database.write(request, designer.caller, (state, tx) => {
+  service_time.write(request, designer.caller, (state, tx, now) => {
     draft = Draft {
       title: revised.title,
       revision: at_revision(state, id, revised.revision).revision + 1,
       design: revised.design,
       edited_by: tx.user_id,
-      edited_at: tx.now,
+      edited_at: now,
     }
 
     size_before = state.size_of_drafts()
@@ -119,7 +120,7 @@ fn revise(designer: Designer, request: Request, id: Str, revised: Revised) -> Re
 }
 
 fn delete(designer: Designer, request: Request, id: Str) -> Response {
-  database.write(request, designer.caller, (state, _) => {
+  service_time.write(request, designer.caller, (state, _, _) => {
     if not state.drafts.has(id) { fail error.not_found() }
     state.drafts.remove(id)
     http.empty(204)

@@ -10,6 +10,7 @@ import ./disclosure { Disclosure }
 import ./edition { Edition }
 import ./saving { Saving }
 import ./season { follows_design, lineup }
+import ./service_time
 import ./state { database, Release, State }
 
 pub fn add_routes(edit router: http.Router<Text>) {
@@ -46,10 +47,10 @@ fn from_live(request: Request, when: When, view: View) -> Response {
   // Nobody is answered about the future, or about a moment that a save may still alter.
   claim before reply(_, moment, _) { Saving.may_alter(moment) returned false }
   claim before reply(_, moment, _) {
-    any Clock.now() returned now { moment == (when.at else now) and moment <= now }
+    any service_time.now() returned now { moment == (when.at else now) and moment <= now }
   }
 
-  now = Clock.now()
+  now = service_time.now()
   moment = when.at else now
   if moment > now {
     fail error.bad_request("that moment hasn't come yet", code: "in_the_future")

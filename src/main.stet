@@ -13,7 +13,11 @@ import ./live
 import ./privacy
 import ./releases
 import ./saving
+import ./service_time
 import ./state { database }
+
+// Every route's change goes by the service's time.
+claim never uses saved_state.Database.write except [service_time.write]
 
 fn add_routes(edit router: http.Router<Text>) {
   drafts.add_routes(edit router)
@@ -36,7 +40,9 @@ fn main() {
 
   // Check the settings first, since opening the data may upgrade it, and that can't be undone.
   http_config.validate(host)
-  with saved_state.Store = database.open(), saving.Saving = saving.Unsaved() {
+  with saved_state.Store = database.open(),
+      saving.Saving = saving.Unsaved(),
+      service_time.ServiceTime = service_time.Latest() {
     cores.each(config.core_count(port), _ => {
       http.serve(
         host,

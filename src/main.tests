@@ -995,6 +995,26 @@ test "setting the clock back doesn't change what's live, or let a producer rewri
   })
 }
 
+test "while the time stands still, so does the notice, and a slow save holds nobody up" {
+  with_server(() => {
+    first = release(chest, none)
+    body = release_body(first.text_at("draft"), none)
+    wait(1m)
+    expect live_release() == first.text_at("id")
+    asked_at = server_clock() - 1s
+    move_clock(-1h)
+
+    saved = save_slowly(15s, asked_at, client => client.post("/releases", body))
+    expect saved.player.text_at("release") == first.text_at("id")
+    wait(1m)
+    expect statuses() == ["scheduled", "live"]
+    expect producer().post("/releases", body).text_at("error") == "time_taken"
+    expect producer().delete("/releases/{saved.change.text_at("id")}").status() == 204
+    expect producer().post("/releases", body).text_at("starts_at")
+      == saved.change.text_at("starts_at")
+  })
+}
+
 test "after a clock that was far too fast, a restart trusts the clock again" {
   with_server(() => {
     a = release(chest, none).text_at("id")

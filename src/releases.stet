@@ -13,6 +13,7 @@ import ./flaw { Flaw }
 import ./room { Room }
 import ./saving
 import ./season { Season }
+import ./service_time
 import ./state { database, notice, Release, State }
 
 pub fn add_routes(edit router: http.Router<Text>) {
@@ -58,7 +59,7 @@ data ReleaseList { releases: List<Summary>, next: Text? }
 ReleaseList is Json { writes_null = true }
 
 fn list(_: Designer, request: Request, wanted: Wanted) -> ReleaseList {
-  now = Clock.now()
+  now = service_time.now()
   database.read(request, state => {
     latest_first = state.releases.all().reversed()
     page = latest_first.page(
@@ -73,7 +74,7 @@ fn list(_: Designer, request: Request, wanted: Wanted) -> ReleaseList {
 data WholeRelease is Json { summary: Flat<Summary>, design: Design, editions: List<Edition> }
 
 fn show(_: Designer, request: Request, id: Str) -> Response {
-  now = Clock.now()
+  now = service_time.now()
   database.read(request, state => {
     (starts_at, release) = error.found(state.releases.find(it => it.id, id))
     http.json_of(200, WholeRelease {
@@ -105,7 +106,7 @@ fn prepare(state: State, new: NewRelease) -> Prepared {
 fn schedule(producer: Producer, request: Request, new: NewRelease) -> Response {
   prepared = database.read(request, state => prepare(state, new))
   room = Room.of(:releases)
-  saving.change_schedule(request, producer, new.starts_at, (state, tx) => {
+  saving.change_schedule(request, producer, new.starts_at, (state, tx, now) => {
     draft = drafts.at_revision(state, new.draft, new.revision)
     season = match prepared {
       :ready(ready) => ready.season
@@ -113,8 +114,8 @@ fn schedule(producer: Producer, request: Request, new: NewRelease) -> Response {
       :stale => fail error.conflict("the draft was being edited", code: "stale_revision")
     }
 
-    starts_at = new.starts_at else (tx.now + notice)
-    if starts_at < tx.now + notice {
+    starts_at = new.starts_at else (now + notice)
+    if starts_at < now + notice {
       fail error.conflict("a release has to start at least {notice} from now", code: "too_soon")
     }
 
@@ -129,10 +130,10 @@ fn schedule(producer: Producer, request: Request, new: NewRelease) -> Response {
       revision: new.revision,
       season,
       scheduled_by: tx.user_id,
-      scheduled_at: tx.now,
+      scheduled_at: now,
     }
 
-    created = summary(state, starts_at, release, tx.now)
+    created = summary(state, starts_at, release, now)
     size_before = state.size_of_releases()
     state.releases.insert(starts_at, release)
     room.check(size_before, state.size_of_releases())
@@ -142,9 +143,9 @@ fn schedule(producer: Producer, request: Request, new: NewRelease) -> Response {
 
 fn cancel(producer: Producer, request: Request, id: Str) -> Response {
   due = database.read(request, state => state.releases.find(it => it.id, id)?.0)
-  saving.change_schedule(request, producer, due, (state, tx) => {
+  saving.change_schedule(request, producer, due, (state, _, now) => {
     (starts_at, _) = error.found(state.releases.find(it => it.id, id))
-    if starts_at < tx.now + notice {
+    if starts_at < now + notice {
       fail error.conflict(
         "it has started or is about to, so schedule another in its place",
         code: "too_late",

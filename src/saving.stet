@@ -7,6 +7,7 @@ import server/http { Request, Response }
 import server/rules
 import server/saved_state { Database }
 import ./access { Producer }
+import ./service_time
 import ./state { database, notice, State }
 
 pub type Unsaved {
@@ -40,7 +41,7 @@ fn Unsaved.abandon(edit self, id: Int) {
 
 fn Unsaved.all_abandoned(self) -> List<Int> { @abandoned.keys() }
 
-// Ask this after reading the clock, and before reading the schedule.
+// Ask this after reading the service's time, and before reading the schedule.
 pub fn Unsaved.may_alter(self, moment: Moment) -> Bool { @changes.any((_, from) => from <= moment) }
 
 unique type Change { id: Int } cleanup Saving.abandon(id)
@@ -51,19 +52,22 @@ pub fn change_schedule(
   request: Request,
   producer: Producer,
   starts_at: Moment?,
-  change: saved_state.Edit<State, Response>,
+  change: service_time.Change,
 ) -> Response {
   // The doubt only ends here if it's known whether the change was saved.
   claim before Saving.end(_) {
     Database.write returned _ or any Database.write failed failure { failure.had_no_effect() }
   }
 
-  soonest = Clock.now() + notice - 1ms  // A change's time is rounded down to a millisecond.
+  // The change reads the time after the doubt has begun, so no player is told of a later one.
+  claim before service_time.write(_, _, _) { Saving.begin returned _ }
+
+  soonest = service_time.now() + notice - 1ms  // A change's time is rounded down to a millisecond.
   pending = Change { id: Saving.begin(max(starts_at else soonest, soonest)) }
 
   // If the request gave up waiting, the change could still be saved afterward.
   tasks.uncanceled(forever, () => {
-    response = database.write(request, producer.caller, change) catch failure {
+    response = service_time.write(request, producer.caller, change) catch failure {
       if failure.had_no_effect() { Saving.end(pending.id) }
       fail failure
     }
