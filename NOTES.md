@@ -1,17 +1,12 @@
 # Notes
 
 ## Open questions
-- **What happens to a player's counter when a new release changes the guarantee?** The spec doesn't say, and the counters live in the game servers. A guarantee is promised for as long as its release is live, through all of its events. Nothing stops the next release from lengthening or dropping it, so a player who was told "within 10" can then wait longer, against rule 3. The producer has to decide whether to honor the old one.
-- **May a table lead back to itself, as a "roll again" does?** It's refused here, since such a draw has no last step.
-- **May players see the tables, or only the odds?** Both are public here once they're live, so that anyone can check one against the other.
-- **Should game servers have a way in that the public can't crowd?** Both are anonymous, and large replies share a quarter of the memory. With 2 GB and the largest release, 30 strangers who ask for `/tables` and don't read it get everyone else a 503 there for some 10 seconds, and can do so again. `/live` and one treasure's odds still answer. For now, put a buffering proxy in front.
-- **May old releases be archived?** They're all kept, in memory. Once they fill their share, no more can be scheduled, even to roll back, until `STET_MEMORY` is raised.
-- **May a release have no treasures?** It's accepted, and takes every treasure out of the game.
+- **Does rule 9 cover the team's list of releases?** It's taken to be about the public routes. While a change to the schedule is in doubt (the last rule below), those answer 503, but the list still answers, so that a producer can look. It can then call a release `live` that the change goes on to cancel or replace.
 
 ## Rules that must always hold
 1. The chances of everything that one draw can give add up to exactly one.
 2. If I can win something, it's listed, and its chance is never shown as zero.
-3. If I'm told that I'll get something within so many draws, no run of bad luck takes longer.
+3. If I'm told that I'll get something within so many draws, no run of bad luck takes longer while that release is live.
 4. The odds that I'm shown come from the tables that are live at that moment.
 5. What was live stays on record as it was, and nobody can backdate a release.
 6. Only a producer decides what goes live, and players see nothing before it does.
@@ -21,17 +16,22 @@
 
 ## Other rules
 - A release is the whole game's tables, and replaces the one before it, along with that one's events. A release that's already scheduled still starts after a newer, more urgent one, unless it's canceled. To roll back, release the old design again.
+- A guarantee is promised while its release is live. The producer may change or drop it in the next one.
+- A release may have no treasures, which is how to take them all down.
+- The live tables are public, like their odds. Game servers have no separate way in.
 - Two releases can't start at the same moment. A release is a copy, so editing or deleting its draft doesn't change it.
 - Every request that reads the schedule or makes a change moves the service's time on, even if it's then refused. `edited_at` and `scheduled_at` follow that time. While it stands still, so does the default start, so a second release with no `starts_at` gets `time_taken`. Give it a start, or cancel the first.
 - An event runs from `starts_at` until just before `ends_at`. It replaces whole tables, which have to exist, and can't otherwise change a treasure or a guarantee. Events may overlap unless they replace the same table.
 - A draft may be saved with flaws. Its preview and its release are refused if any combination of its events has one, even a combination that's already past.
+- A table that leads back to itself is refused, since such a draw has no last step.
 - A table that no treasure can reach isn't checked or published. That's where to keep one that only an event calls.
 - A design's guarantee can't list a reward that its treasure never gives, with or without events.
 - Players see when the next change is due, but not what it is.
 - Percentages have six places, and beyond those read "<0.000001%" or ">99.999999%". Waits have two places, and beyond 10^15 read ">1000000000000000". A half rounds up.
 - If ordinary draws never miss, a reward that only the guarantee's table gives needs a counter from earlier. It's listed, with null for its averages.
 - Names are 1 to 64 of a-z, 0-9, - and _. A reward is just a name, so "100 gold" and "nothing" are rewards like any other. Weights are whole numbers from 1 to 1,000,000,000.
-- A draft has at most 1 MiB, 500 tables of 5,000 entries, 100 treasures and 50 events. A guarantee has at most 1,000 rewards and 1,000 misses. There are at most 1,000 drafts, and releases are kept forever.
+- A draft has at most 1 MiB, 500 tables of 5,000 entries, 100 treasures and 50 events. A guarantee has at most 1,000 rewards and 1,000 misses. There are at most 1,000 drafts.
 - Drafts together may take a tenth of the server's memory limit, and releases a quarter. A save that would pass its share gets 507 `no_room`. An edit that doesn't grow a draft is always taken, and so is a removal.
+- Releases are kept forever. When their share is full, the answer is more memory, even to roll back.
 - A design gets `too_large` if its nested tables need a common denominator of over 1,024 bits, or its odds are too much work (src/budget.stet). That allows some 80,000 listed rewards, over all treasures and combinations of events, and fewer with long guarantees.
 - If saving a release or its cancellation takes longer than the 10 seconds' notice, the public routes answer 503 `schedule_changing` about the moments that it could alter, until it's saved. They do the same if the disk fails during that save (503 `unsure`), until the disk works again or the server is restarted. Only then does the list of releases show for sure whether the change was made.

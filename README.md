@@ -9,6 +9,8 @@ An HTTP service that releases a game's reward tables together with their true od
 
 Each setting is a list of `name:token` pairs, separated by commas. It listens on `HOST` and `PORT` (127.0.0.1:8080), and keeps its data in the folder `DATA` (data). All of that data is also in memory, and `STET_MEMORY` (the machine's or container's) sets how much it will take. The largest releases need about 35 MB each, so `STET_MEMORY=4G` holds some 30 of those, or thousands of small ones.
 
+Put a buffering proxy in front of it. Game servers use the same public routes as everyone else, and large replies share a quarter of the memory until they've been read. So without one, a few dozen strangers who ask for a large `/tables` and don't read it can get everyone else a 503 there, again and again.
+
 Save a draft, look at its odds, release it, and read them as a player:
 
     DRAFT=$(curl -s 127.0.0.1:8080/drafts -H 'Authorization: Bearer [REDACTED]' --json '{
