@@ -1,6 +1,5 @@
 // These tests run the real server on a simulated network, disk and clock.
 import json
-import sim
 import tasks
 import time
 import server/access_test
@@ -1071,7 +1070,8 @@ test "the service keeps to the time of any request that went by the clock" {
 }
 
 test "what a player is told stays on record, though the clock jumps about during a change" {
-  is_cancel = each(false, true)
+  set_time_limit(120s)
+  (is_cancel, delay) = (each(false, true), 1ms * each(0..10))
   with_server(() => {
     draft = release(chest, none).text_at("draft")
     starts_at = today("10:00:00")
@@ -1084,7 +1084,7 @@ test "what a player is told stays on record, though the clock jumps about during
         return producer().delete("/releases/{id}")
       }
 
-      _ = tasks.sleep(1ms * Sim.below(10))
+      _ = tasks.sleep(delay)
       move_clock(2h)
       told = anonymous().get("/live?at={starts_at}")
       move_clock(-2h)
