@@ -18,6 +18,7 @@ import ./state { database }
 
 // Every route's change goes by the service's time.
 claim never uses saved_state.Database.write except [service_time.write]
+claim never uses saved_state.Database.change except [service_time.write, saving.settle]
 
 fn add_routes(edit router: http.Router<Text>) {
   drafts.add_routes(edit router)
