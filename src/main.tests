@@ -1069,6 +1069,21 @@ test "the service keeps to the time of any request that went by the clock" {
   })
 }
 
+test "the service keeps to the time of a change that had to wait for its turn" {
+  with_server(() => {
+    draft = release(chest, none).text_at("draft")
+    wait(1m)
+    scheduled = simulate(only: [], () => tasks.map_index(2, i => {
+      producer().post("/releases", release_body(draft, today("1{i}:00:00")))
+    }))
+
+    move_clock(-10m)
+    for reply in scheduled {
+      expect anonymous().get("/live?at={reply.text_at("scheduled_at")}").status() == 200
+    }
+  })
+}
+
 test "what a player is told stays on record, though the clock jumps about during a change" {
   set_time_limit(120s)
   (is_cancel, delay) = (each(false, true), 1ms * each(0..10))
