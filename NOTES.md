@@ -1,7 +1,7 @@
 # Notes
 
 ## Open questions
-- **Does rule 9 cover the team's list of releases?** It's taken to be about the public routes. While a change to the schedule is in doubt (the last rule below), those answer 503, but the list still answers, so that a producer can look. It can then call a release `live` that the change goes on to cancel or replace.
+None.
 
 ## Rules that must always hold
 1. The chances of everything that one draw can give add up to exactly one.
@@ -12,7 +12,9 @@
 6. Only a producer decides what goes live, and players see nothing before it does.
 7. The tables that go live are the ones that the designer wrote, with everything that the running events replace.
 8. Every reward that a guarantee shows me is one that this treasure's live tables can give, and every reward that they can give and that resets my counter is shown. A release that an earlier build saved keeps its longer lists.
-9. While the service runs, what I've been told was live stays on record, whatever its clock does. After a restart, rule 5 depends on the clock.
+9. While the service runs, what a public route has told me was live stays on record, whatever its clock does. After a restart, rule 5 depends on the clock.
+10. If I'm told that a featured reward comes within so many draws, no bad luck takes longer while that release is live, whatever my counters and its events do.
+11. The chances and waits that I'm shown for a banner are those of a game server that draws as README.md says.
 
 ## Other rules
 - A release is the whole game's tables, and replaces the one before it, along with that one's events. A release that's already scheduled still starts after a newer, more urgent one, unless it's canceled. To roll back, release the old design again.
@@ -25,13 +27,15 @@
 - A draft may be saved with flaws. Its preview and its release are refused if any combination of its events has one, even a combination that's already past.
 - A table that leads back to itself is refused, since such a draw has no last step.
 - A table that no treasure can reach isn't checked or published. That's where to keep one that only an event calls.
-- A design's guarantee can't list a reward that its treasure never gives, with or without events.
+- A design's guarantee can't list a reward that its treasure never gives, with or without events. What its featured table gives counts.
+- A ramp starts after at least 1 miss, and fewer than its guarantee's. Its `step` is 1 to 10,000. A featured part has 1 to 1,000 rewards, and `after_losses` is 1 to 10. A draft that breaks one of these can't be saved.
+- The featured rewards must all be among the guarantee's, and the featured table must give only featured rewards. Otherwise the flaw is `broken_guarantee`.
 - Players see when the next change is due, but not what it is.
 - Percentages have six places, and beyond those read "<0.000001%" or ">99.999999%". Waits have two places, and beyond 10^15 read ">1000000000000000". A half rounds up.
-- If ordinary draws never miss, a reward that only the guarantee's table gives needs a counter from earlier. It's listed, with null for its averages.
+- Some rewards need a counter from earlier: one that only the guarantee's table gives, if ordinary draws never miss, and one that only the featured table gives, if a new player can never lose. Such a reward is listed, with null for its averages.
 - Names are 1 to 64 of a-z, 0-9, - and _. A reward is just a name, so "100 gold" and "nothing" are rewards like any other. Weights are whole numbers from 1 to 1,000,000,000.
 - A draft has at most 1 MiB, 500 tables of 5,000 entries, 100 treasures and 50 events. A guarantee has at most 1,000 rewards and 1,000 misses. There are at most 1,000 drafts.
 - Drafts together may take a tenth of the server's memory limit, and releases a quarter. A save that would pass its share gets 507 `no_room`. An edit that doesn't grow a draft is always taken, and so is a removal.
 - Releases are kept forever. When their share is full, the answer is more memory, even to roll back.
-- A design gets `too_large` if its nested tables need a common denominator of over 1,024 bits, or its odds are too much work (src/budget.stet). That allows some 80,000 listed rewards, over all treasures and combinations of events, and fewer with long guarantees.
-- If saving a release or its cancellation takes longer than the 10 seconds' notice, the public routes answer 503 `schedule_changing` about the moments that it could alter, until it's saved. They do the same if the disk fails during that save (503 `unsure`), until the disk works again or the server is restarted. Only then does the list of releases show for sure whether the change was made.
+- A design gets `too_large` if its nested tables need a common denominator of over 1,024 bits, or its odds are too much work (src/budget.stet). That allows some 80,000 listed rewards, over all treasures and combinations of events, and fewer with long guarantees, long ramps or featured rewards.
+- If saving a release or its cancellation takes longer than the 10 seconds' notice, the public routes answer 503 `schedule_changing` about the moments that it could alter, until it's saved. They do the same if the disk fails during that save (503 `unsure`), until the disk works again or the server is restarted. The team's list of releases still answers meanwhile, but only then does it show for sure whether the change was made, and which release is `live`.
