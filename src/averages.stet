@@ -2,9 +2,10 @@
 //
 // A streak starts with the counter at 0, and ends at the first draw that's forced or that gives one
 // of some chosen rewards. Streaks are independent and alike. So a reward's rate for each draw is
-// the number of times that it comes in an average streak, over the draws in an average streak.
+// the number of times that it comes in an average streak, over the draws in an average streak. A
+// draw is called forced if it comes from the guarantee's table, even if a ramp brought it early.
 import big { Nat }
-import ./design { Misses, Name }
+import ./design { Guarantee, Misses, Name, certainty }
 import ./fraction { Fraction, divide_exactly, nat }
 import ./odds { Odds }
 import ./streaks { Pity }
@@ -29,6 +30,28 @@ fn Streak.new(total: Nat, ending: Nat, after_misses: Misses) -> Streak {
   ended =
     total.pow(after_misses).checked_sub(forced) else panic("a smaller number has a smaller power")
   Streak { ordinary: divide_exactly(ended, ending).mul(total), forced }
+}
+
+// A streak under this guarantee. It's a plain one until the ramp starts, and those who get that far
+// are then followed up the ramp, a counter at a time.
+fn Streak.under(guarantee: Guarantee, total: Nat, ending: Nat) -> Streak {
+  proved require total.value() > 0
+
+  plain = Streak(total, ending, guarantee.possible_at())
+  if guarantee.ramp is none { return plain }
+
+  going_on = total.checked_sub(ending) else panic("shares don't exceed their total")
+  scale = total.mul(nat(certainty))
+  var ordinary = plain.ordinary, forced = nat(0), reaching = plain.forced
+  for misses in guarantee.possible_at()..guarantee.certain_at() {
+    chance = guarantee.forced_chance(misses)
+    (early, usual) = (nat(chance), nat(certainty - chance))
+    ordinary = ordinary.mul(scale).add(reaching.mul(usual.mul(total)))
+    forced = forced.mul(scale).add(reaching.mul(early.mul(total)))
+    reaching = reaching.mul(usual.mul(going_on))
+  }
+
+  Streak { ordinary, forced: forced.add(reaching) }
 }
 
 proof fn powers_rise(low: Int, high: Int, exponent: Int) {
@@ -77,7 +100,7 @@ pub fn Cycle.new(ordinary: Odds, pity: Pity) -> Cycle {
     if ordinary.shares.get(reward) is some(share) { resetting = resetting.add(share) }
   }
 
-  streak = Streak(ordinary.total, resetting, pity.guarantee.after_misses)
+  streak = Streak.under(pity.guarantee, ordinary.total, resetting)
   Cycle { ordinary, pity, resetting, streak }
 }
 
@@ -97,7 +120,7 @@ pub fn Cycle.average(self, reward: Name) -> Average? {
   // This reward doesn't reset the counter, so the wait for it has streaks of its own, which it
   // ends.
   ending = @resetting.add(@ordinary.shares[reward])
-  streak = Streak(@ordinary.total, ending, @pity.guarantee.after_misses)
+  streak = Streak.under(@pity.guarantee, @ordinary.total, ending)
   rate = streak.rate(chance, none) else panic("an ordinary draw can give it")
   Average { overall_chance, expected_draws: rate.inverse() }
 }

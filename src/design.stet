@@ -23,10 +23,37 @@ pub type Tables = Map<Name, Entries> where it.size <= 500, "can have at most 500
 pub type Misses = Int where 1 <= it <= 1_000
 pub type Rewards = Set<Name> where 1 <= it.size <= 1_000, "must have 1 to 1000 rewards"
 
+// A ramp's chances are out of this.
+pub const certainty = 10_000
+
+pub type Step = Int where 1 <= it <= certainty
+
+// Once the counter reaches `after_misses`, a draw may come from the guarantee's table early. The
+// chance of that starts at `step`, and rises by as much with each further miss.
+pub data Ramp { after_misses: Misses, step: Step }
+
 // A game server keeps a counter for each player and treasure. Any of `rewards` sets it to 0, and
 // anything else is a miss, which adds 1. While it's at least `after_misses`, the player draws from
 // this table in place of the treasure's own. An edition lists just the `rewards` that it can give.
-pub data Guarantee { rewards: Rewards, after_misses: Misses, table: Name }
+pub data Guarantee { rewards: Rewards, after_misses: Misses, table: Name, ramp: Ramp? = none }
+  where (ramp?.after_misses else 0) < after_misses,
+    "must have its ramp start before its own after_misses"
+
+// The first counter at which a draw may come from the guarantee's table.
+pub fn Guarantee.possible_at(self) -> Misses { @ramp?.after_misses else @after_misses }
+
+// The first counter at which it has to.
+pub fn Guarantee.certain_at(self) -> Misses {
+  ramp = @ramp else return @after_misses
+  min(ramp.after_misses + certainty.ceil_div(ramp.step) - 1, @after_misses)
+}
+
+// The chance that a draw at this counter comes from the guarantee's table, out of `certainty`.
+pub fn Guarantee.forced_chance(self, misses: Int) -> Size {
+  if misses >= @certain_at() { return certainty }
+  ramp = @ramp else return 0
+  if misses < ramp.after_misses { 0 } else { ramp.step * (misses - ramp.after_misses + 1) }
+}
 
 // Something that a player opens, such as a chest. Opening it is one draw from its table.
 pub data Treasure { table: Name, guarantee: Guarantee? = none }

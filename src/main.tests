@@ -1216,3 +1216,75 @@ fn set_up_team(_name: Str) -> access_test.Customer {
 test "no sequence of requests breaks a rule or causes a panic" (seed: request_search.Seed) {
   request_search.run(with_server, seed, set_up_team)
 }
+
+const wish_ramp = `, "ramp": {"after_misses": 73, "step": 600}`
+
+// A banner. Its top prize is a star or an old one, which comes 6 times in 1,000 and by draw 90.
+fn wish(parts: Str = wish_ramp) -> Text {
+  design = `
+    {
+      "tables": {
+        "top": [{"weight": 994, "gives": {"reward": "dust"}}, {"weight": 6, "gives": {"table": "five"}}],
+        "five": [{"weight": 1, "gives": {"reward": "star"}}, {"weight": 1, "gives": {"reward": "old"}}],
+        "promo": [{"weight": 1, "gives": {"reward": "star"}}]
+      },
+      "treasures": {
+        "wish": {
+          "table": "top",
+          "guarantee": {"rewards": ["star", "old"], "after_misses": 89, "table": "five" PARTS}
+        }
+      }
+    }
+    `
+
+  design.replace("PARTS", parts)
+}
+
+fn go_live(design: Str) {
+  expect release(design, none).status() == 201
+  wait(1m)
+}
+
+// The most draws, the overall percentage and the expected draws, of a guarantee or of a reward.
+fn wish_waits(path: Str) -> Text {
+  (reply, at) = (anonymous().get("/odds/wish"), "odds.wish.{path}")
+  most = if path.starts_with("guarantee") { "within_draws" } else { "longest_wait" }
+  averages = ["overall_percent", "expected_draws"].map(field => reply.text_at("{at}.{field}"))
+  "{reply.json_at("{at}.{most}")} {averages.join(" ")}"
+}
+
+test "a ramp makes the top prize come sooner" {
+  with_server(() => {
+    go_live(wish(""))
+    expect wish_waits("rewards.star") == "null 0.717362% 139.4"
+
+    go_live(wish(wish_ramp))
+    expect wish_waits("guarantee") == "90 1.604959% 62.31"
+    expect wish_waits("rewards.star") == "null 0.80248% 124.61"
+    tables = anonymous().get("/tables")
+    expect tables.json_at("treasures.wish.guarantee.ramp") == `{"after_misses":73,"step":600}`
+    expect not tables.contains("promo")
+  })
+}
+
+test "a steep ramp shortens the guarantee" {
+  with_server(() => {
+    go_live(wish().replace(`"step": 600`, `"step": 2500`))
+    expect wish_waits("guarantee") == "77 1.648065% 60.68"
+  })
+}
+
+test "a banner's numbers may reach each of their limits, but not pass one" {
+  with_server(() => {
+    for (field, usual, most, too_far) in [
+      ("after_misses", 73, 1, 0),
+      ("after_misses", 73, 88, 89),
+      ("step", 600, 1, 0),
+      ("step", 600, 10_000, 10_001),
+    ] {
+      (name, written) = ("\"{field}\"", "\"{field}\": {usual}")
+      expect preview(wish().replace(written, "{name}: {most}")).status() == 200
+      expect post_draft(designer(), wish().replace(written, "{name}: {too_far}")).status() == 400
+    }
+  })
+}

@@ -1,7 +1,9 @@
 // Generated designs, and a plain model of what has to be published for them. It works in floats,
 // and shares no code with the service.
 import json { Json }
-import ./design { Design, Entries, Entry, Event, Guarantee, Name, Tables, Treasure, Treasures }
+import ./design {
+  Design, Entries, Entry, Event, Guarantee, Name, Ramp, Tables, Treasure, Treasures,
+}
 import ./disclosure { Chance, Disclosure }
 
 // There are four tables and four rewards, so that generated parts often overlap.
@@ -13,7 +15,8 @@ type Hours = Int where 1 <= it <= 2
 
 data PlannedEntry { weight: SmallWeight, target: Slot, is_call: Bool }
 data PlannedEvent { starts: Hour, lasts: Hours, tables: [[PlannedEntry; 2]?; 4] }
-data PlannedGuarantee { table: Slot, after_misses: FewMisses, covers_all: Bool }
+data PlannedRamp { after_misses: FewMisses, step: Slot }
+data PlannedGuarantee { table: Slot, after_misses: FewMisses, covers_all: Bool, ramp: PlannedRamp? }
 data PlannedTreasure { table: Slot, guarantee: PlannedGuarantee? }
 
 pub data Plan {
@@ -58,7 +61,16 @@ pub fn Plan.design(self, origin: Moment) -> Design {
       forced: Name = "t{planned.table}"
       var rewards = ever_given(design, origin, forced)
       if planned.covers_all { rewards.add_all(ever_given(design, origin, table)) }
-      Guarantee { rewards, after_misses: planned.after_misses, table: forced }
+
+      // A ramp puts the guarantee off, so that it starts first. It's certain late, early or at
+      // once.
+      ramp = planned.ramp.map(early => Ramp {
+        after_misses: early.after_misses,
+        step: [1, 3_334, 5_000, 10_000][early.step],
+      })
+
+      after_misses = planned.after_misses + (ramp?.after_misses else 0)
+      Guarantee { rewards, after_misses, table: forced, ramp }
     })
 
     design.treasures["c{at}"] = Treasure { table, guarantee }
@@ -137,18 +149,35 @@ fn chances(tables: Tables, table: Name) -> Map<Name, F64> {
 // One way that a draw can go, and the counter that it leaves.
 data Outcome { reward: Name, chance: F64, counter: Int }
 
+// The chance in 10,000 that a draw comes from the guarantee's table, for each value of the counter
+// until that's certain.
+fn forced_chances(guarantee: Guarantee) -> List<Int> {
+  var by_counter = List<Int>(), chance = 0
+  while chance < 10_000 {
+    misses = by_counter.size
+    if guarantee.ramp is some(ramp) and misses >= ramp.after_misses { chance += ramp.step }
+    if chance > 10_000 or misses == guarantee.after_misses { chance = 10_000 }
+    by_counter.push(chance)
+  }
+
+  by_counter
+}
+
 // The outcomes of a draw, for each value of the counter.
 fn outcomes(tables: Tables, treasure: Treasure) -> List<List<Outcome>> {
   guarantee = treasure.guarantee else return [
     chances(tables, treasure.table).map((reward, chance) => Outcome { reward, chance, counter: 0 }),
   ]
 
-  List.filled_by(guarantee.after_misses + 1, misses => {
-    table = if misses < guarantee.after_misses { treasure.table } else { guarantee.table }
-    chances(tables, table).map((reward, chance) => Outcome {
-      reward,
-      chance,
-      counter: if guarantee.rewards.has(reward) { 0 } else { misses + 1 },
+  forced = forced_chances(guarantee)
+  List.filled_by(forced.size, misses => {
+    picks = [(treasure.table, 10_000 - forced[misses]), (guarantee.table, forced[misses])]
+    picks.filter(((_, picked)) => picked > 0).flat_map(((table, picked)) => {
+      chances(tables, table).map((reward, chance) => Outcome {
+        reward,
+        chance: chance * F64(picked) / 10_000.0,
+        counter: if guarantee.rewards.has(reward) { 0 } else { misses + 1 },
+      })
     })
   })
 }

@@ -34,7 +34,7 @@ pub fn Pity.narrowed(self, ordinary: Odds) -> Pity {
 }
 
 // The number that's advertised: one of the guaranteed rewards comes within this many draws.
-pub fn Pity.within_draws(self) -> Int { @guarantee.after_misses + 1 }
+pub fn Pity.within_draws(self) -> Int { @guarantee.certain_at() + 1 }
 
 pub data Draws { ordinary: Odds, pity: Pity? }
 
