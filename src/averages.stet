@@ -95,11 +95,7 @@ pub type Cycle {
 }
 
 pub fn Cycle.new(ordinary: Odds, pity: Pity) -> Cycle {
-  var resetting = nat(0)
-  for reward in pity.guarantee.rewards {
-    if ordinary.shares.get(reward) is some(share) { resetting = resetting.add(share) }
-  }
-
+  resetting = ordinary.combined_share(pity.guarantee.rewards)
   streak = Streak.under(pity.guarantee, ordinary.total, resetting)
   Cycle { ordinary, pity, resetting, streak }
 }

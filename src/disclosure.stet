@@ -2,8 +2,8 @@
 // program can't change the record of what was published.
 import json { Json }
 import ./averages { Cycle }
-import ./design { Name, Rewards }
-import ./fraction { Fraction, Ratio, is_draws_text, is_fraction_text, is_percent_text }
+import ./design { Guarantee, Name, Rewards, certainty }
+import ./fraction { Fraction, Ratio, is_draws_text, is_fraction_text, is_percent_text, nat }
 import ./odds { Odds }
 import ./streaks { Draws }
 
@@ -18,11 +18,15 @@ pub data RewardOdds {
   longest_wait: Int?,
 }
 
+// The chance that a player's next draw gives one of the guarantee's rewards, at this counter.
+pub data RampRow { misses: Int, fraction: Text, percent: Text }
+
 pub data Advertised {
   any_of: Rewards,
   within_draws: Int,
   overall_percent: Text,
   expected_draws: Text,
+  ramp: List<RampRow>? = none,
 }
 
 pub data Disclosure { guarantee: Advertised?, rewards: Map<Name, RewardOdds> }
@@ -54,9 +58,24 @@ pub fn Disclosure.of(draws: Draws) -> Disclosure {
     within_draws: pity.within_draws(),
     overall_percent: average.overall_chance.percent_text(),
     expected_draws: average.expected_draws.draws_text(),
+    ramp: ramp_rows(pity.guarantee, draws.ordinary),
   }
 
   Disclosure { guarantee, rewards: lines(draws, cycle) }
+}
+
+fn ramp_rows(guarantee: Guarantee, ordinary: Odds) -> List<RampRow>? {
+  ramp = try guarantee.ramp
+  resetting = ordinary.combined_share(guarantee.rewards)
+  var rows = List<RampRow>()
+  for misses in ramp.after_misses..=guarantee.certain_at() {
+    forced = guarantee.forced_chance(misses)
+    hits = ordinary.total.mul(nat(forced)).add(resetting.mul(nat(certainty - forced)))
+    chance = Fraction(hits, ordinary.total.mul(nat(certainty)))
+    rows.push(RampRow { misses, fraction: chance.exact_text(), percent: chance.percent_text() })
+  }
+
+  rows
 }
 
 fn lines(draws: Draws, cycle: Cycle?) -> Map<Name, RewardOdds> {

@@ -1253,6 +1253,11 @@ fn wish_waits(path: Str) -> Text {
   "{reply.json_at("{at}.{most}")} {averages.join(" ")}"
 }
 
+fn ramp_rows() -> List<Text> {
+  (reply, ramp) = (anonymous().get("/odds/wish"), "odds.wish.guarantee.ramp")
+  List.filled_by(reply.int_at("{ramp}.size"), i => reply.json_at("{ramp}.{i}"))
+}
+
 test "a ramp makes the top prize come sooner" {
   with_server(() => {
     go_live(wish(""))
@@ -1264,6 +1269,12 @@ test "a ramp makes the top prize come sooner" {
     tables = anonymous().get("/tables")
     expect tables.json_at("treasures.wish.guarantee.ramp") == `{"after_misses":73,"step":600}`
     expect not tables.contains("promo")
+
+    rows = ramp_rows()
+    expect rows.size == 17
+    expect rows[0] == `{"misses":73,"fraction":"1641/25000","percent":"6.564%"}`
+    expect rows[15] == `{"misses":88,"fraction":"12003/12500","percent":"96.024%"}`
+    expect rows[16] == `{"misses":89,"fraction":"1/1","percent":"100%"}`
   })
 }
 
@@ -1271,6 +1282,12 @@ test "a steep ramp shortens the guarantee" {
   with_server(() => {
     go_live(wish().replace(`"step": 600`, `"step": 2500`))
     expect wish_waits("guarantee") == "77 1.648065% 60.68"
+    expect ramp_rows() == [
+      `{"misses":73,"fraction":"509/2000","percent":"25.45%"}`,
+      `{"misses":74,"fraction":"503/1000","percent":"50.3%"}`,
+      `{"misses":75,"fraction":"1503/2000","percent":"75.15%"}`,
+      `{"misses":76,"fraction":"1/1","percent":"100%"}`,
+    ]
   })
 }
 

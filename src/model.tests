@@ -277,6 +277,19 @@ fn expect_true(told: Disclosure, treasure: Treasure, tables: Tables) {
     by_counter,
     guarantee.rewards.keys(),
   )
+
+  expect (advertised.ramp is none) == (guarantee.ramp is none)
+  if (advertised.ramp, guarantee.ramp) is (some(rows), some(ramp)) {
+    expect rows.size == by_counter.size - ramp.after_misses
+    for at, row in rows {
+      expect row.misses == ramp.after_misses + at
+      hits = by_counter[row.misses].filter(outcome => guarantee.rewards.has(outcome.reward))
+      expect_chance(
+        Chance { fraction: row.fraction, percent: row.percent },
+        hits.sum(hit => hit.chance),
+      )
+    }
+  }
 }
 
 pub data Published is Json {

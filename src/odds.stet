@@ -29,6 +29,16 @@ pub fn Odds.chance(self, reward: Name) -> Fraction? {
   Fraction(try @shares.get(reward), @total)
 }
 
+// The shares of all of these rewards together.
+pub fn Odds.combined_share(self, rewards: Set<Name>) -> Nat {
+  var combined = nat(0)
+  for reward in rewards {
+    if @shares.get(reward) is some(share) { combined = combined.add(share) }
+  }
+
+  combined
+}
+
 // What it means for `odds` to be the true odds of a table, given the odds of those that it calls.
 // Each unit of weight is worth `unit` shares. An entry's shares all go to its reward, or are
 // divided with nothing left over in the proportions of the table that it calls.
