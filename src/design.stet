@@ -32,10 +32,23 @@ pub type Step = Int where 1 <= it <= certainty
 // chance of that starts at `step`, and rises by as much with each further miss.
 pub data Ramp { after_misses: Misses, step: Step }
 
+pub type Losses = Int where 1 <= it <= 10
+
+// A game server keeps a second counter, of losses. Any of `rewards` sets it to 0, and any other of
+// the guarantee's is a loss, which adds 1. While it's at least `after_losses`, a featured reward is
+// owed, and a draw that would give any of the guarantee's rewards gives a draw from this table.
+pub data Featured { rewards: Rewards, after_losses: Losses, table: Name }
+
 // A game server keeps a counter for each player and treasure. Any of `rewards` sets it to 0, and
 // anything else is a miss, which adds 1. While it's at least `after_misses`, the player draws from
 // this table in place of the treasure's own. An edition lists just the `rewards` that it can give.
-pub data Guarantee { rewards: Rewards, after_misses: Misses, table: Name, ramp: Ramp? = none }
+pub data Guarantee {
+  rewards: Rewards,
+  after_misses: Misses,
+  table: Name,
+  ramp: Ramp? = none,
+  featured: Featured? = none,
+}
   where (ramp?.after_misses else 0) < after_misses,
     "must have its ramp start before its own after_misses"
 

@@ -9,10 +9,13 @@ import ./streaks { Draws }
 
 pub data Chance { fraction: Text, percent: Text }
 
-// What can't happen is none, and never a zero.
+// What can't happen is none, and never a zero. A treasure with no featured table has no
+// `featured_draw` at all, so an earlier build's releases are sent as they were. It's boxed so that
+// they still fit in their room.
 pub data RewardOdds {
   ordinary_draw: Chance?,
   guaranteed_draw: Chance?,
+  featured_draw: Box<Chance>?? = none,
   overall_percent: Text?,
   expected_draws: Text?,
   longest_wait: Int?,
@@ -32,9 +35,10 @@ pub data Advertised {
 pub data Disclosure { guarantee: Advertised?, rewards: Map<Name, RewardOdds> }
 
 pub RewardOdds is Json { writes_null = true }
+
 pub Disclosure is Json { writes_null = true }
 
-// It lists all that either kind of draw can give and nothing else, and advertises their guarantee.
+// It lists all that any kind of draw can give and nothing else, and advertises their guarantee.
 pub spec fn Disclosure.is_about(self, draws: Draws) -> Bool {
   (every reward: Name { @rewards.has(reward) == is_offered(draws, reward) })
     and (every reward, line in @rewards { describes(line, draws, reward) })
@@ -94,11 +98,14 @@ fn offered(draws: Draws) -> Set<Name> {
 
   var rewards = Set.of(draws.ordinary.shares.keys())
   if draws.pity is some(pity) { rewards.extend(pity.forced.shares.keys()) }
+  if draws.pity?.owed is some(owed) { rewards.extend(owed.shares.keys()) }
   rewards
 }
 
 pub spec fn is_offered(draws: Draws, reward: Name) -> Bool {
-  draws.ordinary.shares.has(reward) or (draws.pity is some(pity) and pity.forced.shares.has(reward))
+  draws.ordinary.shares.has(reward)
+    or (draws.pity is some(pity) and pity.forced.shares.has(reward))
+    or (draws.pity?.owed is some(owed) and owed.shares.has(reward))
 }
 
 // A reward has its own chance for each kind of draw that can give it, and its longest wait is the
@@ -151,6 +158,9 @@ fn reward_odds(draws: Draws, cycle: Cycle?, reward: Name) -> RewardOdds {
   RewardOdds {
     ordinary_draw: shown(ordinary),
     guaranteed_draw: shown(draws.pity?.forced.chance(reward)),
+    featured_draw: draws.pity?.owed.map(
+      owed => shown(owed.chance(reward)).map(chance => Box.of(chance))
+    ),
     overall_percent: average?.overall_chance.percent_text(),
     expected_draws: average?.expected_draws.draws_text(),
     longest_wait: draws.longest_wait(reward),

@@ -67,7 +67,9 @@ pub spec fn are_all_in_use(tables: Map<Name, design.Entries>, treasures: Treasur
 
 pub spec fn is_drawn_from(treasures: Treasures, table: Name) -> Bool {
   any _, treasure in treasures {
-    treasure.table == table or (treasure.guarantee is some(guarantee) and guarantee.table == table)
+    treasure.table == table
+      or treasure.guarantee?.table == table
+      or treasure.guarantee?.featured?.table == table
   }
 }
 
@@ -84,6 +86,12 @@ fn resolve(written: Tables, treasures: Treasures, edit budget: Budget) -> Resolv
       spec ordinary = resolved.tables
       resolved.include(written, guarantee.table, edit budget)
       proof stay_in_use(ordinary, resolved.tables, guarantee.table, treasures)
+    }
+
+    if treasure.guarantee?.featured is some(featured) {
+      spec unfeatured = resolved.tables
+      resolved.include(written, featured.table, edit budget)
+      proof stay_in_use(unfeatured, resolved.tables, featured.table, treasures)
     }
 
     pay_for_disclosure(treasure, resolved, edit budget)
@@ -123,7 +131,10 @@ fn disclose(designed: Treasure, resolved: Resolved) -> (Treasure, Disclosure) {
   ordinary = resolved.odds[designed.table]
   pity = match designed.guarantee {
     none => none
-    some(guarantee) => some(Pity(guarantee, resolved.odds[guarantee.table]).narrowed(ordinary))
+    some(guarantee) => {
+      owed = guarantee.featured.map(featured => resolved.odds[featured.table])
+      some(Pity(guarantee, resolved.odds[guarantee.table], owed).narrowed(ordinary))
+    }
   }
 
   treasure = Treasure { ..designed, guarantee: pity?.guarantee }

@@ -1218,9 +1218,10 @@ test "no sequence of requests breaks a rule or causes a panic" (seed: request_se
 }
 
 const wish_ramp = `, "ramp": {"after_misses": 73, "step": 600}`
+const wish_featured = `, "featured": {"rewards": ["star"], "after_losses": 1, "table": "promo"}`
 
 // A banner. Its top prize is a star or an old one, which comes 6 times in 1,000 and by draw 90.
-fn wish(parts: Str = wish_ramp) -> Text {
+fn wish(parts: Str = wish_ramp + wish_featured) -> Text {
   design = `
     {
       "tables": {
@@ -1280,7 +1281,7 @@ test "a ramp makes the top prize come sooner" {
 
 test "a steep ramp shortens the guarantee" {
   with_server(() => {
-    go_live(wish().replace(`"step": 600`, `"step": 2500`))
+    go_live(wish(wish_ramp).replace(`"step": 600`, `"step": 2500`))
     expect wish_waits("guarantee") == "77 1.648065% 60.68"
     expect ramp_rows() == [
       `{"misses":73,"fraction":"509/2000","percent":"25.45%"}`,
@@ -1298,10 +1299,90 @@ test "a banner's numbers may reach each of their limits, but not pass one" {
       ("after_misses", 73, 88, 89),
       ("step", 600, 1, 0),
       ("step", 600, 10_000, 10_001),
+      ("after_losses", 1, 1, 0),
+      ("after_losses", 1, 10, 11),
     ] {
       (name, written) = ("\"{field}\"", "\"{field}\": {usual}")
       expect preview(wish().replace(written, "{name}: {most}")).status() == 200
       expect post_draft(designer(), wish().replace(written, "{name}: {too_far}")).status() == 400
     }
+
+    for (count, status) in [(0, 400), (1_000, 201), (1_001, 400)] {
+      rewards = json.encode(List.filled_by(count, i => "r{i}"))
+      expect post_draft(designer(), wish().replace(`["star"]`, rewards)).status() == status
+    }
+  })
+}
+
+// Adds an event that starts in about a day, and has this table give just this reward for a day.
+fn with_wish_event(design: Str, event: Str, table: Str, reward: Str) -> Text {
+  events = `
+    "events": {
+      "EVENT": {
+        "starts_at": "2027-03-02T09:00:00Z",
+        "ends_at": "2027-03-03T09:00:00Z",
+        "tables": {"TABLE": [{"weight": 1, "gives": {"reward": "REWARD"}}]}
+      }
+    },
+    `
+
+  named = events.replace("EVENT", event).replace("TABLE", table).replace("REWARD", reward)
+  design.replace(`"treasures"`, "{named} \"treasures\"")
+}
+
+test "a banner is refused if its featured table could lose, or is missing" {
+  with_server(() => {
+    for (design, code, during) in [
+      (wish().replace(`["star"]`, `["star", "dust"]`), "broken_guarantee", "[]"),
+      (wish().replace(`"table": "promo"`, `"table": "five"`), "broken_guarantee", "[]"),
+      (with_wish_event(wish(), "sale", "promo", "old"), "broken_guarantee", `["sale"]`),
+      (wish().replace(`"table": "promo"`, `"table": "missing"`), "unknown_table", "[]"),
+    ] {
+      for refusal in [preview(design), release(design, none)] {
+        expect refusal.status() == 422 and refusal.text_at("error") == code
+        expect refusal.json_at("during") == during
+      }
+    }
+  })
+}
+
+// A reward's chances in an ordinary, a guaranteed and a featured draw.
+fn wish_chances(reward: Str) -> Text {
+  reply = json.parse(anonymous().get("/odds/wish").body)
+  line = reply.at("odds").at("wish").at("rewards").at(reward)
+  kinds = ["ordinary_draw", "guaranteed_draw", "featured_draw"]
+  kinds.map(kind => line.at(kind).at("fraction").as_text() else "-").join(" ")
+}
+
+test "a banner is published with both of its parts and all of its tables" {
+  with_server(() => {
+    go_live(wish())
+    for _ in 0..2 {
+      tables = anonymous().get("/tables")
+      expect json.decode<model.Published>(tables.body).tables == json.decode<Design>(wish()).tables
+      expect tables.json_at("treasures.wish.guarantee")
+        == `{"rewards":["star","old"],"after_misses":89,"table":"five",`
+          + `"ramp":{"after_misses":73,"step":600},`
+          + `"featured":{"rewards":["star"],"after_losses":1,"table":"promo"}}`
+      expect wish_chances("star") == "3/1000 1/2 1/1" and wish_chances("old") == "3/1000 1/2 -"
+      expect ramp_rows().size == 17
+      kill()
+      start([])
+    }
+  })
+}
+
+test "a banner only names a featured reward while it can be won" {
+  with_server(() => {
+    go_live(with_wish_event(wish().replace(`["star"`, `["moon", "star"`), "rerun", "promo", "moon"))
+    for path in ["/live", "/tables", "/odds", "/odds/wish"] {
+      expect not anonymous().get(path).contains("moon")
+    }
+
+    wait(24h)
+    tables = anonymous().get("/tables")
+    expect tables.json_at("treasures.wish.guarantee.rewards") == `["moon","star","old"]`
+    expect tables.json_at("treasures.wish.guarantee.featured.rewards") == `["moon","star"]`
+    expect wish_chances("moon") == "- - 1/1" and wish_chances("star") == "3/1000 1/2 -"
   })
 }

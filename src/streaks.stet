@@ -1,36 +1,80 @@
 // What repeated draws from one treasure can give, and how long a run of bad luck can last.
-import ./design { Guarantee, Name }
+import ./design { Featured, Guarantee, Name, Rewards }
 import ./flaw { Flaw }
 import ./odds { Odds }
 
-// A guarantee, with the odds of the draw that it forces.
-pub type Pity { pub readonly guarantee: Guarantee, pub readonly forced: Odds }
-  // The forced draw can't miss.
+// A guarantee, with the odds of the draw that it forces, and those of its featured table.
+pub type Pity {
+  pub readonly guarantee: Guarantee,
+  pub readonly forced: Odds,
+  pub readonly owed: Odds?,
+}
+  // The forced draw can't miss, and the draw that's owed can't lose.
   claim every reward, _ in @forced.shares { @guarantee.rewards.has(reward) }
+  claim cannot_lose(@guarantee, @owed)
 
-pub fn Pity.new(guarantee: Guarantee, forced: Odds) -> Pity {
-  claim succeeds == every reward, _ in forced.shares { guarantee.rewards.has(reward) }
+pub spec fn cannot_lose(guarantee: Guarantee, owed: Odds?) -> Bool {
+  featured = guarantee.featured else return owed is none
+  (every reward in featured.rewards { guarantee.rewards.has(reward) })
+    and owed is some(odds)
+    and every reward, _ in odds.shares { featured.rewards.has(reward) }
+}
+
+pub fn Pity.new(guarantee: Guarantee, forced: Odds, owed: Odds? = none) -> Pity {
+  require (owed is none) == (guarantee.featured is none)
+  claim succeeds
+    == (cannot_lose(guarantee, owed)
+      and every reward, _ in forced.shares { guarantee.rewards.has(reward) })
   claim if succeeds {
-    identical(result.guarantee, guarantee) and identical(result.forced, forced)
+    identical(result.guarantee, guarantee)
+      and identical(result.forced, forced)
+      and identical(result.owed, owed)
   }
 
-  for reward, _ in forced.shares {
-    if not guarantee.rewards.has(reward) {
-      message =
-        "table {guarantee.table} can give {reward}, which isn't one of the guaranteed rewards"
+  check_gives_only(guarantee.table, forced, guarantee.rewards, "guaranteed")
+  if (guarantee.featured, owed) is (some(featured), some(odds)) {
+    for reward in featured.rewards {
+      if not guarantee.rewards.has(reward) {
+        message = "{reward} is featured, but isn't one of the guaranteed rewards"
+        fail Flaw { code: :broken_guarantee, message }
+      }
+    }
+
+    check_gives_only(featured.table, odds, featured.rewards, "featured")
+  }
+
+  Pity { guarantee, forced, owed }
+}
+
+fn check_gives_only(table: Name, odds: Odds, rewards: Rewards, kind: Str) {
+  claim succeeds == every reward, _ in odds.shares { rewards.has(reward) }
+
+  for reward, _ in odds.shares {
+    if not rewards.has(reward) {
+      message = "table {table} can give {reward}, which isn't one of the {kind} rewards"
       fail Flaw { code: :broken_guarantee, message }
     }
   }
-
-  Pity { guarantee, forced }
 }
 
-// Leaves out the rewards that neither kind of draw can give. They never come up, so no number
-// changes, and what the forced draw gives is still there.
+// Leaves out the rewards that no kind of draw can give. They never come up, so no number changes,
+// and what the guarantee's own tables give is still there.
 pub fn Pity.narrowed(self, ordinary: Odds) -> Pity {
-  rewards =
-    @guarantee.rewards.filter(reward => ordinary.shares.has(reward) or @forced.shares.has(reward))
-  Pity { guarantee: Guarantee { ..@guarantee, rewards }, forced: @forced }
+  featured = @guarantee.featured.map(whole => Featured {
+    ..whole,
+    rewards: @winnable(whole.rewards, ordinary),
+  })
+
+  rewards = @winnable(@guarantee.rewards, ordinary)
+  Pity { guarantee: Guarantee { ..@guarantee, rewards, featured }, forced: @forced, owed: @owed }
+}
+
+fn Pity.winnable(self, rewards: Rewards, ordinary: Odds) -> Set<Name> {
+  rewards.filter(reward => {
+    ordinary.shares.has(reward)
+      or @forced.shares.has(reward)
+      or (@owed is some(owed) and owed.shares.has(reward))
+  })
 }
 
 // The number that's advertised: one of the guaranteed rewards comes within this many draws.
