@@ -52,6 +52,10 @@ pub data Guarantee {
   where (ramp?.after_misses else 0) < after_misses,
     "must have its ramp start before its own after_misses"
 
+pub fn Guarantee.is_loss(self, reward: Name) -> Bool {
+  @rewards.has(reward) and @featured is some(featured) and not featured.rewards.has(reward)
+}
+
 // The first counter at which a draw may come from the guarantee's table.
 pub fn Guarantee.possible_at(self) -> Misses { @ramp?.after_misses else @after_misses }
 

@@ -1,5 +1,5 @@
 // Small treasures for the tests of streaks and waits.
-import ./design { Entry, Guarantee, Misses, Name }
+import ./design { Entry, Featured, Guarantee, Misses, Name, Ramp }
 import ./odds { Odds }
 import ./streaks { Draws, Pity }
 
@@ -39,4 +39,49 @@ pub fn small_samples() -> List<Sample> {
   }
 
   samples
+}
+
+// Gold and swords are misses, the two old prizes are losses, and the two new ones are featured.
+pub const banner_rewards: List<Name> = ["gold", "sword", "old-a", "old-b", "new-a", "new-b"]
+
+// Each table has one bit for each of `banner_rewards` that it gives.
+pub data Banner { ordinary: Int, forced: Int, owed: Int, guarantee: Guarantee }
+
+fn rewards_in(bits: Int) -> List<Name> {
+  List.filled_by(6, at => at).filter(at => ((bits >> at) & 1) == 1).map(at => banner_rewards[at])
+}
+
+pub fn Banner.draws(self) -> Draws {
+  [ordinary, forced, owed] = [@ordinary, @forced, @owed].map(bits => {
+    odds_of(rewards_in(bits).map(reward => (reward, 1)))
+  }) else panic("there are three")
+
+  Draws { ordinary, pity: Pity(@guarantee, forced, owed) }
+}
+
+// Every way to make each reward possible or not in each table, with these counters.
+pub fn small_banners(
+  after_misses: Misses,
+  ramp: Ramp?,
+  after_losses: design.Losses,
+) -> List<Banner> {
+  featured = Featured { rewards: Set.of(banner_rewards[4..]), after_losses, table: "owed" }
+  guarantee = Guarantee {
+    rewards: Set.of(banner_rewards[2..]),
+    after_misses,
+    table: "rare",
+    ramp,
+    featured,
+  }
+
+  var banners = List<Banner>()
+  for ordinary in 1..64 {
+    for forced in 1..16 {
+      for owed in 1..4 {
+        banners.push(Banner { ordinary, forced: forced << 2, owed: owed << 4, guarantee })
+      }
+    }
+  }
+
+  banners
 }

@@ -82,23 +82,58 @@ pub fn Pity.within_draws(self) -> Int { @guarantee.certain_at() + 1 }
 
 pub data Draws { ordinary: Odds, pity: Pity? }
 
-// The most draws that it can take to get this reward, whatever the player's counter stands at.
+// What a table can give a player who wants something else: a miss, a loss, or a reward that sets
+// both counters to 0.
+data Setbacks { misses: Bool, loses: Bool, resets: Bool }
+
+fn Setbacks.new(odds: Odds, guarantee: Guarantee, wanted: Name) -> Setbacks {
+  Setbacks {
+    misses: odds.shares.any((other, _) => other != wanted and not guarantee.rewards.has(other)),
+    loses: odds.shares.any((other, _) => other != wanted and guarantee.is_loss(other)),
+    resets: odds.shares.any((other, _) => {
+      other != wanted and guarantee.rewards.has(other) and not guarantee.is_loss(other)
+    }),
+  }
+}
+
+// The most draws that it can take to get this reward, whatever the player's counters stand at.
 // Returns none if bad luck could go on forever.
 pub fn Draws.longest_wait(self, reward: Name) -> Int? {
   is_certain = gives_only(@ordinary, reward)
   pity = @pity else return if is_certain { 1 } else { none }
-  is_forced = gives_only(pity.forced, reward)
+  is_owed = pity.owed is some(owed) and gives_only(owed, reward)
 
-  // A forced draw may give something else, but the next draw is then an ordinary one.
-  if is_certain {
-    return if is_forced { 1 } else { 2 }
+  // This settles all but three rewards at most, without going through the tables for each one.
+  if not (is_certain or is_owed or gives_only(pity.forced, reward)) { return none }
+
+  ordinary = Setbacks(@ordinary, pity.guarantee, reward)
+  forced = Setbacks(pity.forced, pity.guarantee, reward)
+
+  // Only misses lead to a forced draw. Without them, that takes a counter from earlier.
+  can_reset = ordinary.resets or (ordinary.misses and forced.resets)
+  can_lose = ordinary.loses or (ordinary.misses and forced.loses)
+  if can_reset or (can_lose and not is_owed) { return none }
+
+  within = pity.within_draws()
+  if can_lose and pity.guarantee.featured is some(featured) {
+    if not ordinary.misses {
+      return featured.after_losses + if forced.resets { 2 } else { 1 }
+    }
+
+    // If only an ordinary draw can lose, it has to do so before the forced one.
+    slowest_loss = if forced.loses { within } else { within - 1 }
+    return featured.after_losses * slowest_loss + within
   }
 
-  if not is_forced { return none }
+  // Losses from earlier may be repaid with something else.
+  is_other_owed = pity.owed is not none and not is_owed
+  if ordinary.misses {
+    return if is_other_owed { 2 * within } else { within }
+  }
 
-  // Another guaranteed reward could set the counter back again and again.
-  has_rival = pity.guarantee.rewards.any(other => other != reward and @ordinary.shares.has(other))
-  if has_rival { none } else { pity.within_draws() }
+  // Ordinary draws give nothing else. But a forced one may, and so may one that's owed after it.
+  if forced.loses and is_other_owed and pity.guarantee.rewards.has(reward) { return 3 }
+  if forced.loses or forced.resets or is_other_owed { 2 } else { 1 }
 }
 
 fn gives_only(odds: Odds, reward: Name) -> Bool { odds.shares.all((name, _) => name == reward) }
