@@ -5,7 +5,7 @@ import ./averages { Cycle }
 import ./design { Guarantee, Name, Rewards, certainty }
 import ./fraction { Fraction, Ratio, is_draws_text, is_fraction_text, is_percent_text, nat }
 import ./odds { Odds }
-import ./streaks { Draws }
+import ./streaks { Draws, Pity }
 
 pub data Chance { fraction: Text, percent: Text }
 
@@ -24,12 +24,20 @@ pub data RewardOdds {
 // The chance that a player's next draw gives one of the guarantee's rewards, at this counter.
 pub data RampRow { misses: Int, fraction: Text, percent: Text }
 
+pub data AdvertisedFeatured {
+  any_of: Rewards,
+  within_draws: Int,
+  overall_percent: Text,
+  expected_draws: Text,
+}
+
 pub data Advertised {
   any_of: Rewards,
   within_draws: Int,
   overall_percent: Text,
   expected_draws: Text,
   ramp: List<RampRow>? = none,
+  featured: AdvertisedFeatured? = none,
 }
 
 pub data Disclosure { guarantee: Advertised?, rewards: Map<Name, RewardOdds> }
@@ -63,6 +71,7 @@ pub fn Disclosure.of(draws: Draws) -> Disclosure {
     overall_percent: average.overall_chance.percent_text(),
     expected_draws: average.expected_draws.draws_text(),
     ramp: ramp_rows(pity.guarantee, draws.ordinary),
+    featured: advertise_featured(pity, cycle),
   }
 
   Disclosure { guarantee, rewards: lines(draws, cycle) }
@@ -80,6 +89,17 @@ fn ramp_rows(guarantee: Guarantee, ordinary: Odds) -> List<RampRow>? {
   }
 
   rows
+}
+
+fn advertise_featured(pity: Pity, cycle: Cycle) -> AdvertisedFeatured? {
+  featured = try pity.guarantee.featured
+  average = cycle.any_featured() else panic("it's this guarantee's cycle")
+  AdvertisedFeatured {
+    any_of: featured.rewards,
+    within_draws: pity.featured_within_draws(featured),
+    overall_percent: average.overall_chance.percent_text(),
+    expected_draws: average.expected_draws.draws_text(),
+  }
 }
 
 fn lines(draws: Draws, cycle: Cycle?) -> Map<Name, RewardOdds> {

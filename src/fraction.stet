@@ -49,6 +49,10 @@ pub fn Fraction.in_lowest_terms(self) -> Fraction {
 
 pub fn Fraction.inverse(self) -> Fraction { Fraction(@denominator, @numerator) }
 
+pub fn Fraction.times(self, other: Fraction) -> Fraction {
+  Fraction(@numerator.mul(other.numerator), @denominator.mul(other.denominator))
+}
+
 // The text is two numbers above zero with a slash between them, and has exactly this value.
 pub spec fn is_fraction_text(text: [u8], value: Ratio) -> Bool {
   opaque

@@ -1354,6 +1354,22 @@ fn wish_chances(reward: Str) -> Text {
   kinds.map(kind => line.at(kind).at("fraction").as_text() else "-").join(" ")
 }
 
+fn expect_wish_odds() {
+  expect anonymous().get("/odds/wish").json_at("odds.wish.guarantee.featured.any_of") == `["star"]`
+  expect wish_waits("guarantee") == "90 1.604959% 62.31"
+  expect wish_waits("guarantee.featured") == "180 1.069973% 93.46"
+  expect wish_waits("rewards.star") == "180 1.069973% 93.46"
+  expect wish_waits("rewards.old") == "null 0.534986% 124.61"
+  expect wish_waits("rewards.dust") == "null 98.395041% 1.01"
+  expect wish_chances("star") == "3/1000 1/2 1/1" and wish_chances("old") == "3/1000 1/2 -"
+
+  rows = ramp_rows()
+  expect rows.size == 17
+  expect rows[0] == `{"misses":73,"fraction":"1641/25000","percent":"6.564%"}`
+  expect rows[15] == `{"misses":88,"fraction":"12003/12500","percent":"96.024%"}`
+  expect rows[16] == `{"misses":89,"fraction":"1/1","percent":"100%"}`
+}
+
 test "a banner is published with both of its parts and all of its tables" {
   with_server(() => {
     go_live(wish())
@@ -1364,8 +1380,7 @@ test "a banner is published with both of its parts and all of its tables" {
         == `{"rewards":["star","old"],"after_misses":89,"table":"five",`
           + `"ramp":{"after_misses":73,"step":600},`
           + `"featured":{"rewards":["star"],"after_losses":1,"table":"promo"}}`
-      expect wish_chances("star") == "3/1000 1/2 1/1" and wish_chances("old") == "3/1000 1/2 -"
-      expect ramp_rows().size == 17
+      expect_wish_odds()
       kill()
       start([])
     }
@@ -1379,10 +1394,69 @@ test "a banner only names a featured reward while it can be won" {
       expect not anonymous().get(path).contains("moon")
     }
 
+    expect_wish_odds()
+
     wait(24h)
+    expect wish_waits("guarantee.featured") == "180 1.069973% 93.46"
+    for reward in ["moon", "star"] {
+      expect wish_waits("rewards.{reward}") == "null 0.534986% 186.92"
+    }
+
     tables = anonymous().get("/tables")
+    expect tables.json_at("odds.wish.guarantee.featured.any_of") == `["moon","star"]`
     expect tables.json_at("treasures.wish.guarantee.rewards") == `["moon","star","old"]`
     expect tables.json_at("treasures.wish.guarantee.featured.rewards") == `["moon","star"]`
     expect wish_chances("moon") == "- - 1/1" and wish_chances("star") == "3/1000 1/2 -"
+  })
+}
+
+test "a featured reward is owed without a ramp, or after more losses" {
+  with_server(() => {
+    go_live(wish(wish_featured))
+    expect wish_waits("guarantee") == "90 1.434724% 69.7"
+    expect wish_waits("rewards.star") == "180 0.956483% 104.55"
+
+    go_live(
+      wish()
+        .replace(`"step": 600`, `"step": 2500`)
+        .replace(`"after_losses": 1`, `"after_losses": 2`)
+    )
+    expect ramp_rows().size == 4 and wish_waits("guarantee") == "77 1.648065% 60.68"
+    for path in ["guarantee.featured", "rewards.star"] {
+      expect wish_waits(path) == "231 0.941751% 106.19"
+    }
+
+    expect wish_waits("rewards.old") == "null 0.706313% 121.35"
+  })
+}
+
+test "a reward that's only ever owed has its waits, and so does the loss that earns it" {
+  design = wish()
+    .replace(`"weight": 994`, `"weight": 3`)
+    .replace(`"weight": 6, "gives": {"table": "five"}`, `"weight": 1, "gives": {"reward": "old"}`)
+    .replace(`{"weight": 1, "gives": {"reward": "star"}}, `, "")
+    .replace(`"after_misses": 89`, `"after_misses": 2`)
+    .replace(`"after_misses": 73, "step": 600`, `"after_misses": 1, "step": 5000`)
+  with_server(() => {
+    go_live(design)
+    expect ramp_rows() == [
+      `{"misses":1,"fraction":"5/8","percent":"62.5%"}`,
+      `{"misses":2,"fraction":"1/1","percent":"100%"}`,
+    ]
+
+    expect wish_waits("guarantee") == "3 49.230769% 2.03"
+    expect wish_chances("star") == "- - 1/1" and wish_waits("rewards.star") == "6 24.615385% 4.06"
+    expect wish_waits("rewards.old") == "6 24.615385% 2.03"
+    expect wish_waits("rewards.dust") == "null 50.769231% 1.33"
+  })
+}
+
+test "an event that takes away the losses doesn't shorten the featured promise" {
+  with_server(() => {
+    go_live(with_wish_event(wish(), "lucky", "five", "star"))
+    wait(24h)
+    expect anonymous().get("/odds/wish").json_at("odds.wish.guarantee.any_of") == `["star"]`
+    expect wish_waits("rewards.star") == "90 1.604959% 62.31"
+    expect wish_waits("guarantee.featured") == "180 1.604959% 62.31"
   })
 }

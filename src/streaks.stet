@@ -80,6 +80,12 @@ fn Pity.winnable(self, rewards: Rewards, ordinary: Odds) -> Set<Name> {
 // The number that's advertised: one of the guaranteed rewards comes within this many draws.
 pub fn Pity.within_draws(self) -> Int { @guarantee.certain_at() + 1 }
 
+// Each loss takes at most that long, and so does the draw that's then owed. This doesn't look at
+// the tables, since an event may change them.
+pub fn Pity.featured_within_draws(self, featured: Featured) -> Int {
+  @within_draws() * (featured.after_losses + 1)
+}
+
 pub data Draws { ordinary: Odds, pity: Pity? }
 
 // What a table can give a player who wants something else: a miss, a loss, or a reward that sets
