@@ -1,3 +1,5 @@
+import ./design { Ramp, Treasure }
+import ./model
 import ./samples { Sample }
 
 fn line(sample: Sample, reward: Name) -> Text {
@@ -35,4 +37,16 @@ test "a reward that takes a counter from before the event is listed, with no ave
     == `{"ordinary_draw":null,`
       + `"guaranteed_draw":{"fraction":"1/1","percent":"100%"},`
       + `"overall_percent":null,"expected_draws":null,"longest_wait":null}`
+}
+
+// Generated designs have too few rewards to give many banners with misses, losses and rivals at
+// once.
+test "all that's told of each small banner agrees with a plain model" {
+  set_time_limit(120s)
+  (after_misses, ramp, after_losses) =
+    each((2, none, 1), (5, some(Ramp { after_misses: 1, step: 4_000 }), 3))
+  for banner in samples.small_banners(after_misses, ramp, after_losses) {
+    treasure = Treasure { table: "common", guarantee: banner.guarantee }
+    model.expect_true(Disclosure.of(banner.draws()), treasure, banner.tables())
+  }
 }

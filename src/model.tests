@@ -2,7 +2,7 @@
 // and shares no code with the service.
 import json { Json }
 import ./design {
-  Design, Entries, Entry, Event, Guarantee, Name, Ramp, Tables, Treasure, Treasures,
+  Design, Entries, Entry, Event, Featured, Guarantee, Name, Ramp, Tables, Treasure, Treasures,
 }
 import ./disclosure { Chance, Disclosure }
 
@@ -10,13 +10,23 @@ import ./disclosure { Chance, Disclosure }
 type Slot = Int where 0 <= it <= 3
 type SmallWeight = Int where 1 <= it <= 9
 type FewMisses = Int where 1 <= it <= 4
+type FewLosses = Int where 1 <= it <= 3
 type Hour = Int where 1 <= it <= 3
 type Hours = Int where 1 <= it <= 2
 
 data PlannedEntry { weight: SmallWeight, target: Slot, is_call: Bool }
 data PlannedEvent { starts: Hour, lasts: Hours, tables: [[PlannedEntry; 2]?; 4] }
 data PlannedRamp { after_misses: FewMisses, step: Slot }
-data PlannedGuarantee { table: Slot, after_misses: FewMisses, covers_all: Bool, ramp: PlannedRamp? }
+data PlannedFeatured { table: Slot, after_losses: FewLosses }
+
+data PlannedGuarantee {
+  table: Slot,
+  after_misses: FewMisses,
+  covers_all: Bool,
+  ramp: PlannedRamp?,
+  featured: PlannedFeatured?,
+}
+
 data PlannedTreasure { table: Slot, guarantee: PlannedGuarantee? }
 
 pub data Plan {
@@ -69,8 +79,18 @@ pub fn Plan.design(self, origin: Moment) -> Design {
         step: [1, 3_334, 5_000, 10_000][early.step],
       })
 
+      featured = planned.featured.map(part => {
+        owed: Name = "t{part.table}"
+        Featured {
+          rewards: ever_given(design, origin, owed),
+          after_losses: part.after_losses,
+          table: owed,
+        }
+      })
+
+      if featured is some(part) { rewards.add_all(part.rewards) }
       after_misses = planned.after_misses + (ramp?.after_misses else 0)
-      Guarantee { rewards, after_misses, table: forced, ramp }
+      Guarantee { rewards, after_misses, table: forced, ramp, featured }
     })
 
     design.treasures["c{at}"] = Treasure { table, guarantee }
@@ -111,14 +131,22 @@ fn tables_at(design: Design, moment: Moment) -> Tables {
   tables
 }
 
+fn own_tables(treasure: Treasure) -> List<Name> {
+  var names: List<Name> = [treasure.table]
+  if treasure.guarantee is some(guarantee) { names.push(guarantee.table) }
+  if treasure.guarantee?.featured is some(featured) { names.push(featured.table) }
+  names
+}
+
+fn winnable(treasure: Treasure, tables: Tables) -> Set<Name> {
+  Set.of(own_tables(treasure).flat_map(table => chances(tables, table).keys()))
+}
+
 // The tables that some treasure can reach at this moment.
 fn published_at(design: Design, moment: Moment) -> Tables {
   tables = tables_at(design, moment)
   var published = Map<Name, Entries>(), waiting = List<Name>()
-  for _, treasure in design.treasures {
-    waiting.push(treasure.table)
-    if treasure.guarantee is some(guarantee) { waiting.push(guarantee.table) }
-  }
+  for _, treasure in design.treasures { waiting.append(own_tables(treasure)) }
 
   while waiting.pop() is some(name) {
     published[name] = tables[name]
@@ -146,7 +174,9 @@ fn chances(tables: Tables, table: Name) -> Map<Name, F64> {
   found
 }
 
-// One way that a draw can go, and the counter that it leaves.
+// One way that a draw can go, and the counter that it leaves. A banner's two counters are kept as
+// one number, in which a loss counts for more than any run of misses. So it only rises, or goes
+// to 0.
 data Outcome { reward: Name, chance: F64, counter: Int }
 
 // The chance in 10,000 that a draw comes from the guarantee's table, for each value of the counter
@@ -170,14 +200,27 @@ fn outcomes(tables: Tables, treasure: Treasure) -> List<List<Outcome>> {
   ]
 
   forced = forced_chances(guarantee)
-  List.filled_by(forced.size, misses => {
+  List.filled_by(forced.size * ((guarantee.featured?.after_losses else 0) + 1), counter => {
+    (losses, misses) = (counter / forced.size, counter % forced.size)
     picks = [(treasure.table, 10_000 - forced[misses]), (guarantee.table, forced[misses])]
-    picks.filter(((_, picked)) => picked > 0).flat_map(((table, picked)) => {
-      chances(tables, table).map((reward, chance) => Outcome {
-        reward,
-        chance: chance * F64(picked) / 10_000.0,
-        counter: if guarantee.rewards.has(reward) { 0 } else { misses + 1 },
+    var given = picks.filter(((_, picked)) => picked > 0).flat_map(((table, picked)) => {
+      chances(tables, table).map((reward, chance) => (reward, chance * F64(picked) / 10_000.0))
+    })
+
+    if guarantee.featured is some(featured) and losses >= featured.after_losses {
+      given = given.flat_map(((reward, chance)) => {
+        if not guarantee.rewards.has(reward) { return [(reward, chance)] }
+        chances(tables, featured.table).map((instead, its_chance) => (instead, chance * its_chance))
       })
+    }
+
+    given.map(((reward, chance)) => {
+      if not guarantee.rewards.has(reward) {
+        return Outcome { reward, chance, counter: counter + 1 }
+      }
+
+      is_loss = guarantee.featured is some(featured) and not featured.rewards.has(reward)
+      Outcome { reward, chance, counter: if is_loss { (losses + 1) * forced.size } else { 0 } }
     })
   })
 }
@@ -185,30 +228,33 @@ fn outcomes(tables: Tables, treasure: Treasure) -> List<List<Outcome>> {
 // Follows a player from a counter of 0 until it's 0 again, or if `stops` is set, until they win.
 // Returns their draws for each win, or none if they never win.
 fn draws_per_win(by_counter: [List<Outcome>], wanted: [Name], stops: Bool) -> F64? {
-  var playing = 1.0, draws = 0.0, wins = 0.0
-  for next in by_counter {
-    draws += playing
-    var going_on = 0.0
+  var reaching = List.filled(by_counter.size, 0.0), wins = 0.0
+  reaching[0] = 1.0
+  for counter, next in by_counter {
     for outcome in next {
-      is_win = wanted.has(outcome.reward)
-      if is_win { wins += playing * outcome.chance }
-      if outcome.counter > 0 and not (stops and is_win) { going_on += playing * outcome.chance }
+      (is_win, chance) = (wanted.has(outcome.reward), reaching[counter] * outcome.chance)
+      if is_win { wins += chance }
+      if outcome.counter > 0 and not (stops and is_win) { reaching[outcome.counter] += chance }
     }
-
-    playing = going_on
   }
 
-  if wins > 0.0 { draws / wins } else { none }
+  if wins > 0.0 { reaching.sum() / wins } else { none }
 }
 
-// With so few counters, anyone who is still waiting after 20 draws has gone around a loop.
+// Anyone who is still waiting after a draw for each value of the counter has gone around a loop.
 fn longest_wait(by_counter: [List<Outcome>], wanted: Name) -> Int? {
-  var waiting = Set.of(List.filled_by(by_counter.size, misses => misses))
-  for draw in 1..=20 {
-    unlucky =
-      waiting.keys().flat_map(misses => by_counter[misses].filter(it => it.reward != wanted))
-    if unlucky.is_empty() { return draw }
-    waiting = Set.of(unlucky.map(outcome => outcome.counter))
+  var waiting = Set.of(List.filled_by(by_counter.size, counter => counter))
+  for draw in 1..=by_counter.size {
+    var next = Set<Int>()
+    for counter in waiting {
+      for outcome in by_counter[counter] {
+        if outcome.reward != wanted { next.add(outcome.counter) }
+      }
+    }
+
+    if next.is_empty() { return draw }
+    if next == waiting { break }
+    waiting = next
   }
 
   none
@@ -246,31 +292,38 @@ fn expect_averages(percent: Text?, draws: Text?, by_counter: [List<Outcome>], wa
   }
 }
 
-// Its guarantee keeps the designer's rewards that either kind of draw can give from these tables.
+// Its lists keep the designer's rewards that any kind of draw can give from these tables.
 fn as_published(designed: Treasure, tables: Tables) -> Treasure {
   guarantee = designed.guarantee else return designed
-  winnable = chances(tables, designed.table).keys() + chances(tables, guarantee.table).keys()
-  rewards = Set.of(guarantee.rewards.keys().filter(reward => winnable.has(reward)))
-  Treasure { ..designed, guarantee: Guarantee { ..guarantee, rewards } }
+  given = winnable(designed, tables)
+  rewards = Set.of(guarantee.rewards.keys().filter(reward => given.has(reward)))
+  featured = guarantee.featured.map(whole => {
+    Featured { ..whole, rewards: Set.of(whole.rewards.keys().filter(reward => given.has(reward))) }
+  })
+
+  Treasure { ..designed, guarantee: Guarantee { ..guarantee, rewards, featured } }
 }
 
-// Checks every number that a player is told about this treasure, with the designer's whole list of
-// rewards resetting the counter.
-fn expect_true(told: Disclosure, treasure: Treasure, tables: Tables) {
+// Checks every number that a player is told about this treasure, with the designer's whole lists of
+// rewards resetting the counters.
+pub fn expect_true(told: Disclosure, treasure: Treasure, tables: Tables) {
   by_counter = outcomes(tables, treasure)
   ordinary = chances(tables, treasure.table)
   forced = treasure.guarantee.map(guarantee => chances(tables, guarantee.table)) else Map()
-  expect Set.of(told.rewards.keys()) == Set.of(ordinary.keys() + forced.keys())
+  owed = treasure.guarantee?.featured.map(featured => chances(tables, featured.table)) else Map()
+  expect Set.of(told.rewards.keys()) == winnable(treasure, tables)
   for reward, line in told.rewards {
     expect_chance(line.ordinary_draw, ordinary.get(reward))
     expect_chance(line.guaranteed_draw, forced.get(reward))
+    expect_chance((line.featured_draw else none)?.value, owed.get(reward))
     expect_averages(line.overall_percent, line.expected_draws, by_counter, [reward])
     expect line.longest_wait == longest_wait(by_counter, reward)
   }
 
   expect (told.guarantee is none) == (treasure.guarantee is none)
   (some(advertised), some(guarantee)) = (told.guarantee, treasure.guarantee) else return
-  expect advertised.within_draws == by_counter.size
+  within_draws = forced_chances(guarantee).size
+  expect advertised.within_draws == within_draws
   expect_averages(
     advertised.overall_percent,
     advertised.expected_draws,
@@ -278,9 +331,20 @@ fn expect_true(told: Disclosure, treasure: Treasure, tables: Tables) {
     guarantee.rewards.keys(),
   )
 
+  expect (advertised.featured is none) == (guarantee.featured is none)
+  if (advertised.featured, guarantee.featured) is (some(shown), some(featured)) {
+    expect shown.within_draws == by_counter.size
+    expect_averages(
+      shown.overall_percent,
+      shown.expected_draws,
+      by_counter,
+      featured.rewards.keys(),
+    )
+  }
+
   expect (advertised.ramp is none) == (guarantee.ramp is none)
   if (advertised.ramp, guarantee.ramp) is (some(rows), some(ramp)) {
-    expect rows.size == by_counter.size - ramp.after_misses
+    expect rows.size == within_draws - ramp.after_misses
     for at, row in rows {
       expect row.misses == ramp.after_misses + at
       hits = by_counter[row.misses].filter(outcome => guarantee.rewards.has(outcome.reward))
@@ -313,5 +377,8 @@ pub fn expect_published(live: Published, design: Design, moment: Moment) {
     listed = published.guarantee?.rewards.keys()
     expect live.treasures[name].guarantee?.rewards.keys() == listed
     expect live.odds[name].guarantee?.any_of.keys() == listed
+    featured = published.guarantee?.featured?.rewards.keys()
+    expect live.treasures[name].guarantee?.featured?.rewards.keys() == featured
+    expect live.odds[name].guarantee?.featured?.any_of.keys() == featured
   }
 }

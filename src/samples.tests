@@ -1,5 +1,5 @@
 // Small treasures for the tests of streaks and waits.
-import ./design { Entry, Featured, Guarantee, Misses, Name, Ramp }
+import ./design { Entries, Entry, Featured, Guarantee, Misses, Name, Ramp, Tables }
 import ./odds { Odds }
 import ./streaks { Draws, Pity }
 
@@ -47,16 +47,23 @@ pub const banner_rewards: List<Name> = ["gold", "sword", "old-a", "old-b", "new-
 // Each table has one bit for each of `banner_rewards` that it gives.
 pub data Banner { ordinary: Int, forced: Int, owed: Int, guarantee: Guarantee }
 
-fn rewards_in(bits: Int) -> List<Name> {
-  List.filled_by(6, at => at).filter(at => ((bits >> at) & 1) == 1).map(at => banner_rewards[at])
+// No two rewards have the same weight, so a mix-up between them would show.
+fn entries_of(bits: Int) -> Entries {
+  given = List.filled_by(6, at => at).filter(at => ((bits >> at) & 1) == 1)
+  given.map(at => Entry { weight: 7 - at, gives: :reward(banner_rewards[at]) })
+}
+
+pub fn Banner.tables(self) -> Tables {
+  Map.of_pairs([
+    ("common", entries_of(@ordinary)),
+    ("rare", entries_of(@forced)),
+    ("owed", entries_of(@owed)),
+  ])
 }
 
 pub fn Banner.draws(self) -> Draws {
-  [ordinary, forced, owed] = [@ordinary, @forced, @owed].map(bits => {
-    odds_of(rewards_in(bits).map(reward => (reward, 1)))
-  }) else panic("there are three")
-
-  Draws { ordinary, pity: Pity(@guarantee, forced, owed) }
+  (forced, owed) = (Odds.of(entries_of(@forced), Map()), Odds.of(entries_of(@owed), Map()))
+  Draws { ordinary: Odds.of(entries_of(@ordinary), Map()), pity: Pity(@guarantee, forced, owed) }
 }
 
 // Every way to make each reward possible or not in each table, with these counters.
