@@ -34,6 +34,21 @@ pub fn Budget.spend_on_rewards(edit self, rewards: Int, bits: Int, after_misses:
   @spend(rewards * (30 + bits / 8 + power_words / 8 + power_words * power_words / 4_000))
 }
 
+// Each of `rows` counters is shown, and each of `streaks` is followed through them all. `bits` is
+// the size of the ordinary draw's denominator, and `streak_bits` is that of a streak's in the end.
+pub fn Budget.spend_on_ramp(edit self, rows: Int, streaks: Int, bits: Int, streak_bits: Int) {
+  @spend_on_rewards(rows, bits, 0)
+  word_products = streak_bits.ceil_div(64) * (bits.ceil_div(64) + 1)
+  @spend(streaks * rows * (1 + word_products / 200))
+}
+
+// Each of the guarantee's rewards has a chance as long as a streak's, which is raised to the power
+// of `after_losses` and multiplied by a few more as long. What they all share costs as much as one.
+pub fn Budget.spend_on_featured(edit self, rewards: Int, streak_bits: Int, after_losses: Int) {
+  power_words = (streak_bits * (after_losses + 4)).ceil_div(64)
+  @spend((rewards + 1) * (power_words / 8 + power_words * power_words / 4_000))
+}
+
 fn Budget.spend(edit self, steps: Int) {
   if steps > @steps_left {
     message = "the odds are too much to work out, so use fewer events or rewards, smaller weights or a shorter guarantee"

@@ -9,7 +9,7 @@ import server/scenarios {
   set_disk_fault, start, wait,
 }
 import server/two_worlds
-import ./design { Design }
+import ./design { Design, Entries, Entry, Event, Name }
 import ./model
 
 with scenarios
@@ -1458,5 +1458,36 @@ test "an event that takes away the losses doesn't shorten the featured promise" 
     expect anonymous().get("/odds/wish").json_at("odds.wish.guarantee.any_of") == `["star"]`
     expect wish_waits("rewards.star") == "90 1.604959% 62.31"
     expect wish_waits("guarantee.featured") == "180 1.604959% 62.31"
+  })
+}
+
+// A table of 300 rewards, whose weights are 1 to 100.
+fn filler(shift: Int) -> Entries {
+  List.filled_by(300, i => Entry { weight: (i + shift) % 100 + 1, gives: :reward("r{i}") })
+}
+
+test "a game with five large banners and four events is accepted" {
+  var game = Design { tables: Map(), treasures: Map() }
+  for i in 0..5 {
+    var named = wish().replace(`{"reward": "dust"}`, `{"table": "filler"}`)
+    for name in ["top", "five", "promo", "filler", "wish"] {
+      named = named.replace(name, "{name}-{i}")
+    }
+
+    banner = json.decode<Design>(named)
+    for name, entries in banner.tables { game.tables[name] = entries }
+    game.tables["filler-{i}"] = filler(0)
+    game.treasures["wish-{i}"] = banner.treasures["wish-{i}"]
+    if i > 0 {
+      starts_at = today("12:00:00") + 48h * i
+      tables = Map<Name, Entries>.of_pairs([("filler-{i}", filler(i))])
+      game.events["event-{i}"] = Event { starts_at, ends_at: starts_at + 24h, tables }
+    }
+  }
+
+  with_server(() => {
+    expect preview(json.encode(game)).int_at("editions.size") == 5
+    go_live(json.encode(game))
+    expect anonymous().get("/odds").text_at("odds.wish-4.rewards.star.expected_draws") == "93.46"
   })
 }

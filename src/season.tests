@@ -1,4 +1,4 @@
-import ./design { Entries, Entry, Guarantee, Treasure }
+import ./design { Entries, Entry, Featured, Guarantee, Ramp, Treasure }
 import ./model
 
 fn only(reward: Name) -> Entries { [Entry { weight: 1, gives: :reward(reward) }] }
@@ -150,4 +150,27 @@ test "odds that would take too much work are refused" {
   wide.tables["common"] = List.filled_by(1_000, _ => Entry { weight: 1, gives: :table("inner") })
   wide.tables["inner"] = List.filled_by(5_000, i => Entry { weight: 1, gives: :reward("r{i}") })
   expect Season(wide) fails Flaw { code: :too_large, .. }
+}
+
+test "a ramp and featured rewards each count toward the work" {
+  names: List<Name> = List.filled_by(1_000, i => "r{i}")
+  entries = names.map(name => Entry { weight: 1_000_000, gives: :reward(name) })
+  var design = chest([])
+  design.tables["common"] = entries
+  design.tables["rare"] = only("r0")
+
+  plain = Guarantee { rewards: Set.of(names[..500]), after_misses: 1_000, table: "rare" }
+  design.treasures["chest"].guarantee = plain
+  expect Season(design) succeeds
+
+  for banner in [
+    Guarantee { ..plain, ramp: Ramp { after_misses: 1, step: 1 } },
+    Guarantee {
+      ..plain,
+      featured: Featured { rewards: Set.of(names[..1]), after_losses: 10, table: "rare" },
+    },
+  ] {
+    design.treasures["chest"].guarantee = banner
+    expect Season(design) fails Flaw { code: :too_large, .. }
+  }
 }

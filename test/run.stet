@@ -31,7 +31,17 @@ fn start() -> exec.Child {
 
 type Target = reward(Text) | table(Text)
 data Entry { weight: Int, gives: Target }
-data Guarantee { rewards: List<Text>, after_misses: Int, table: Text }
+data Ramp { after_misses: Int, step: Int }
+data Featured { rewards: List<Text>, after_losses: Int, table: Text }
+
+data Guarantee {
+  rewards: List<Text>,
+  after_misses: Int,
+  table: Text,
+  ramp: Ramp? = none,
+  featured: Featured? = none,
+}
+
 data Treasure { table: Text, guarantee: Guarantee? }
 data Design { tables: Map<Text, List<Entry>>, treasures: Map<Text, Treasure> }
 data Draft is Json { title: Text, design: Design }
@@ -58,6 +68,18 @@ fn design(treasures: Int, depth: Int, rewards: Int, after_misses: Int?) -> Desig
   Design { tables, treasures: Map.of_pairs(List.filled_by(treasures, i => ("c{i}", treasure))) }
 }
 
+// Makes each treasure a banner, on which the first `prizes` rewards are guaranteed.
+fn banners(take written: Design, prizes: Int, ramp: Ramp?, after_losses: Int) -> Design {
+  for _, edit treasure in written.treasures {
+    edit guarantee = treasure.guarantee else panic("a banner has a guarantee")
+    guarantee.rewards = List.filled_by(prizes, i => reward_name(i))
+    guarantee.ramp = ramp
+    guarantee.featured = Featured { rewards: [reward_name(0)], after_losses, table: "rare" }
+  }
+
+  written
+}
+
 fn release(api: web.Client, take written: Design) -> Text {
   draft = api.post_json<Saved>("/drafts", json.encode(Draft { title: "Large", design: written })).id
   _ = api.request("/drafts/{draft}/odds", large)
@@ -74,7 +96,16 @@ fn main() {
   api = web.Client { site: web.site(url), auth: web.bearer_from_secret(copy token, url) }
   var server = start()
 
-  // These take the most time, the most memory and the most space.
+  // These are the slowest banners, by their ramps and by their losses.
+  ramped = design(treasures: 1, depth: 0, rewards: 240, after_misses: 1_000)
+  _ = release(
+    api,
+    banners(ramped, prizes: 2, ramp: Ramp { after_misses: 1, step: 1 }, after_losses: 1),
+  )
+  losing = design(treasures: 3, depth: 0, rewards: 900, after_misses: 200)
+  _ = release(api, banners(losing, prizes: 800, ramp: none, after_losses: 10))
+
+  // Of other designs, these take the most time, the most memory and the most space.
   _ = release(api, design(treasures: 3, depth: 0, rewards: 4_000, after_misses: 1_000))
   _ = release(api, design(treasures: 1, depth: 498, rewards: 2_600, after_misses: none))
   last = release(api, design(treasures: 100, depth: 0, rewards: 850, after_misses: none))
