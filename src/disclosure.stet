@@ -10,8 +10,8 @@ import ./streaks { Draws, Pity }
 pub data Chance { fraction: Text, percent: Text }
 
 // What can't happen is none, and never a zero. A treasure with no featured table has no
-// `featured_draw` at all, so an earlier build's releases are sent as they were. It's boxed so that
-// they still fit in their room.
+// `featured_draw` at all, so an earlier build's releases are sent as they were. It's boxed, since
+// few rewards have one and every release is kept in memory.
 pub data RewardOdds {
   ordinary_draw: Chance?,
   guaranteed_draw: Chance?,
@@ -56,7 +56,16 @@ pub spec fn Disclosure.is_about(self, draws: Draws) -> Bool {
         and identical(advertised.any_of, pity.guarantee.rewards)
         and advertised.within_draws == pity.within_draws()
         and is_never_zero(advertised.overall_percent)
+        and tells_featured(advertised.featured, pity)
     }
+}
+
+pub spec fn tells_featured(told: AdvertisedFeatured?, pity: Pity) -> Bool {
+  featured = pity.guarantee.featured else return told is none
+  told is some(shown)
+    and identical(shown.any_of, featured.rewards)
+    and shown.within_draws == pity.featured_within_draws(featured)
+    and is_never_zero(shown.overall_percent)
 }
 
 pub fn Disclosure.of(draws: Draws) -> Disclosure {
@@ -92,6 +101,8 @@ fn ramp_rows(guarantee: Guarantee, ordinary: Odds) -> List<RampRow>? {
 }
 
 fn advertise_featured(pity: Pity, cycle: Cycle) -> AdvertisedFeatured? {
+  claim tells_featured(result, pity)
+
   featured = try pity.guarantee.featured
   average = cycle.any_featured() else panic("it's this guarantee's cycle")
   AdvertisedFeatured {
@@ -133,12 +144,20 @@ pub spec fn is_offered(draws: Draws, reward: Name) -> Bool {
 pub spec fn describes(line: RewardOdds, draws: Draws, reward: Name) -> Bool {
   shows(line.ordinary_draw, draws.ordinary, reward)
     and line.longest_wait == draws.longest_wait(reward)
+    and (match draws.pity?.owed {
+      none => line.featured_draw is none
+      some(owed) => shows(line.featured_chance(), owed, reward)
+    })
     and match draws.pity {
       none =>
         line.guaranteed_draw is none and has_steady_averages(line, draws.ordinary.ratio(reward))
       some(pity) =>
         shows(line.guaranteed_draw, pity.forced, reward) and is_never_zero(line.overall_percent)
     }
+}
+
+pub spec fn RewardOdds.featured_chance(self) -> Chance? {
+  if @featured_draw is some(some(boxed)) { boxed.value } else { none }
 }
 
 pub spec fn shows(told: Chance?, odds: Odds, reward: Name) -> Bool {

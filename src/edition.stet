@@ -159,5 +159,9 @@ fn disclose(designed: Treasure, resolved: Resolved) -> (Treasure, Disclosure) {
     proof honesty.odds_match_table(resolved, guarantee.table)
   }
 
+  if designed.guarantee?.featured is some(featured) {
+    proof honesty.odds_match_table(resolved, featured.table)
+  }
+
   (treasure, told)
 }

@@ -2,10 +2,10 @@
 // live, so an event never starts without its odds.
 import server/store
 import ./budget { Budget }
-import ./design { Design, Entries, Event, Name, Tables }
+import ./design { Design, Entries, Event, Guarantee, Name, Tables }
 import ./edition { Edition }
 import ./flaw { Flaw }
-import ./honesty { gives, next_counter, next_table }
+import ./honesty { can_get, gives, next_losses, next_misses }
 
 part proofs/season
 
@@ -88,30 +88,85 @@ pub fn Season.edition_at(self, moment: Moment) -> read Edition {
     else panic("every lineup has an edition")
 }
 
-// Whether a player whose counter stands at `misses` can open this treasure `count` times, and never
-// get a reward that its guarantee lists at the time. Any of the editions may be live at each draw.
-pub spec fn Season.can_keep_missing(self, name: Name, misses: Int, count: Int) -> Bool {
+// Whether a player with these counters can open this treasure `count` times, and never get a reward
+// that its guarantee lists at the time. Any of the editions may be live at each draw.
+pub spec fn Season.can_keep_missing(
+  self,
+  name: Name,
+  misses: Int,
+  losses: Int,
+  count: Int,
+) -> Bool {
   decreases count
 
   count <= 0 or any edition in @editions {
     edition.treasures.get(name) is some(treasure) and any reward: Name {
       not (edition.odds.get(name)?.guarantee is some(listed) and listed.any_of.has(reward))
-        and gives(edition.tables, next_table(treasure, misses), reward)
-        and @can_keep_missing(name, next_counter(treasure, misses, reward), count - 1)
+        and can_get(edition.tables, treasure, misses, losses, reward)
+        and @can_keep_missing(
+          name,
+          next_misses(treasure, misses, reward),
+          next_losses(treasure, losses, reward),
+          count - 1,
+        )
     }
   }
 }
 
 // A guarantee that a player reads in one edition holds, however the season's events come and go.
-pub proof fn guarantee_outlasts_events(season: Season, seen: Edition, name: Name, misses: Size) {
+pub proof fn guarantee_outlasts_events(
+  season: Season,
+  seen: Edition,
+  name: Name,
+  misses: Size,
+  losses: Size,
+) {
   require season.is_sound() and any edition in season.editions { identical(edition, seen) }
   claim if seen.odds.get(name)?.guarantee is some(advertised) {
-    not season.can_keep_missing(name, misses, advertised.within_draws)
+    not season.can_keep_missing(name, misses, losses, advertised.within_draws)
   }
 
   if seen.odds.get(name)?.guarantee is some(advertised) {
-    has_designed_counter(seen, season.design, name)
-    misses_run_out(season, name, misses, advertised.within_draws)
+    has_designed_counters(seen, season.design, name)
+    misses_run_out(season, name, misses, losses, advertised.within_draws)
+  }
+}
+
+// The same, for a player who never gets a reward that's listed as featured at the time.
+pub spec fn Season.can_keep_losing(self, name: Name, misses: Int, losses: Int, count: Int) -> Bool {
+  decreases count
+
+  count <= 0 or any edition in @editions {
+    edition.treasures.get(name) is some(treasure) and any reward: Name {
+      not (edition.odds.get(name)?.guarantee?.featured is some(listed)
+          and listed.any_of.has(reward))
+        and can_get(edition.tables, treasure, misses, losses, reward)
+        and @can_keep_losing(
+          name,
+          next_misses(treasure, misses, reward),
+          next_losses(treasure, losses, reward),
+          count - 1,
+        )
+    }
+  }
+}
+
+// The promise of a featured reward holds through events too, whatever the player's counters.
+pub proof fn featured_outlasts_events(
+  season: Season,
+  seen: Edition,
+  name: Name,
+  misses: Size,
+  losses: Size,
+) {
+  require season.is_sound() and any edition in season.editions { identical(edition, seen) }
+  claim if seen.odds.get(name)?.guarantee?.featured is some(advertised) {
+    not season.can_keep_losing(name, misses, losses, advertised.within_draws)
+  }
+
+  if seen.odds.get(name)?.guarantee?.featured is some(advertised) {
+    has_designed_counters(seen, season.design, name)
+    losses_run_out(season, name, misses, losses, advertised.within_draws)
   }
 }
 

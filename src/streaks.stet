@@ -3,6 +3,8 @@ import ./design { Featured, Guarantee, Name, Rewards }
 import ./flaw { Flaw }
 import ./odds { Odds }
 
+part proofs/streaks
+
 // A guarantee, with the odds of the draw that it forces, and those of its featured table.
 pub type Pity {
   pub readonly guarantee: Guarantee,
@@ -70,6 +72,8 @@ pub fn Pity.narrowed(self, ordinary: Odds) -> Pity {
 }
 
 fn Pity.winnable(self, rewards: Rewards, ordinary: Odds) -> Set<Name> {
+  claim result.keys() == rewards.keys().filter(reward => result.has(reward))
+
   rewards.filter(reward => {
     ordinary.shares.has(reward)
       or @forced.shares.has(reward)
@@ -144,32 +148,54 @@ pub fn Draws.longest_wait(self, reward: Name) -> Int? {
 
 fn gives_only(odds: Odds, reward: Name) -> Bool { odds.shares.all((name, _) => name == reward) }
 
-// Whether a player whose counter stands at `misses` can get this reward in their next draw.
-pub spec fn Draws.can_give(self, misses: Int, reward: Name) -> Bool {
-  if @pity is some(pity) and misses >= pity.guarantee.after_misses {
-    pity.forced.shares.has(reward)
+// Whether a draw at this counter can pick this reward, before any that's owed takes its place.
+pub spec fn Draws.can_pick(self, misses: Int, reward: Name) -> Bool {
+  pity = @pity else return @ordinary.shares.has(reward)
+  (misses < pity.guarantee.certain_at() and @ordinary.shares.has(reward))
+    or (misses >= pity.guarantee.possible_at() and pity.forced.shares.has(reward))
+}
+
+// Whether a player with these counters can get this reward in their next draw.
+pub spec fn Draws.can_give(self, misses: Int, losses: Int, reward: Name) -> Bool {
+  if @pity is some(pity)
+      and pity.guarantee.featured is some(featured)
+      and losses >= featured.after_losses
+      and pity.guarantee.rewards.has(reward) {
+    pity.owed is some(owed)
+      and owed.shares.has(reward)
+      and any picked in pity.guarantee.rewards { @can_pick(misses, picked) }
   } else {
-    @ordinary.shares.has(reward)
+    @can_pick(misses, reward)
   }
 }
 
-pub spec fn Draws.counter_after(self, misses: Int, reward: Name) -> Int {
-  if @pity is some(pity) and pity.guarantee.rewards.has(reward) { 0 } else { misses + 1 }
+pub spec fn Draws.misses_after(self, misses: Int, reward: Name) -> Int {
+  if @pity is some(pity) and not pity.guarantee.rewards.has(reward) { misses + 1 } else { 0 }
+}
+
+pub spec fn Draws.losses_after(self, losses: Int, reward: Name) -> Int {
+  pity = @pity else return losses
+  if not pity.guarantee.rewards.has(reward) { return losses }
+  if pity.guarantee.is_loss(reward) { losses + 1 } else { 0 }
 }
 
 // One draw that a player made. An event may change the odds from one to the next.
 pub data Turn { draws: Draws, reward: Name }
 
-// Whether a player whose counter stands at `misses` can have these turns, one after another.
-pub spec fn is_possible(turns: [Turn], misses: Int) -> Bool {
-  turn = turns.first() else return true
-  turn.draws.can_give(misses, turn.reward)
-    and is_possible(turns[1..], turn.draws.counter_after(misses, turn.reward))
+// Whether a player with these counters can have these turns, one after another.
+pub spec fn is_possible(turns: [Turn], misses: Int, losses: Int) -> Bool {
+  Turn { draws, reward } = turns.first() else return true
+  draws.can_give(misses, losses, reward)
+    and is_possible(
+      turns[1..],
+      draws.misses_after(misses, reward),
+      draws.losses_after(losses, reward),
+    )
 }
 
 // Nobody misses as many times in a row as the advertised number, even if the tables keep changing.
-pub proof fn guarantee_holds(advertised: Pity, turns: [Turn], misses: Int) {
-  require misses >= 0 and is_possible(turns, misses)
+pub proof fn guarantee_holds(advertised: Pity, turns: [Turn], misses: Int, losses: Int) {
+  require misses >= 0 and is_possible(turns, misses, losses)
   require every turn in turns {
     turn.draws.pity is some(pity)
       and identical(pity.guarantee, advertised.guarantee)
@@ -179,31 +205,23 @@ pub proof fn guarantee_holds(advertised: Pity, turns: [Turn], misses: Int) {
   claim turns.size < advertised.within_draws()
   claim turns.size == 0 or misses + turns.size <= advertised.guarantee.after_misses
 
-  if turns.size > 0 { guarantee_holds(advertised, turns[1..], misses + 1) }
+  misses_run_out(advertised, turns, misses, losses)
 }
 
 // While the tables stay as they are, nobody goes without a reward for as long as its longest wait.
-pub proof fn longest_wait_holds(draws: Draws, wanted: Name, turns: [Turn], misses: Int) {
-  require misses >= 0 and is_possible(turns, misses)
+pub proof fn longest_wait_holds(
+  draws: Draws,
+  wanted: Name,
+  turns: [Turn],
+  misses: Int,
+  losses: Int,
+) {
+  require misses >= 0 and losses >= 0 and is_possible(turns, misses, losses)
   require every turn in turns { identical(turn.draws, draws) and turn.reward != wanted }
   claim if draws.longest_wait(wanted) is some(longest) { turns.size < longest }
 
-  if draws.longest_wait(wanted) is not none and turns.size > 0 {
-    if draws.pity is some(pity) and not gives_only(draws.ordinary, wanted) {
-      only_misses(draws, wanted, turns, misses)
-      guarantee_holds(pity, turns, misses)
-    }
-  }
-}
-
-// If `wanted` is the only guaranteed reward that can come up, then all else is a miss.
-proof fn only_misses(draws: Draws, wanted: Name, turns: [Turn], misses: Int) {
-  require is_possible(turns, misses)
-  require every turn in turns { identical(turn.draws, draws) and turn.reward != wanted }
-  require draws.pity is some(pity) and gives_only(pity.forced, wanted)
-  claim every turn in turns { draws.ordinary.shares.has(turn.reward) }
-
-  if turns.size > 0 {
-    only_misses(draws, wanted, turns[1..], draws.counter_after(misses, turns[0].reward))
+  if draws.longest_wait(wanted) is not none {
+    turns_run_out(draws, wanted, turns, misses, losses)
+    wait_is_bounded(draws, wanted, misses, losses)
   }
 }

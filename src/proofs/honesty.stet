@@ -10,6 +10,9 @@ pub spec fn are_draws_of(draws: Draws, treasure: Treasure, resolved: Resolved) -
         and identical(pity.guarantee, guarantee)
         and resolved.odds.get(guarantee.table) is some(forced)
         and identical(pity.forced, forced)
+        and if guarantee.featured is some(featured) {
+          identical(pity.owed, resolved.odds.get(featured.table))
+        }
     }
 }
 
@@ -28,7 +31,12 @@ pub proof fn follows_from_draws(
   claim is_honest(told, treasure, resolved.tables)
 
   odds_match_table(resolved, treasure.table)
-  if treasure.guarantee is some(guarantee) { odds_match_table(resolved, guarantee.table) }
+  if treasure.guarantee is some(guarantee) {
+    odds_match_table(resolved, guarantee.table)
+    if guarantee.featured is some(featured) { odds_match_table(resolved, featured.table) }
+    ramp_has_ends(guarantee, guarantee.certain_at())
+    ramp_has_ends(guarantee, guarantee.certain_at() - 1)
+  }
 
   prove every reward, line in told.rewards {
     is_longest_wait(line.longest_wait, resolved.tables, treasure, reward)

@@ -13,10 +13,42 @@ spec fn lists_what_tables_give(
       none => draws.pity is none
       some(guarantee) => draws.pity is some(pity)
         and identical(pity.guarantee, guarantee)
-        and every reward: Name {
+        and (every reward: Name {
           pity.forced.shares.has(reward) == gives(tables, guarantee.table, reward)
+        })
+        and if guarantee.featured is some(featured) {
+          pity.owed is some(owed) and every reward: Name {
+            owed.shares.has(reward) == gives(tables, featured.table, reward)
+          }
         }
     }
+}
+
+// The counters that the code works out are where the chance leaves 0 and reaches certainty.
+pub proof fn ramp_has_ends(guarantee: Guarantee, misses: Int) {
+  claim (table_chance(guarantee, misses) > 0) == (misses >= guarantee.possible_at())
+  claim (table_chance(guarantee, misses) < 10_000) == (misses < guarantee.certain_at())
+  claim 0 <= table_chance(guarantee, misses) <= 10_000
+}
+
+proof fn draws_agree(
+  draws: Draws,
+  tables: Map<Name, Entries>,
+  treasure: Treasure,
+  misses: Int,
+  losses: Int,
+) {
+  require lists_what_tables_give(draws, tables, treasure)
+  claim every reward: Name {
+    draws.can_give(misses, losses, reward) == can_get(tables, treasure, misses, losses, reward)
+      and draws.misses_after(misses, reward) == next_misses(treasure, misses, reward)
+      and draws.losses_after(losses, reward) == next_losses(treasure, losses, reward)
+  }
+
+  if treasure.guarantee is some(guarantee) { ramp_has_ends(guarantee, misses) }
+  prove every reward: Name {
+    draws.can_pick(misses, reward) == can_pick(tables, treasure, misses, reward)
+  }
 }
 
 proof fn wait_is_true(draws: Draws, tables: Map<Name, Entries>, treasure: Treasure, wanted: Name) {
@@ -24,84 +56,158 @@ proof fn wait_is_true(draws: Draws, tables: Map<Name, Entries>, treasure: Treasu
   claim is_longest_wait(draws.longest_wait(wanted), tables, treasure, wanted)
 
   if draws.longest_wait(wanted) is some(longest) {
-    if longest > 1 and any other, _ in draws.ordinary.shares { other != wanted } {
-      prove every misses: Size {
-        not can_go_without(tables, treasure, wanted, misses, longest)
-      } by {
-        misses_until_forced(tables, treasure, wanted, misses, longest)
-      }
-
-      misses_until_forced(tables, treasure, wanted, 0, longest - 1)
-    } else if treasure.guarantee is some(guarantee) and longest > 1 {
-      prove not can_go_without(tables, treasure, wanted, 0, 1)
-      prove can_go_without(tables, treasure, wanted, guarantee.after_misses, 1)
-    } else {
-      prove can_go_without(tables, treasure, wanted, 0, 0)
+    prove every misses: Size, losses: Size {
+      not can_go_without(tables, treasure, wanted, misses, losses, longest)
+    } by {
+      streaks.wait_is_bounded(draws, wanted, misses, losses)
+      wait_ends(draws, tables, treasure, wanted, misses, losses, longest)
     }
+
+    prove every misses: Size, losses: Size {
+      if draws.left(wanted, misses, losses) == longest {
+        can_go_without(tables, treasure, wanted, misses, losses, longest - 1)
+      }
+    } by {
+      wait_lasts(draws, tables, treasure, wanted, misses, losses, longest - 1)
+    }
+
+    streaks.bound_is_reached(draws, wanted)
   } else {
-    prove every count: Int { can_go_without(tables, treasure, wanted, 0, count) } by {
-      if treasure.guarantee is some(guarantee) and not has_other(tables, guarantee.table, wanted) {
-        always_reset(tables, treasure, wanted, count)
-      } else {
-        never_forced(tables, treasure, wanted, 0, count)
+    prove every count: Int { can_go_without(tables, treasure, wanted, 0, 0, count) } by {
+      wait_never_ends(draws, tables, treasure, wanted, 0, 0, count)
+    }
+  }
+}
+
+proof fn wait_ends(
+  draws: Draws,
+  tables: Map<Name, Entries>,
+  treasure: Treasure,
+  wanted: Name,
+  misses: Int,
+  losses: Int,
+  count: Int,
+) {
+  require lists_what_tables_give(draws, tables, treasure) and draws.longest_wait(wanted) is not none
+  require misses >= 0 and losses >= 0 and count >= draws.left(wanted, misses, losses)
+  claim not can_go_without(tables, treasure, wanted, misses, losses, count)
+  decreases count
+
+  streaks.wait_is_bounded(draws, wanted, misses, losses)
+  draws_agree(draws, tables, treasure, misses, losses)
+  prove every reward: Name {
+    if reward != wanted and draws.can_give(misses, losses, reward) {
+      not can_go_without(
+        tables,
+        treasure,
+        wanted,
+        draws.misses_after(misses, reward),
+        draws.losses_after(losses, reward),
+        count - 1,
+      )
+    }
+  } by {
+    streaks.wait_shortens(draws, wanted, misses, losses, reward)
+    wait_ends(
+      draws,
+      tables,
+      treasure,
+      wanted,
+      draws.misses_after(misses, reward),
+      draws.losses_after(losses, reward),
+      count - 1,
+    )
+  }
+}
+
+proof fn wait_lasts(
+  draws: Draws,
+  tables: Map<Name, Entries>,
+  treasure: Treasure,
+  wanted: Name,
+  misses: Int,
+  losses: Int,
+  count: Int,
+) {
+  require lists_what_tables_give(draws, tables, treasure) and draws.longest_wait(wanted) is not none
+  require misses >= 0 and losses >= 0 and count < draws.left(wanted, misses, losses)
+  claim can_go_without(tables, treasure, wanted, misses, losses, count)
+  decreases count
+
+  if count > 0 {
+    streaks.wait_can_last(draws, wanted, misses, losses)
+    draws_agree(draws, tables, treasure, misses, losses)
+    prove every reward: Name {
+      if count <= draws.left(
+        wanted,
+        draws.misses_after(misses, reward),
+        draws.losses_after(losses, reward),
+      ) {
+        can_go_without(
+          tables,
+          treasure,
+          wanted,
+          draws.misses_after(misses, reward),
+          draws.losses_after(losses, reward),
+          count - 1,
+        )
       }
+    } by {
+      wait_lasts(
+        draws,
+        tables,
+        treasure,
+        wanted,
+        draws.misses_after(misses, reward),
+        draws.losses_after(losses, reward),
+        count - 1,
+      )
     }
   }
 }
 
-spec fn has_other(tables: Map<Name, Entries>, table: Name, wanted: Name) -> Bool {
-  any reward: Name { reward != wanted and gives(tables, table, reward) }
-}
-
-// If all else is a miss and the forced draw is sure, a wait lasts just until that draw.
-proof fn misses_until_forced(
+proof fn wait_never_ends(
+  draws: Draws,
   tables: Map<Name, Entries>,
   treasure: Treasure,
   wanted: Name,
   misses: Int,
+  losses: Int,
   count: Int,
 ) {
-  require treasure.guarantee is some(guarantee)
-    and has_other(tables, treasure.table, wanted)
-    and not has_other(tables, guarantee.table, wanted)
-    and every reward in guarantee.rewards {
-      reward == wanted or not gives(tables, treasure.table, reward)
+  require lists_what_tables_give(draws, tables, treasure) and draws.longest_wait(wanted) is none
+  require draws.is_stuck(wanted, misses, losses)
+  claim can_go_without(tables, treasure, wanted, misses, losses, count)
+  decreases count
+
+  if count > 0 {
+    streaks.stays_stuck(draws, wanted, misses, losses)
+    draws_agree(draws, tables, treasure, misses, losses)
+    prove every reward: Name {
+      if draws.is_stuck(
+        wanted,
+        draws.misses_after(misses, reward),
+        draws.losses_after(losses, reward),
+      ) {
+        can_go_without(
+          tables,
+          treasure,
+          wanted,
+          draws.misses_after(misses, reward),
+          draws.losses_after(losses, reward),
+          count - 1,
+        )
+      }
+    } by {
+      wait_never_ends(
+        draws,
+        tables,
+        treasure,
+        wanted,
+        draws.misses_after(misses, reward),
+        draws.losses_after(losses, reward),
+        count - 1,
+      )
     }
-
-  claim can_go_without(tables, treasure, wanted, misses, count)
-    == (count <= 0 or misses + count <= (treasure.guarantee?.after_misses else 0))
-  decreases count
-
-  if count > 0 {
-    misses_until_forced(tables, treasure, wanted, misses + 1, count - 1)
   }
-}
-
-// If both kinds of draw can give something else, they can do so forever.
-proof fn never_forced(
-  tables: Map<Name, Entries>,
-  treasure: Treasure,
-  wanted: Name,
-  misses: Int,
-  count: Int,
-) {
-  require has_other(tables, treasure.table, wanted)
-  require if treasure.guarantee is some(guarantee) { has_other(tables, guarantee.table, wanted) }
-  claim can_go_without(tables, treasure, wanted, misses, count)
-  decreases count
-
-  if count > 0 {
-    never_forced(tables, treasure, wanted, misses + 1, count - 1)
-    never_forced(tables, treasure, wanted, 0, count - 1)
-  }
-}
-
-// Another guaranteed reward can keep the counter at 0 forever.
-proof fn always_reset(tables: Map<Name, Entries>, treasure: Treasure, wanted: Name, count: Int) {
-  require treasure.guarantee is some(guarantee)
-    and any rival in guarantee.rewards { rival != wanted and gives(tables, treasure.table, rival) }
-  claim can_go_without(tables, treasure, wanted, 0, count)
-  decreases count
-
-  if count > 0 { always_reset(tables, treasure, wanted, count - 1) }
 }
