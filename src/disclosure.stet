@@ -1,8 +1,9 @@
 // What players are told about one treasure. It's stored as they see it, so a later build of this
 // program can't change the record of what was published.
+import big { Nat }
 import json { Json }
 import ./averages { Cycle }
-import ./design { Guarantee, Name, Rewards, certainty }
+import ./design { Guarantee, Name, Rewards, Step, certainty }
 import ./fraction { Fraction, Ratio, is_draws_text, is_fraction_text, is_percent_text, nat }
 import ./odds { Odds }
 import ./streaks { Draws, Pity }
@@ -56,8 +57,34 @@ pub spec fn Disclosure.is_about(self, draws: Draws) -> Bool {
         and identical(advertised.any_of, pity.guarantee.rewards)
         and advertised.within_draws == pity.within_draws()
         and is_never_zero(advertised.overall_percent)
+        and tells_ramp(advertised.ramp, pity.guarantee, draws.ordinary)
         and tells_featured(advertised.featured, pity)
     }
+}
+
+pub spec fn tells_ramp(told: List<RampRow>?, guarantee: Guarantee, ordinary: Odds) -> Bool {
+  ramp = guarantee.ramp else return told is none
+  usual = Ratio {
+    top: ordinary.share_of_any(guarantee.rewards.keys()),
+    bottom: ordinary.total.value(),
+  }
+
+  told is some(rows)
+    and rows.size == guarantee.certain_at() + 1 - ramp.after_misses
+    and every at, row in rows {
+      row.misses == ramp.after_misses + at
+        and row.reads_as(guarantee.forced_chance(row.misses), usual)
+    }
+}
+
+// `forced` draws in 10,000 can't miss, and the others have the `usual` chance.
+pub spec fn RampRow.reads_as(self, forced: Int, usual: Ratio) -> Bool {
+  chance = Ratio {
+    top: forced * usual.bottom + (10_000 - forced) * usual.top,
+    bottom: 10_000 * usual.bottom,
+  }
+
+  is_fraction_text(@fraction, chance) and is_percent_text(@percent, chance)
 }
 
 pub spec fn tells_featured(told: AdvertisedFeatured?, pity: Pity) -> Bool {
@@ -87,17 +114,34 @@ pub fn Disclosure.of(draws: Draws) -> Disclosure {
 }
 
 fn ramp_rows(guarantee: Guarantee, ordinary: Odds) -> List<RampRow>? {
+  claim tells_ramp(result, guarantee, ordinary)
+
   ramp = try guarantee.ramp
   resetting = ordinary.combined_share(guarantee.rewards)
+  spec usual = Ratio { top: resetting.value(), bottom: ordinary.total.value() }
   var rows = List<RampRow>()
-  for misses in ramp.after_misses..=guarantee.certain_at() {
-    forced = guarantee.forced_chance(misses)
-    hits = ordinary.total.mul(nat(forced)).add(resetting.mul(nat(certainty - forced)))
-    chance = Fraction(hits, ordinary.total.mul(nat(certainty)))
-    rows.push(RampRow { misses, fraction: chance.exact_text(), percent: chance.percent_text() })
+  for misses in ramp.after_misses..guarantee.certain_at() + 1 {
+    invariant rows.size == misses - ramp.after_misses
+    invariant every at, row in rows {
+      row.misses == ramp.after_misses + at
+        and row.reads_as(guarantee.forced_chance(row.misses), usual)
+    }
+
+    rows.push(ramp_row(misses, guarantee.forced_chance(misses), resetting, ordinary.total))
   }
 
   rows
+}
+
+// `resetting` of an ordinary draw's `total` shares give one of the guarantee's rewards.
+fn ramp_row(misses: Int, forced: Step, resetting: Nat, total: Nat) -> RampRow {
+  proved require total.value() > 0
+  claim result.misses == misses
+    and result.reads_as(forced, Ratio { top: resetting.value(), bottom: total.value() })
+
+  hits = total.mul(nat(forced)).add(resetting.mul(nat(certainty - forced)))
+  chance = Fraction(hits, total.mul(nat(certainty)))
+  RampRow { misses, fraction: chance.exact_text(), percent: chance.percent_text() }
 }
 
 fn advertise_featured(pity: Pity, cycle: Cycle) -> AdvertisedFeatured? {

@@ -90,10 +90,45 @@ spec fn has_true_guarantee(
     and (every reward: Name {
       if gives(tables, guarantee.table, reward) { advertised.any_of.has(reward) }
     })
+    and has_true_ramp(advertised, treasure.table, guarantee, tables)
     and has_true_featured(advertised, guarantee, tables)
 }
 
-// So are its featured rewards, which are among its own, and their table can't lose.
+// A ramp has a row for each counter from its start to the first certain one, with the chance that
+// the next draw doesn't miss. `table` is the treasure's own.
+spec fn has_true_ramp(
+  advertised: Advertised,
+  table: Name,
+  guarantee: Guarantee,
+  tables: Map<Name, Entries>,
+) -> Bool {
+  ramp = guarantee.ramp else return advertised.ramp is none
+  advertised.ramp is some(rows)
+    and rows.size == advertised.within_draws - ramp.after_misses
+    and any usual: Ratio {
+      usual.equals(chance_of_any(tables, table, guarantee.rewards.keys()))
+        and every at, row in rows {
+          row.misses == ramp.after_misses + at
+            and row.reads_as(table_chance(guarantee, row.misses), usual)
+        }
+    }
+}
+
+// Adds up these rewards' chances in a draw from this table.
+spec fn chance_of_any(tables: Map<Name, Entries>, table: Name, rewards: [Name]) -> Ratio {
+  claim result.bottom > 0
+
+  last = rewards.last() else return Ratio { top: 0, bottom: 1 }
+  others = chance_of_any(tables, table, rewards[..rewards.size - 1])
+  own = true_chance(tables, table, last, tables.size)
+  Ratio {
+    top: others.top * own.bottom + own.top * others.bottom,
+    bottom: others.bottom * own.bottom,
+  }
+}
+
+// The featured rewards are advertised as both counters work, they're among the guarantee's, and
+// their table can't lose.
 pub spec fn has_true_featured(
   advertised: Advertised,
   guarantee: Guarantee,

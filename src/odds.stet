@@ -29,8 +29,14 @@ pub fn Odds.chance(self, reward: Name) -> Fraction? {
   Fraction(try @shares.get(reward), @total)
 }
 
+pub spec fn Odds.share_of_any(self, rewards: [Name]) -> Int {
+  rewards.sum(reward => @share(reward))
+}
+
 // The shares of all of these rewards together.
 pub fn Odds.combined_share(self, rewards: Set<Name>) -> Nat {
+  claim result.value() == @share_of_any(rewards.keys())
+
   var combined = nat(0)
   for reward in rewards {
     if @shares.get(reward) is some(share) { combined = combined.add(share) }

@@ -36,6 +36,9 @@ pub proof fn follows_from_draws(
     if guarantee.featured is some(featured) { odds_match_table(resolved, featured.table) }
     ramp_has_ends(guarantee, guarantee.certain_at())
     ramp_has_ends(guarantee, guarantee.certain_at() - 1)
+    if told.guarantee is some(advertised) {
+      ramp_is_true(advertised, treasure.table, guarantee, resolved)
+    }
   }
 
   prove every reward, line in told.rewards {
@@ -57,5 +60,37 @@ pub proof fn odds_match_table(resolved: Resolved, table: Name) {
     } by {
       nesting.possible_is_listed(resolved, table, reward, depth)
     }
+  }
+}
+
+proof fn ramp_is_true(
+  advertised: Advertised,
+  table: Name,
+  guarantee: Guarantee,
+  resolved: Resolved,
+) {
+  require resolved.odds.has(table) and advertised.within_draws == guarantee.certain_at() + 1
+  require disclosure.tells_ramp(advertised.ramp, guarantee, resolved.odds[table])
+  claim has_true_ramp(advertised, table, guarantee, resolved.tables)
+
+  shares_add_up(resolved, table, guarantee.rewards.keys())
+  prove every misses in 0..=1_000 {
+    guarantee.forced_chance(misses) == table_chance(guarantee, misses)
+  } by {
+    ramp_has_ends(guarantee, misses)
+  }
+}
+
+proof fn shares_add_up(resolved: Resolved, table: Name, rewards: [Name]) {
+  require resolved.odds.has(table)
+
+  spec found = resolved.odds[table]
+  claim Ratio { top: found.share_of_any(rewards), bottom: found.total.value() }.equals(
+    chance_of_any(resolved.tables, table, rewards)
+  )
+
+  if rewards.last() is some(last) {
+    shares_add_up(resolved, table, rewards[..rewards.size - 1])
+    nesting.odds_are_exact(resolved, table, last, resolved.tables.size)
   }
 }
