@@ -118,14 +118,9 @@ fn ramp_rows(guarantee: Guarantee, ordinary: Odds) -> List<RampRow>? {
 
   ramp = try guarantee.ramp
   resetting = ordinary.combined_share(guarantee.rewards)
-  spec usual = Ratio { top: resetting.value(), bottom: ordinary.total.value() }
   var rows = List<RampRow>()
   for misses in ramp.after_misses..guarantee.certain_at() + 1 {
     invariant rows.size == misses - ramp.after_misses
-    invariant every at, row in rows {
-      row.misses == ramp.after_misses + at
-        and row.reads_as(guarantee.forced_chance(row.misses), usual)
-    }
 
     rows.push(ramp_row(misses, guarantee.forced_chance(misses), resetting, ordinary.total))
   }

@@ -73,6 +73,13 @@ pub fn Pity.narrowed(self, ordinary: Odds) -> Pity {
 
 fn Pity.winnable(self, rewards: Rewards, ordinary: Odds) -> Set<Name> {
   claim result.keys() == rewards.keys().filter(reward => result.has(reward))
+  claim every reward: Name {
+    result.has(reward)
+      == (rewards.has(reward)
+        and (ordinary.shares.has(reward)
+          or @forced.shares.has(reward)
+          or (@owed is some(owed) and owed.shares.has(reward))))
+  }
 
   rewards.filter(reward => {
     ordinary.shares.has(reward)

@@ -76,8 +76,6 @@ proof fn ramp_is_true(
   shares_add_up(resolved, table, guarantee.rewards.keys())
   prove every misses in 0..=1_000 {
     guarantee.forced_chance(misses) == table_chance(guarantee, misses)
-  } by {
-    ramp_has_ends(guarantee, misses)
   }
 }
 

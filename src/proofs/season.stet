@@ -144,7 +144,4 @@ proof fn has_designed_draws(
   claim draws_as_designed(edition, design, name, misses, losses)
 
   has_designed_counters(edition, design, name)
-  if edition.treasures.get(name)?.guarantee is some(published) {
-    honesty.ramp_has_ends(published, misses)
-  }
 }

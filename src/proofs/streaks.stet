@@ -1,3 +1,5 @@
+// A longest wait is exact because `Luck.left` gives the wait from any counters. Every setback
+// shortens it, and one does so by just its own draw. Where there's none, a player can stay stuck.
 part of streaks
 
 proof fn misses_run_out(advertised: Pity, turns: [Turn], misses: Int, losses: Int) {
@@ -134,11 +136,6 @@ spec fn Luck.worst_losses(self) -> Int {
   if @forced.loses and @is_prize { @after_losses - 1 } else { @after_losses }
 }
 
-proof fn worst_is_longest(luck: Luck, misses: Int, losses: Int) {
-  require luck.is_valid() and not luck.is_endless() and misses >= 0 and losses >= 0
-  claim luck.left(misses, losses) <= luck.left(luck.worst_misses(), luck.worst_losses())
-}
-
 proof fn luck_is_valid(ordinary: Odds, pity: Pity, wanted: Name) {
   claim luck_of(ordinary, pity, wanted).is_valid()
 
@@ -228,13 +225,6 @@ pub proof fn wait_is_bounded(draws: Draws, wanted: Name, misses: Int, losses: In
   require draws.longest_wait(wanted) is not none and misses >= 0 and losses >= 0
   claim draws.longest_wait(wanted) is some(longest)
     and 1 <= draws.left(wanted, misses, losses) <= longest
-
-  if draws.pity is some(pity) {
-    luck_is_valid(draws.ordinary, pity, wanted)
-    luck_gives_wait(draws, pity, wanted)
-    left_is_exact(luck_of(draws.ordinary, pity, wanted), misses, losses)
-    worst_is_longest(luck_of(draws.ordinary, pity, wanted), misses, losses)
-  }
 }
 
 pub proof fn bound_is_reached(draws: Draws, wanted: Name) {
@@ -244,12 +234,8 @@ pub proof fn bound_is_reached(draws: Draws, wanted: Name) {
 
   if draws.longest_wait(wanted) is some(longest) {
     if draws.pity is some(pity) {
-      luck_is_valid(draws.ordinary, pity, wanted)
-      luck_gives_wait(draws, pity, wanted)
       luck = luck_of(draws.ordinary, pity, wanted)
       prove draws.left(wanted, luck.worst_misses(), luck.worst_losses()) == longest
-    } else {
-      prove draws.left(wanted, 0, 0) == longest
     }
   }
 }
@@ -262,9 +248,6 @@ pub proof fn wait_shortens(draws: Draws, wanted: Name, misses: Int, losses: Int,
     < draws.left(wanted, misses, losses)
 
   if draws.pity is some(pity) {
-    luck_is_valid(draws.ordinary, pity, wanted)
-    luck_gives_wait(draws, pity, wanted)
-    left_is_exact(luck_of(draws.ordinary, pity, wanted), misses, losses)
     setbacks_are_all(draws, pity, wanted, misses, losses, reward)
   }
 }
@@ -294,7 +277,6 @@ proof fn turns_run_out(draws: Draws, wanted: Name, turns: [Turn], misses: Int, l
   require every turn in turns { identical(turn.draws, draws) and turn.reward != wanted }
   claim turns.size < draws.left(wanted, misses, losses)
 
-  wait_is_bounded(draws, wanted, misses, losses)
   if turns.first() is some(turn) {
     wait_shortens(draws, wanted, misses, losses, turn.reward)
     turns_run_out(
@@ -323,15 +305,6 @@ pub spec fn Draws.is_stuck(self, wanted: Name, misses: Int, losses: Int) -> Bool
   luck_of(@ordinary, pity, wanted).is_stuck(misses, losses)
 }
 
-proof fn luck_stays_stuck(luck: Luck, misses: Int, losses: Int) {
-  require luck.is_valid() and luck.is_endless() and luck.is_stuck(misses, losses)
-
-  spec next = luck.next(misses, losses)
-  claim (next.misses and luck.is_stuck(misses + 1, losses))
-    or (next.loses and luck.is_stuck(0, losses + 1))
-    or (next.resets and luck.is_stuck(0, 0))
-}
-
 pub proof fn stays_stuck(draws: Draws, wanted: Name, misses: Int, losses: Int) {
   require draws.longest_wait(wanted) is none and draws.is_stuck(wanted, misses, losses)
   claim any reward: Name {
@@ -346,8 +319,6 @@ pub proof fn stays_stuck(draws: Draws, wanted: Name, misses: Int, losses: Int) {
 
   if draws.pity is some(pity) {
     luck_is_valid(draws.ordinary, pity, wanted)
-    luck_gives_wait(draws, pity, wanted)
-    luck_stays_stuck(luck_of(draws.ordinary, pity, wanted), misses, losses)
     setbacks_can_happen(draws, pity, wanted, misses, losses)
   }
 }

@@ -46,9 +46,6 @@ proof fn draws_agree(
   }
 
   if treasure.guarantee is some(guarantee) { ramp_has_ends(guarantee, misses) }
-  prove every reward: Name {
-    draws.can_pick(misses, reward) == can_pick(tables, treasure, misses, reward)
-  }
 }
 
 proof fn wait_is_true(draws: Draws, tables: Map<Name, Entries>, treasure: Treasure, wanted: Name) {
@@ -93,7 +90,6 @@ proof fn wait_ends(
   claim not can_go_without(tables, treasure, wanted, misses, losses, count)
   decreases count
 
-  streaks.wait_is_bounded(draws, wanted, misses, losses)
   draws_agree(draws, tables, treasure, misses, losses)
   prove every reward: Name {
     if reward != wanted and draws.can_give(misses, losses, reward) {
