@@ -18,6 +18,7 @@ None.
 
 ## Other rules
 - A release is the whole game's tables, and replaces the one before it, along with that one's events. A release that's already scheduled still starts after a newer, more urgent one, unless it's canceled. To roll back, release the old design again.
+- Rules 3 and 10 are about a `within_draws`. One reward's `longest_wait` holds only while the live tables stay as they are, even if it's featured.
 - A guarantee is promised while its release is live. The producer may change or drop it in the next one.
 - A release may have no treasures, which is how to take them all down.
 - The live tables are public, like their odds. Game servers have no separate way in.

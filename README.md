@@ -7,7 +7,7 @@ An HTTP service that releases a game's reward tables together with their true od
     stet build
     DESIGNER_TOKENS=dee:[REDACTED] PRODUCER_TOKENS=pat:[REDACTED] tmp/main
 
-Each setting is a list of `name:token` pairs, separated by commas. It listens on `HOST` and `PORT` (127.0.0.1:8080), and keeps its data in the folder `DATA` (data). All of that data is also in memory, and `STET_MEMORY` (the machine's or container's) sets how much it will take. The largest releases need about 35 MB each, so `STET_MEMORY=4G` holds some 30 of those, or thousands of small ones.
+Each setting is a list of `name:token` pairs, separated by commas. It listens on `HOST` and `PORT` (127.0.0.1:8080), and keeps its data in the folder `DATA` (data). All of that data is also in memory, and `STET_MEMORY` (the machine's or container's) sets how much it will take. The largest releases need about 38 MB each, so `STET_MEMORY=4G` holds some 28 of those, or thousands of small ones.
 
 Put a buffering proxy in front of it. Game servers use the same public routes as everyone else, and large replies share a quarter of the memory until they've been read. So without one, a few dozen strangers who ask for a large `/tables` and don't read it can get everyone else a 503 there, again and again.
 
@@ -45,14 +45,38 @@ The last reply has this for the dragon:
 
 | Field | Meaning |
 |-|-|
-| `ordinary_draw`, `guaranteed_draw` | The chance in one draw of that kind, or null if it can't give this reward |
+| `ordinary_draw`, `guaranteed_draw` | The chance in one draw from the treasure's table, and from its guarantee's, or null if that can't give this reward |
+| `featured_draw` | The same for a banner's featured table. It's absent if the treasure has none |
 | `overall_percent` | The part of all draws that give it in the long run, counting guaranteed ones |
-| `expected_draws` | The average wait for it, from a counter of 0 |
-| `longest_wait` | The most draws that it can take from any counter, while these tables stay live. It's null if there's no limit |
+| `expected_draws` | The average wait for it, from counters of 0 |
+| `longest_wait` | The most draws that it can take from any counters, while these tables stay live. It's null if there's no limit |
 
-A treasure's `guarantee` says that one of `any_of` comes within `within_draws`. That list, like the guarantee's `rewards` in `/tables`, has just those of the designer's rewards that the treasure can then give, by either kind of draw, in the designer's order. So it can change with events, while the counter carries through them. The promise is that nobody goes `within_draws` draws without a reward that was on the list at the time of its draw. A draft's or a release's `design` keeps the whole list.
+A treasure's `guarantee` says that one of `any_of` comes within `within_draws`. That list, like the guarantee's `rewards` in `/tables`, has just those of the designer's rewards that the treasure can then give, by any kind of draw, in the designer's order. So it can change with events, while the counter carries through them. The promise is that nobody goes `within_draws` draws without a reward that was on the list at the time of its draw. A draft's or a release's `design` keeps the whole list.
 
 A saved release keeps exactly what it has. One from an earlier build names the whole list at all times, so release it again to get the shorter lists.
+
+## Banners
+
+A guarantee has two optional parts, which work alone or together. **Update every game server before you release a banner.** One that doesn't know these parts would draw without them, and its players would be shown odds and promises that aren't true.
+
+    "guarantee": {
+      "rewards": ["star", "old"], "after_misses": 89, "table": "five",
+      "ramp": {"after_misses": 73, "step": 600},
+      "featured": {"rewards": ["star"], "after_losses": 1, "table": "promo"}
+    }
+
+With this `ramp`, a draw after 73 misses comes from `five` 600 times in 10,000, and that rises by 600 with each further miss. With this `featured` part, a player who gets the old reward is owed the star, so their next top prize comes from `promo`. "What a game server has to do" has the exact rules.
+
+All of a banner's averages and longest waits take both parts into account. The guarantee's `within_draws` is one more than the first counter at which its table is certain, so a steep ramp shortens it. In the odds, it also gets:
+
+| Field | Meaning |
+|-|-|
+| `ramp` | A row for each counter from the ramp's start to that first certain one. It has `misses`, and the `fraction` and `percent` of the chance that the next draw gives one of the guarantee's rewards |
+| `featured` | `any_of`, `within_draws`, `overall_percent` and `expected_draws`, for getting any featured reward |
+
+The featured lists have just what can then be won, as the guarantee's do. Their `within_draws` is always the guarantee's times one more than `after_losses`. Nobody goes that many draws without a reward that was featured at the time of its draw, whatever their counters and the release's events do. One reward's `longest_wait` can be shorter, but only holds while the tables stay as they are.
+
+An earlier build won't start on data that has a banner in a draft or a release.
 
 ## Routes
 
@@ -79,8 +103,14 @@ After a restart it trusts the clock again. So if the clock was set back, wait fo
 ## What a game server has to do
 
 - Poll `/live` every few seconds and at `until`, and fetch `/tables` when `since` changes. After a 503, ask again shortly.
-- To draw, pick an entry in proportion to its weight. If that gives a table, draw from that one.
-- Keep a counter for each player and treasure, through events too. One of the guarantee's `rewards` sets it to 0, and anything else adds 1. While it's at least `after_misses`, draw from the guarantee's table.
+- To draw from a table, pick an entry in proportion to its weight. If that gives a table, draw from that one.
+- Keep two counters for each player and treasure, of misses and of losses. Both start at 0, and carry through events.
+
+A treasure with no guarantee is one draw from its table. For one that has a guarantee:
+1. **Choose the table.** If the misses are at least the guarantee's `after_misses`, it's the guarantee's table. If they're only at least its `ramp`'s `after_misses`, pick a whole number from 0 to 9,999, each as likely as the others. It's the guarantee's table if that's below `step × (misses − the ramp's after_misses + 1)`. In every other case, it's the treasure's own.
+2. **Draw from it.**
+3. **Give what's owed.** If there's a `featured` part, the losses are at least its `after_losses`, and the draw gave any of the guarantee's `rewards`, even a featured one, then draw from the featured table and give that instead. It's still one draw.
+4. **Count what the player really got.** One of the guarantee's `rewards` sets the misses to 0, and anything else adds 1 to them. If there's a `featured` part, one of its `rewards` sets the losses to 0, any other of the guarantee's adds 1, and a miss leaves them alone.
 
 ## What's proved, and what's tested
 
@@ -88,9 +118,11 @@ Proved of every release that a route can save, for every moment (`Season.is_soun
 - **The tables are the designer's,** entry for entry, with all the replacements of the events that are running, and of no others. The treasures are the designer's too, but for the shorter lists below. Every draw ends, and no table is published unless a treasure draws from it or another published table calls it.
 - **A reward is listed just if the treasure's tables can give it,** however deeply they're nested.
 - **Each chance is that reward's, in that treasure's table.** The text of its fraction has exactly the value that the published weights give, and one draw's chances add up to one. The text of its percentage is right to half of its last place, or is a true bound. It's never 0%, and is 100% only for a certainty.
-- **A `longest_wait` is exact.** With the counter above, and while the tables stay the same, nobody waits longer and somebody can wait that long. Where it's null, bad luck has no limit.
-- **A guarantee lists just those of the designer's rewards that its treasure can then give,** in the designer's order, and its odds and its treasure have the same list. Each of the designer's rewards is listed in some edition, though its event may be over.
-- **A guarantee holds.** Nobody goes `within_draws` draws without a reward that was listed at the time of its draw, even as the release's events come and go. Nothing is promised from one release to the next.
+- **A `longest_wait` is exact.** With the counters, ramp and featured table above, and while the tables stay the same, nobody waits longer and somebody can wait that long. Where it's null, bad luck has no limit.
+- **A guarantee lists just those of the designer's rewards that its treasure can then give,** in the designer's order, and its odds and its treasure have the same list. So does its featured part. Each of the designer's rewards is listed in some edition, though its event may be over.
+- **A guarantee holds.** Nobody goes `within_draws` draws without a reward that was listed at the time of its draw, even as the release's events come and go. Nothing is promised from one release to the next. That number is one more than the first counter at which its table is certain.
+- **A featured reward comes as promised.** From any counters, nobody goes its `within_draws` draws without a reward that was featured at the time of its draw, even as the release's events come and go.
+- **A ramp has a row for each of its counters,** with the chance that a draw from the table that's then chosen gives one of the guarantee's rewards. Its texts are as true as any other chance's.
 - **With no guarantee,** `overall_percent` is the chance and `expected_draws` is one over it, as rounded. Under a guarantee, it's only proved that `overall_percent` never reads 0%.
 
 Proved of the routes:
@@ -109,7 +141,7 @@ Where the proofs stop:
 Checked on every change: only a producer changes the schedule, only the team changes drafts, there are at most 1,000 drafts, and a release has the design of the revision that it names.
 
 Only tested:
-- Under a guarantee, the values of `expected_draws` and `overall_percent`, against a model that plays draw by draw. Another model checks all that's published for generated designs with several treasures and events, directly and through the routes (src/model.tests).
+- Under a guarantee, the values of `expected_draws` and `overall_percent`, against a model that plays draw by draw. Another model follows both of a banner's counters, and checks all that's published for generated designs with several treasures, banners and events, directly and through the routes (src/model.tests). It also checks thousands of small banners, with every mix of misses, losses and featured rewards.
 - That a release's status, its default start and the times that are saved follow the service's time. A change that waits for its turn goes by the time of that turn. If the clock is set back before it ends, the service only keeps the time at which it began to wait.
 - That `since` and `until` are as far apart as they can be, and what the team's own routes send.
 - Sign-in, the limits on a draft, and that a player can't tell what a later event holds.
