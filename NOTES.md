@@ -1,7 +1,7 @@
 # Notes
 
 ## Open questions
-None.
+- Has the shop room for a bound, such as "<0.01%" or ">99.99%"? The ticket for `places` rounds every percentage, but that would show a rare reward as 0%, against rule 2. It would also show a draw that can miss as 100%, which promises what the tables don't (rule 3, and SPEC.md on guarantees). So just those figures are sent as bounds, as they already are at six places.
 
 ## Rules that must always hold
 1. The chances of everything that one draw can give add up to exactly one.
@@ -15,6 +15,8 @@ None.
 9. While the service runs, what a public route has told me was live stays on record, whatever its clock does. After a restart, rule 5 depends on the clock.
 10. If I'm told that a featured reward comes within so many draws, no bad luck takes longer while that release is live, whatever my counters and its events do.
 11. The chances and waits that I'm shown for a banner are those of a game server that draws as README.md says.
+12. Asking for fewer `places` changes only how percentages are written. I get the same release, times, rewards, fractions and waits.
+13. With no `places`, or with 6, I get the figures as they were published, whatever anyone else has asked for.
 
 ## Other rules
 - A release is the whole game's tables, and replaces the one before it, along with that one's events. A release that's already scheduled still starts after a newer, more urgent one, unless it's canceled. To roll back, release the old design again.
@@ -32,7 +34,8 @@ None.
 - A ramp starts after at least 1 miss, and fewer than its guarantee's. Its `step` is 1 to 10,000. A featured part has 1 to 1,000 rewards, and `after_losses` is 1 to 10. A draft that breaks one of these can't be saved.
 - The featured rewards must all be among the guarantee's, and the featured table must give only featured rewards. Otherwise the flaw is `broken_guarantee`.
 - Players see when the next change is due, but not what it is.
-- Percentages have six places, and beyond those read "<0.000001%" or ">99.999999%". Waits have two places, and beyond 10^15 read ">1000000000000000". A half rounds up.
+- Percentages are published with six places, and beyond those read "<0.000001%" or ">99.999999%". Waits have two places, and beyond 10^15 read ">1000000000000000". A half rounds up.
+- The odds routes and a draft's preview take `places`, from 0 to 6, and round each published percentage by itself. One that would become 0%, or 100% without being certain, reads as a bound in that many places: "<0.01%" or ">99.99%" with two, and "<1%" or ">99%" with none. Every other route ignores `places`, even a bad one.
 - Some rewards need a counter from earlier: one that only the guarantee's table gives, if ordinary draws never miss, and one that only the featured table gives, if a new player can never lose. Such a reward is listed, with null for its averages.
 - Names are 1 to 64 of a-z, 0-9, - and _. A reward is just a name, so "100 gold" and "nothing" are rewards like any other. Weights are whole numbers from 1 to 1,000,000,000.
 - A draft has at most 1 MiB, 500 tables of 5,000 entries, 100 treasures and 50 events. A guarantee has at most 1,000 rewards and 1,000 misses. There are at most 1,000 drafts.
