@@ -160,6 +160,33 @@ pub fn Fraction.percent_text(self) -> Text {
   }
 }
 
+// How many decimal places a reader wants in a percentage.
+pub type Places = Int where 0 <= it <= 6
+
+pub const all_places: Places = 6
+
+// Rounds what `percent_text` wrote, and not the chance behind it, so that anyone can check the one
+// against the other. Where that would give 0%, or 100% for what isn't certain, it's a bound again.
+pub fn shortened(percent: Str, places: Places) -> Text {
+  step = 10.pow(all_places - places)
+  certain = whole / step
+  if percent == "100%" { return percent }
+  rounded = match percent {
+    "<0.000001%" => 0
+    ">99.999999%" => certain
+    else => (millionths_in(percent) + step / 2) / step
+  }
+
+  if rounded == 0 { return "<{decimal_text(1, places)}%" }
+  if rounded == certain { return ">{decimal_text(certain - 1, places)}%" }
+  "{decimal_text(rounded, places)}%"
+}
+
+fn millionths_in(percent: Str) -> Int {
+  number = percent.strip_suffix("%") else panic("a published percentage ends in %")
+  decimals.read(number, all_places) else panic("a published percentage has at most six places")
+}
+
 // An exact wait can have thousands of digits, so one that's longer than this is shown as a bound.
 const longest_shown = 1_000_000_000_000_000
 
