@@ -8,9 +8,11 @@ import server/verbs { Verbs }
 import ./design { Name }
 import ./disclosure { Disclosure }
 import ./edition { Edition }
+import ./fraction { Places, all_places }
 import ./saving { Saving }
 import ./season { follows_design, lineup }
 import ./service_time
+import ./shortening { Precision, shorten }
 import ./state { database, Release, State }
 
 pub fn add_routes(edit router: http.Router<Text>) {
@@ -28,16 +30,22 @@ fn show_tables(_: Anyone, request: Request, when: When) -> Response {
   from_live(request, when, :tables)
 }
 
-fn show_odds(_: Anyone, request: Request, when: When) -> Response {
-  from_live(request, when, :odds(none))
+fn show_odds(_: Anyone, request: Request, when: When, precision: Precision) -> Response {
+  from_live(request, when, :odds(none, precision.places))
 }
 
-fn show_treasure(_: Anyone, request: Request, treasure: Name, when: When) -> Response {
-  from_live(request, when, :odds(treasure))
+fn show_treasure(
+  _: Anyone,
+  request: Request,
+  treasure: Name,
+  when: When,
+  precision: Precision,
+) -> Response {
+  from_live(request, when, :odds(treasure, precision.places))
 }
 
 // What a route shows of the live edition. Odds are for one treasure, or for all of them.
-pub type View = period | tables | odds(Name?)
+pub type View = period | tables | odds(Name?, Places)
 
 // With no `at`, it's now. An empty one is refused, since it was meant to name an edition.
 data When { at: Moment? }
@@ -150,7 +158,7 @@ data TablesResponse is Json { period: Flat<Period>, edition: Flat<Edition> }
 data OddsResponse is Json { period: Flat<Period>, events: List<Name>, odds: Map<Name, Disclosure> }
 
 fn render(view: View, period: Period, edition: Edition) -> Response {
-  claim fails == (view is :odds(some(treasure)) and not edition.odds.has(treasure))
+  claim fails == (view is :odds(some(treasure), _) and not edition.odds.has(treasure))
   claim before http.json_of<Period>(_, sent) { view is :period and sent == period }
   claim before http.json_of<TablesResponse>(_, sent) {
     view is :tables and sent.period.value == period and identical(sent.edition.value, edition)
@@ -158,12 +166,12 @@ fn render(view: View, period: Period, edition: Edition) -> Response {
 
   // Each treasure that's asked for is sent with its own odds, and no other is sent.
   claim before http.json_of<OddsResponse>(_, sent) {
-    view is :odds(wanted)
+    view is :odds(wanted, places)
       and sent.period.value == period
       and sent.events == edition.events
       and every name: Name {
         if wanted is none or wanted == name {
-          identical(sent.odds.get(name), edition.odds.get(name))
+          places < all_places or identical(sent.odds.get(name), edition.odds.get(name))
         } else {
           not sent.odds.has(name)
         }
@@ -173,13 +181,13 @@ fn render(view: View, period: Period, edition: Edition) -> Response {
   match view {
     :period => http.json_of(200, period)
     :tables => http.json_of(200, TablesResponse { period: Flat(period), edition: Flat(edition) })
-    :odds(none) => http.json_of(200, OddsResponse {
+    :odds(none, places) => http.json_of(200, OddsResponse {
       period: Flat(period),
       events: edition.events,
-      odds: edition.odds,
+      odds: shorten(edition.odds, places),
     })
-    :odds(some(treasure)) => {
-      odds = Map.of_pairs([(treasure, error.found(edition.odds.get(treasure)))])
+    :odds(some(treasure), places) => {
+      odds = shorten(Map.of_pairs([(treasure, error.found(edition.odds.get(treasure)))]), places)
       http.json_of(200, OddsResponse { period: Flat(period), events: edition.events, odds })
     }
   }

@@ -9,7 +9,7 @@ import server/scenarios {
   set_disk_fault, start, wait,
 }
 import server/two_worlds
-import ./design { Design, Entries, Entry, Event, Name }
+import ./design { Design, Entries, Entry, Event, Name, Treasure }
 import ./model
 
 with scenarios
@@ -1489,5 +1489,145 @@ test "a game with five large banners and four events is accepted" {
     expect preview(json.encode(game)).int_at("editions.size") == 5
     go_live(json.encode(game))
     expect anonymous().get("/odds").text_at("odds.wish-4.rewards.star.expected_draws") == "93.46"
+  })
+}
+
+// The chest that README.md shows.
+const shop_chest = `
+  {
+    "tables": {
+      "common": [{"weight": 9, "gives": {"reward": "gold"}}, {"weight": 1, "gives": {"table": "rare"}}],
+      "rare": [{"weight": 3, "gives": {"reward": "sword"}}, {"weight": 1, "gives": {"reward": "dragon"}}],
+      "jackpot": [{"weight": 1, "gives": {"reward": "dragon"}}]
+    },
+    "treasures": {
+      "chest": {"table": "common", "guarantee": {"rewards": ["dragon"], "after_misses": 49, "table": "jackpot"}}
+    },
+    "events": {
+      "gold-rush": {
+        "starts_at": "2040-04-01T00:00:00Z",
+        "ends_at": "2040-04-08T00:00:00Z",
+        "tables": {"common": [{"weight": 4, "gives": {"reward": "gold-pile"}}, {"weight": 1, "gives": {"table": "rare"}}]}
+      }
+    }
+  }
+  `
+
+// One field of each of a treasure's rewards, in the order of `rewards`.
+fn column(reply: Reply, treasure: Str, rewards: Str, field: Str) -> Text {
+  rewards.words().map(reward => reply.text_at("odds.{treasure}.rewards.{reward}.{field}")).join(" ")
+}
+
+fn expect_chest_in_two_places(reply: Reply) {
+  expect column(reply, "chest", "gold sword dragon", "overall_percent") == "89.09% 7.42% 3.48%"
+  expect column(reply, "chest", "gold sword dragon", "ordinary_draw.percent") == "90% 7.5% 2.5%"
+  expect reply.text_at("odds.chest.guarantee.overall_percent") == "3.48%"
+}
+
+const bad_places: List<Text> = ["7", "-1", "1.5", "two", "", "99999999999999999999"]
+
+test "a shop gets the places that it asks for, and everyone else still gets six" {
+  with_server(() => {
+    go_live(shop_chest)
+    paths = ["/odds/chest", "/odds", "/tables", "/live"]
+    before = paths.map(path => anonymous().get(path).body)
+
+    two = anonymous().get("/odds/chest?places=2")
+    expect_chest_in_two_places(two)
+    expect anonymous().get("/odds?places=2").body == two.body
+
+    whole = anonymous().get("/odds/chest?places=0")
+    expect column(whole, "chest", "gold sword dragon", "ordinary_draw.percent") == "90% 8% 3%"
+    expect column(whole, "chest", "gold sword dragon", "overall_percent") == "89% 7% 3%"
+    expect whole.json_at("odds.chest.rewards.dragon")
+      == `{"ordinary_draw":{"fraction":"1/40","percent":"3%"},`
+        + `"guaranteed_draw":{"fraction":"1/1","percent":"100%"},`
+        + `"overall_percent":"3%","expected_draws":"28.72","longest_wait":50}`
+
+    for path in ["/odds/chest", "/odds/chest?places=6", "/tables?places=2"] {
+      expect column(anonymous().get(path), "chest", "dragon", "overall_percent") == "3.481836%"
+    }
+
+    for at, path in paths {
+      expect anonymous().get(path).body == before[at]
+      expect anonymous().get("{path}?places=6").body == before[at]
+      for places in bad_places + ["2"] {
+        reply = anonymous().get("{path}?places={places}")
+        if not path.starts_with("/odds") {
+          expect reply.body == before[at]
+        } else if places != "2" {
+          expect reply.status() == 400
+        }
+      }
+    }
+  })
+}
+
+test "readers who ask for different places at once each get their own" {
+  with_server(() => {
+    go_live(shop_chest)
+    queries = ["?places=0", "", "?places=2", "?places=6"]
+    replies =
+      simulate(only: [], () => tasks.map_index(4, i => anonymous().get("/odds{queries[i]}")))
+    expect replies.map(reply => column(reply, "chest", "dragon", "overall_percent"))
+      == ["3%", "3.481836%", "3.48%", "3.481836%"]
+  })
+}
+
+test "all of a banner's percentages are shortened" {
+  with_server(() => {
+    go_live(wish())
+    reply = anonymous().get("/odds/wish?places=1")
+    guarantee = "odds.wish.guarantee"
+    expect [0, 15, 16].map(row => reply.text_at("{guarantee}.ramp.{row}.percent"))
+      == ["6.6%", "96%", "100%"]
+    expect reply.text_at("{guarantee}.overall_percent") == "1.6%"
+    expect reply.text_at("{guarantee}.featured.overall_percent") == "1.1%"
+    expect ["ordinary_draw", "guaranteed_draw", "featured_draw"].map(
+      kind => column(reply, "wish", "star", "{kind}.percent")
+    ) == ["0.3%", "50%", "100%"]
+    expect column(reply, "wish", "star old dust", "overall_percent") == "1.1% 0.5% 98.4%"
+  })
+}
+
+// A treasure, urn, that gives r0, r1 and so on with these weights.
+fn urn(weights: [Int]) -> Text {
+  entries = List.filled_by(weights.size, i => Entry { weight: weights[i], gives: :reward("r{i}") })
+  json.encode(Design {
+    tables: Map.of_pairs([("all", entries)]),
+    treasures: Map.of_pairs([("urn", Treasure { table: "all", guarantee: none })]),
+  })
+}
+
+fn urn_percents(rewards: Str, query: Str) -> Text {
+  reply = anonymous().get("/odds/urn{query}")
+  percents = column(reply, "urn", rewards, "ordinary_draw.percent")
+  expect column(reply, "urn", rewards, "overall_percent") == percents
+  percents
+}
+
+test "each figure is rounded by itself, from the one that's published" {
+  with_server(() => {
+    go_live(urn([1, 1, 1]))
+    expect urn_percents("r0 r1 r2", "?places=2") == "33.33% 33.33% 33.33%"
+    expect column(anonymous().get("/odds?places=2"), "urn", "r0 r1 r2", "ordinary_draw.fraction")
+      == "1/3 1/3 1/3"
+
+    go_live(urn([1_249_996, 998_750_004]))
+    expect urn_percents("r0 r1", "") == "0.125% 99.875%"
+    expect urn_percents("r0 r1", "?places=2") == "0.13% 99.88%"
+  })
+}
+
+test "fewer places don't make a reward look impossible, or certain" {
+  with_server(() => {
+    go_live(urn([1, 99_999]))
+    expect urn_percents("r0 r1", "?places=3") == "0.001% 99.999%"
+    expect urn_percents("r0 r1", "?places=2") == "<0.01% >99.99%"
+    expect urn_percents("r0 r1", "?places=0") == "<1% >99%"
+
+    go_live(urn([1, 1_000_000_000]))
+    expect urn_percents("r0 r1", "?places=6") == "<0.000001% >99.999999%"
+    expect urn_percents("r0 r1", "?places=2") == "<0.01% >99.99%"
   })
 }
