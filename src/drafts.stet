@@ -12,6 +12,7 @@ import ./flaw { Flaw }
 import ./room { Room }
 import ./season { Season }
 import ./service_time
+import ./shortening { Precision }
 import ./state { database, Draft, State, Title }
 
 pub fn add_routes(edit router: http.Router<Text>) {
@@ -58,12 +59,13 @@ fn show(_: Designer, id: Str) -> WholeDraft {
 data Preview is Json { revision: Int, editions: List<Edition> }
 
 // Shows what a release of this draft would publish, or why it would be refused.
-fn preview(_: Designer, request: Request, id: Str) -> Response {
+fn preview(_: Designer, request: Request, id: Str, precision: Precision) -> Response {
   database.read(request, state => {
     draft = error.found(state.drafts.get(id))
     season = Season(draft.design) catch Flaw(flaw) { return flaw.response() }
 
-    http.json_of(200, Preview { revision: draft.revision, editions: season.editions })
+    editions = season.editions.map(edition => edition.with_places(precision.places))
+    http.json_of(200, Preview { revision: draft.revision, editions })
   })
 }
 

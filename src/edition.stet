@@ -5,8 +5,10 @@ import server/store
 import ./budget { Budget }
 import ./design { Name, Tables, Treasure, Treasures }
 import ./disclosure { Disclosure }
+import ./fraction { Places }
 import ./honesty { is_as_designed, is_honest }
 import ./nesting { Resolved, are_as_written, ends_within, is_called }
+import ./shortening { shorten }
 import ./streaks { Draws, Pity }
 
 pub type Edition {
@@ -40,6 +42,11 @@ pub fn Edition.new(
   }
 
   Edition { events: copy events, tables: resolved.tables, treasures: published, odds }
+}
+
+// This is only for showing. It isn't sound with fewer than six places, so no release can hold it.
+pub fn Edition.with_places(take self, places: Places) -> Edition {
+  Edition { ..self, odds: shorten(take @odds, places) }
 }
 
 // It has no spare table and no endless draw, and tells the truth about each of its treasures.

@@ -1563,6 +1563,33 @@ test "a shop gets the places that it asks for, and everyone else still gets six"
   })
 }
 
+test "a preview shows what the shop will, and leaves the release its six places" {
+  with_server(() => {
+    draft = post_draft(designer(), shop_chest).text_at("id")
+    path = "/drafts/{draft}/odds"
+    before = designer().get(path)
+
+    two = designer().get("{path}?places=2")
+    expect two.json_at("editions.0.events") == "[]"
+    expect two.text_at("editions.0.odds.chest.rewards.dragon.overall_percent") == "3.48%"
+    expect two.json_at("editions.1.events") == `["gold-rush"]`
+    expect two.text_at("editions.1.odds.chest.rewards.dragon.overall_percent") == "5.42%"
+    expect two.text_at("editions.1.odds.chest.rewards.sword.overall_percent") == "14.93%"
+
+    for places in bad_places {
+      expect designer().get("{path}?places={places}").status() == 400
+    }
+
+    for query in ["", "?places=6"] { expect designer().get("{path}{query}").body == before.body }
+
+    id = producer().post("/releases", release_body(draft, none)).text_at("id")
+    wait(1m)
+    expect designer().get("/releases/{id}?places=2").json_at("editions")
+      == before.json_at("editions")
+    expect anonymous().get("/odds?places=2").json_at("odds") == two.json_at("editions.0.odds")
+  })
+}
+
 test "readers who ask for different places at once each get their own" {
   with_server(() => {
     go_live(shop_chest)
