@@ -1,3 +1,5 @@
+import ./model
+
 fn of(numerator: Size, denominator: Size) -> Fraction {
   require numerator > 0 and denominator > 0
 
@@ -79,6 +81,13 @@ test "with fewer places too, no chance reads as zero, and only a certainty reads
   expect shown.bytes.any(byte => byte is '1'..='9')
   expect (shown == "100%") == (losses == 0)
   expect shortened(published, 6) == published
+}
+
+type Millionths = Int where 1 <= it <= 100_000_000
+
+test "a shortened percentage is what rounding on paper gives" (units: Millionths, places: Places) {
+  published = percent(units, 100_000_000)
+  expect shortened(published, places) == model.with_places(published, places)
 }
 
 fn draws(numerator: Size, denominator: Size) -> Text { of(numerator, denominator).draws_text() }

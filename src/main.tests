@@ -10,6 +10,7 @@ import server/scenarios {
 }
 import server/two_worlds
 import ./design { Design, Entries, Entry, Event, Name, Treasure }
+import ./fraction { Places }
 import ./model
 
 with scenarios
@@ -1656,5 +1657,45 @@ test "fewer places don't make a reward look impossible, or certain" {
     go_live(urn([1, 1_000_000_000]))
     expect urn_percents("r0 r1", "?places=6") == "<0.000001% >99.999999%"
     expect urn_percents("r0 r1", "?places=2") == "<0.01% >99.99%"
+  })
+}
+
+// Checks that `places` rounds each percentage in these routes' replies, and changes no other byte.
+fn expect_only_rounded(paths: [Text], places: Places) {
+  for path in paths {
+    published = designer().get(path)
+    shorter = designer().get("{path}{if path.has('?') { "&" } else { "?" }}places={places}")
+    expect shorter.status() == published.status()
+    expect shorter.body == model.with_places(published.body, places)
+  }
+}
+
+test "places changes nothing but the percentages of a banner, or of a refusal" {
+  with_server(() => {
+    draft = release(wish(), none).text_at("draft")
+    flawed = post_draft(designer(), wish().replace(`"table": "promo"`, `"table": "five"`))
+    wait(1m)
+    previews = [draft, flawed.text_at("id"), "missing"].map(id => "/drafts/{id}/odds")
+    for places in 0..=6 {
+      expect_only_rounded(previews + ["/odds", "/odds/wish", "/odds/missing"], places)
+    }
+  })
+}
+
+test "places changes nothing but the percentages of a generated design" (
+  plan: model.Plan,
+  places: Places,
+) {
+  with_server(() => {
+    origin = Clock.now() + 1h
+    design = plan.design(origin)
+    draft = post_draft(designer(), json.encode(design)).text_at("id")
+    _ = producer().post("/releases", release_body(draft, origin))
+    wait(1h * (model.last_hour + 2))
+
+    var paths: List<Text> = ["/drafts/{draft}/odds"]
+    for hour in 0..=model.last_hour { paths.push("/odds?at={origin + 1h * hour}") }
+    for name, _ in design.treasures { paths.push("/odds/{name}") }
+    expect_only_rounded(paths, places)
   })
 }

@@ -1,5 +1,6 @@
 // Generated designs, and a plain model of what has to be published for them. It works in floats,
 // and shares no code with the service.
+import decimal
 import json { Json }
 import ./design {
   Design, Entries, Entry, Event, Featured, Guarantee, Name, Ramp, Tables, Treasure, Treasures,
@@ -381,4 +382,30 @@ pub fn expect_published(live: Published, design: Design, moment: Moment) {
     expect live.treasures[name].guarantee?.featured?.rewards.keys() == featured
     expect live.odds[name].guarantee?.featured?.any_of.keys() == featured
   }
+}
+
+// Rounds a published percentage by its digits, as one would on paper.
+fn round_on_paper(percent: Str, places: Int) -> Text {
+  (whole, decimals) = percent.trim_chars(ascii_set("<>%")).cut('.')
+  digits = (decimals else "").pad_end(7, '0')
+  kept = "{whole}{digits[..places]}".to_int() else panic("it's a number")
+  rounded = if digits[places] >= '5' { kept + 1 } else { kept }
+  certain = 100 * 10.pow(places)
+  (bound, units) = if percent.starts_with("<") or rounded == 0 {
+    ("<", 1)
+  } else if percent.starts_with(">") or (rounded == certain and percent != "100%") {
+    (">", certain - 1)
+  } else {
+    ("", rounded)
+  }
+
+  "{bound}{decimal.text(units, places).without_trailing_zeros()}%"
+}
+
+// What a reply's JSON has to become with `places`. No name has a %, so every string that ends with
+// one is a percentage, wherever it is.
+pub fn with_places(body: Str, places: Int) -> Text {
+  body.split('"')
+    .map(piece => if piece.ends_with("%") { round_on_paper(piece, places) } else { copy piece })
+    .join("\"")
 }
