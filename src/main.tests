@@ -1699,3 +1699,24 @@ test "places changes nothing but the percentages of a generated design" (
     expect_only_rounded(paths, places)
   })
 }
+
+// The data of the build before `places`, once it had released `shop_chest` for 2027-02-01, and a
+// chest with rarer dragons for 2027-02-15.
+const replaced_chest_data: [(Str, [u8])] = embed "earlier-build/replaced-chest/"
+
+test "a past release that an earlier build saved can be had with fewer places" {
+  scenarios.run(main, autostart: false, settings: tokens, () => {
+    for (name, contents) in replaced_chest_data { scenarios.write_file("data/{name}", contents) }
+    start([])
+    listed = designer().get("/releases")
+    (second, first) = (listed.text_at("releases.0.id"), listed.text_at("releases.1.id"))
+
+    past = anonymous().get("/odds/chest?places=2&at=2027-02-01T00:00:00Z")
+    expect past.text_at("release") == first
+    expect_chest_in_two_places(past)
+
+    now = anonymous().get("/odds/chest?places=2")
+    expect now.text_at("release") == second and dragon_chance(now) == "1/80"
+    expect_only_rounded(["/odds/chest", "/odds/chest?at=2027-02-01T00:00:00Z"], 2)
+  })
+}
