@@ -52,7 +52,11 @@ fn fill(api: web.Client, path: Url, body: fn(Int) -> Text) -> List<Text> {
 
 fn expect_working(api: web.Client, live: Str, spare_draft: Str, spare_release: Str) {
   large = web.Request { max_body: 64 << 20 }
-  for response in [api.request("/tables", large), api.request("/odds", large)] {
+  for response in [
+    api.request("/tables", large),
+    api.request("/odds", large),
+    api.request("/odds?places=2", large),
+  ] {
     sent = json.parse(response.body)
     if sent.at("release").text() != live { panic("the wrong release is live") }
   }

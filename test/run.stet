@@ -83,6 +83,7 @@ fn banners(take written: Design, prizes: Int, ramp: Ramp?, after_losses: Int) ->
 fn release(api: web.Client, take written: Design) -> Text {
   draft = api.post_json<Saved>("/drafts", json.encode(Draft { title: "Large", design: written })).id
   _ = api.request("/drafts/{draft}/odds", large)
+  _ = api.request("/drafts/{draft}/odds?places=2", large)
   id = api.post_json<Saved>(
     "/releases",
     json.object().put("draft", draft).put("revision", 1).finish(),
@@ -116,15 +117,18 @@ fn main() {
   _ = tasks.sleep(10s)
 
   player = web.Client { site: web.site(url) }
-  for response in [
-    player.request("/tables", large),
-    player.request("/odds", large),
-    player.request("/odds/c99", large),
+  for (response, percent) in [
+    (player.request("/odds?places=2", large), "0.12%"),
+    (player.request("/odds/c99?places=2", large), "0.12%"),
+    (player.request("/tables", large), "0.117647%"),
+    (player.request("/odds", large), "0.117647%"),
+    (player.request("/odds/c99", large), "0.117647%"),
   ] {
     live = json.parse(response.body)
     chance = live.at("odds").at("c99").at("rewards").at(reward_name(849)).at("ordinary_draw")
     if live.at("release").text() != last { panic("the wrong release is live") }
     if chance.at("fraction").text() != "1/850" { panic("the odds are wrong") }
+    if chance.at("percent").text() != percent { panic("the percentage is wrong") }
   }
 
   if exec.stop(server, :term, 10s) is not :exited(0) { panic("the server didn't stop cleanly") }
