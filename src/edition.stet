@@ -8,7 +8,7 @@ import ./disclosure { Disclosure }
 import ./fraction { Places }
 import ./honesty { is_as_designed, is_honest }
 import ./nesting { Resolved, are_as_written, ends_within, is_called }
-import ./shortening { shorten }
+import ./shortening { are_shown, shorten }
 import ./streaks { Draws, Pity }
 
 pub type Edition {
@@ -46,6 +46,9 @@ pub fn Edition.new(
 
 // This is only for showing. It isn't sound with fewer than six places, so no release can hold it.
 pub fn Edition.with_places(take self, places: Places) -> Edition {
+  claim identical(result, Edition { ..old self, odds: result.odds })
+  claim are_shown(result.odds, old @odds, places)
+
   Edition { ..self, odds: shorten(take @odds, places) }
 }
 

@@ -8,11 +8,11 @@ import server/verbs { Verbs }
 import ./design { Name }
 import ./disclosure { Disclosure }
 import ./edition { Edition }
-import ./fraction { Places, all_places }
+import ./fraction { Places }
 import ./saving { Saving }
 import ./season { follows_design, lineup }
 import ./service_time
-import ./shortening { Precision, shorten }
+import ./shortening { Precision, is_shown, shorten }
 import ./state { database, Release, State }
 
 pub fn add_routes(edit router: http.Router<Text>) {
@@ -164,14 +164,14 @@ fn render(view: View, period: Period, edition: Edition) -> Response {
     view is :tables and sent.period.value == period and identical(sent.edition.value, edition)
   }
 
-  // Each treasure that's asked for is sent with its own odds, and no other is sent.
+  // Each treasure that's asked for is sent with its own odds in those places, and no other is sent.
   claim before http.json_of<OddsResponse>(_, sent) {
     view is :odds(wanted, places)
       and sent.period.value == period
       and sent.events == edition.events
       and every name: Name {
         if wanted is none or wanted == name {
-          places < all_places or identical(sent.odds.get(name), edition.odds.get(name))
+          is_shown(sent.odds.get(name), edition.odds.get(name), places)
         } else {
           not sent.odds.has(name)
         }
