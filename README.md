@@ -55,6 +55,18 @@ A treasure's `guarantee` says that one of `any_of` comes within `within_draws`. 
 
 A saved release keeps exactly what it has. One from an earlier build names the whole list at all times, so release it again to get the shorter lists.
 
+## Shorter percentages
+
+A shop with room for two decimal places asks for them, and prints what it gets:
+
+    curl -s '127.0.0.1:8080/odds/chest?places=2'
+
+The dragon's `overall_percent` is then "3.48%", and its `ordinary_draw` is still "2.5%". `places` is a whole number from 0 to 6, and anything else is a 400. Both odds routes take it, with or without `at`, and so does a draft's preview. `/tables` and `/live` ignore it.
+
+Every `percent` and `overall_percent` is rounded from the figure that's published with six places, and nothing else changes. A half rounds up, and zeros at the end are dropped. Each is rounded by itself, so a column may not come to 100.
+
+**Leave room for a bound.** A reward that can be won never reads 0%, and only a certainty reads 100%. A figure that would round to one of those reads "<0.01%" or ">99.99%" with two places, and "<1%" or ">99%" with none.
+
 ## Banners
 
 A guarantee has two optional parts, which work alone or together. **Update every game server before you release a banner.** One that doesn't know these parts would draw without them, and its players would be shown odds and promises that aren't true.
@@ -82,12 +94,12 @@ An earlier build won't start on data that has a banner in a draft or a release.
 
 | Who | Route | |
 |-|-|-|
-| Anyone | `GET /odds`, `GET /odds/:treasure` | The live odds |
+| Anyone | `GET /odds`, `GET /odds/:treasure` | The live odds. They take `places` |
 | Anyone | `GET /tables` | The live tables and treasures, with those same odds |
 | Anyone | `GET /live` | Just the live `release`, `since` when it has been as it is, and `until` when. The routes above send these too |
 | Designer | `POST /drafts`, `PUT /drafts/:id` | Saves `title` and `design`. A PUT also sends the `revision` that it started from |
 | Designer | `GET /drafts`, `GET /drafts/:id`, `DELETE /drafts/:id` | |
-| Designer | `GET /drafts/:id/odds` | What would be published, for each combination of events, or a 422 that says what's wrong |
+| Designer | `GET /drafts/:id/odds` | What would be published, for each combination of events, or a 422 that says what's wrong. It takes `places` |
 | Designer | `GET /releases`, `GET /releases/:id` | The list is latest first. It takes `limit`, and `from`, which is the last page's `next` |
 | Producer | `POST /releases` | Schedules a `revision` of a `draft` for `starts_at`, which is at least 10 seconds away and defaults to that |
 | Producer | `DELETE /releases/:id` | Cancels it, until 10 seconds before it starts |
@@ -127,6 +139,7 @@ Proved of every release that a route can save, for every moment (`Season.is_soun
 
 Proved of the routes:
 - A public reply is made from the latest release that had started, with its edition for that moment, and never for a moment that's still to come. Neither changes between `since` and `until`, unless a producer changes the schedule afterward. Each treasure that's asked for comes with its own odds.
+- With six places, those odds are exactly the saved ones. With fewer, each percentage is the saved one rounded as above, and all else in them is the same (src/shortening.stet). A shorter percentage is a true bound on the chance that the saved one stands for, or is off by less than its last place. It's never 0%, and is 100% only for a certainty.
 - No public reply or refusal depends on a draft, or on what a release holds before it starts (src/privacy.stet). This is about the stored data, and says nothing of timing.
 - The service's time is the latest of the clock's readings that it has taken, so it never goes back. The public routes go by it.
 - No route edits a release, or adds or removes one with less than 10 seconds' notice, by the store's clock or by the service's time to the millisecond. An edit raises a draft's revision.
@@ -135,7 +148,7 @@ Where the proofs stop:
 - They're about requests that are answered. That a sound design is accepted, and doesn't panic, is only tested.
 - They're about one run of the service, and one request at a time. That what a player was told stays on record while the clock jumps about and producers make changes is only tested.
 - They trust the store to give back what was saved. A release isn't checked again as it's loaded, so they say nothing of one that another build saved.
-- They end at the record that's handed to the JSON writer. Which view each path asks for, and the JSON that's sent, are only tested.
+- They end at the record that's handed to the JSON writer. Which view and how many places each request asks for, and the JSON that's sent, are only tested.
 - The greatest common divisor isn't proved. That dividing by it is exact is checked on every call, and that a fraction ends up in its lowest terms is only tested.
 
 Checked on every change: only a producer changes the schedule, only the team changes drafts, there are at most 1,000 drafts, and a release has the design of the revision that it names.
@@ -143,7 +156,7 @@ Checked on every change: only a producer changes the schedule, only the team cha
 Only tested:
 - Under a guarantee, the values of `expected_draws` and `overall_percent`, against a model that plays draw by draw. Another model follows both of a banner's counters, and checks all that's published for generated designs with several treasures, banners and events, directly and through the routes (src/model.tests). It also checks thousands of small banners, with every mix of misses, losses and featured rewards.
 - That a release's status, its default start and the times that are saved follow the service's time. A change that waits for its turn goes by the time of that turn. If the clock is set back before it ends, the service only keeps the time at which it began to wait.
-- That `since` and `until` are as far apart as they can be, and what the team's own routes send.
+- That `since` and `until` are as far apart as they can be, and what the team's own routes send. A preview shortens its percentages by the same proved code as the public routes.
 - Sign-in, the limits on a draft, and that a player can't tell what a later event holds.
 - Races, crashes, a failing disk, and the largest designs.
 - That a server with no room for more drafts or releases still sends its tables, cancels a release and restarts (test/full_memory.stet).
