@@ -126,29 +126,34 @@ A treasure with no guarantee is one draw from its table. For one that has a guar
 
 ## What's proved, and what's tested
 
+A release has an *edition* for each combination of its events, which is the tables and odds that are live while just those events run.
+
 Proved of every release that a route can save, for every moment (`Season.is_sound` in src/season.stet, and src/honesty.stet):
-- **The tables are the designer's,** entry for entry, with all the replacements of the events that are running, and of no others. The treasures are the designer's too, but for the shorter lists below. Every draw ends, and no table is published unless a treasure draws from it or another published table calls it.
+- **The tables are the designer's,** entry for entry, with all the replacements of the events that are running, and of no others. The treasures are the designer's too, except that a guarantee leaves out rewards that can't then be won. Every draw ends, and no table is published unless a treasure draws from it or another published table calls it.
 - **A reward is listed just if the treasure's tables can give it,** however deeply they're nested.
-- **Each chance is that reward's, in that treasure's table.** The text of its fraction has exactly the value that the published weights give, and one draw's chances add up to one. The text of its percentage is right to half of its last place, or is a true bound. It's never 0%, and is 100% only for a certainty.
+- **Each chance is that reward's, in that treasure's table.** Its fraction is exactly what the published weights give, and one draw's chances add up to one. Its percentage is rounded to six places, or is a true bound such as "<0.000001%". It's never 0%, and is 100% only for a certainty.
 - **A `longest_wait` is exact.** With the counters, ramp and featured table above, and while the tables stay the same, nobody waits longer and somebody can wait that long. Where it's null, bad luck has no limit.
-- **A guarantee lists just those of the designer's rewards that its treasure can then give,** in the designer's order, and its odds and its treasure have the same list. So does its featured part. Each of the designer's rewards is listed in some edition, though its event may be over.
-- **A guarantee holds.** Nobody goes `within_draws` draws without a reward that was listed at the time of its draw, even as the release's events come and go. Nothing is promised from one release to the next. That number is one more than the first counter at which its table is certain.
+- **A guarantee lists just those of the designer's rewards that its treasure can then give,** in the designer's order. So does its featured part. The odds and the treasure in `/tables` have the same lists. Each of the designer's rewards is listed in some edition, though its event may be over.
+- **A guarantee holds.** Nobody goes `within_draws` draws without a reward that was listed at the time of its draw, even as the release's events come and go. That number is one more than the first counter at which the guarantee's table is certain. Nothing is promised from one release to the next.
 - **A featured reward comes as promised.** From any counters, nobody goes its `within_draws` draws without a reward that was featured at the time of its draw, even as the release's events come and go.
-- **A ramp has a row for each of its counters,** with the chance that a draw from the table that's then chosen gives one of the guarantee's rewards. Its texts are as true as any other chance's.
-- **With no guarantee,** `overall_percent` is the chance and `expected_draws` is one over it, as rounded. Under a guarantee, it's only proved that `overall_percent` never reads 0%.
+- **A ramp has a row for each of its counters,** with the chance that the next draw gives one of the guarantee's rewards. Its fraction is exact, and its percentage is rounded like any other.
+- **With no guarantee,** `overall_percent` is the chance and `expected_draws` is one over it, as rounded. Under a guarantee, both are only tested, except that `overall_percent` is proved never to read 0%.
 
 Proved of the routes:
-- A public reply is made from the latest release that had started, with its edition for that moment, and never for a moment that's still to come. Neither changes between `since` and `until`, unless a producer changes the schedule afterward. Each treasure that's asked for comes with its own odds.
-- With six places, those odds are exactly the saved ones. With fewer, each percentage is the saved one rounded as above, and all else in them is the same (src/shortening.stet). A shorter percentage is a true bound on the chance that the saved one stands for, or is off by less than its last place. It's never 0%, and is 100% only for a certainty.
-- No public reply or refusal depends on a draft, or on what a release holds before it starts (src/privacy.stet). This is about the stored data, and says nothing of timing.
+- A public reply is made from the latest release that had started, with its edition for that moment, and never for a moment that's still to come. The release and the edition stay the same from `since` to `until`, unless a producer changes the schedule afterward. Each treasure that's asked for comes with its own odds.
+- With six places, those odds are exactly the saved ones. With fewer, each percentage is the saved one rounded half up, or a bound as in "Shorter percentages", and all else is the same (src/shortening.stet).
+- If a saved percentage is right, the shorter one is a true bound, or is off by less than one in the last place that was asked for. It's never 0%, and is 100% only for a certainty.
+- No public reply or refusal depends on a draft, or on what a release holds before it starts (src/privacy.stet). When it starts isn't hidden, and nothing is proved of how long a reply takes.
 - The service's time is the latest of the clock's readings that it has taken, so it never goes back. The public routes go by it.
-- No route edits a release, or adds or removes one with less than 10 seconds' notice, by the store's clock or by the service's time to the millisecond. An edit raises a draft's revision.
+- No route edits a release, or adds or cancels one without notice, whether you go by the clock or by the service's time. That the notice is 10 seconds is only tested.
+- An edit raises a draft's revision.
 
 Where the proofs stop:
 - They're about requests that are answered. That a sound design is accepted, and doesn't panic, is only tested.
 - They're about one run of the service, and one request at a time. That what a player was told stays on record while the clock jumps about and producers make changes is only tested.
 - They trust the store to give back what was saved. A release isn't checked again as it's loaded, so they say nothing of one that another build saved.
-- They end at the record that's handed to the JSON writer. Which view and how many places each request asks for, and the JSON that's sent, are only tested.
+- For the public routes, they cover the code that picks what to send, and not the code around it. Reading the treasure, `at` and `places` from a request, sending just what that code picked, and writing it as JSON are only tested.
+- They cover a number's value, and would allow "2.50%" for "2.5%". That zeros at the end are dropped is only tested.
 - The greatest common divisor isn't proved. That dividing by it is exact is checked on every call, and that a fraction ends up in its lowest terms is only tested.
 
 Checked on every change: only a producer changes the schedule, only the team changes drafts, there are at most 1,000 drafts, and a release has the design of the revision that it names.
