@@ -1,7 +1,7 @@
 # Notes
 
 ## Open questions
-- Has the shop room for a bound, such as "<0.01%" or ">99.99%"? The ticket for `places` rounds every percentage, but that would show a rare reward as 0%, against rule 2. It would also show a draw that can miss as 100%, which promises what the tables don't (rule 3, and SPEC.md on guarantees). So just those figures are sent as bounds, as they already are at six places.
+None.
 
 ## Rules that must always hold
 1. The chances of everything that one draw can give add up to exactly one.
@@ -17,9 +17,11 @@
 11. The chances and waits that I'm shown for a banner are those of a game server that draws as README.md says.
 12. Asking for fewer `places` changes only how percentages are written. I get the same release, times, rewards, fractions and waits.
 13. With no `places`, or with 6, I get the figures as they were published, whatever anyone else has asked for.
+14. Whenever the team is shown a release, it's told which one replaces it. Players learn nothing of that one but its start.
 
 ## Other rules
 - A release is the whole game's tables, and replaces the one before it, along with that one's events. A release that's already scheduled still starts after a newer, more urgent one, unless it's canceled. To roll back, release the old design again.
+- A release's `replaced_by` is the one that starts next after it, as the schedule stands at that request, even if both are past. A repeat with an idempotency key gets its first answer, and so the `replaced_by` of that time.
 - Rules 3 and 10 are about a `within_draws`. One reward's `longest_wait` holds only while the live tables stay as they are, even if it's featured.
 - A guarantee is promised while its release is live. The producer may change or drop it in the next one.
 - A release may have no treasures, which is how to take them all down.
