@@ -106,6 +106,8 @@ An earlier build won't start on data that has a banner in a draft or a release.
 
 A producer may also do all that a designer may. The public routes take `?at=TIME` for what was live at a past moment, so `?at=` with one reply's `since` always gets the matching tables or odds.
 
+**Check `replaced_by` when you release.** Releases go live in the order of their starts, so one that was already scheduled still replaces a newer, more urgent one, perhaps within seconds. The 201, the list and a single release all have `replaced_by`, with the `id`, `title` and `starts_at` of the release that starts next, or null if there's none. If that one would undo yours, cancel it. If it's too late for that, release yours again to start after it.
+
 ## If the clock is wrong
 
 While the service runs, its time never goes back. When the clock is behind the latest time that it has gone by for a request, it goes by that time until the clock catches up, and goes on answering. What's live, what's `in_the_future`, a release's status, its default start and the 10 seconds' notice all follow that time.

@@ -52,8 +52,8 @@ const chest = `
   }
   `
 
-fn post_draft(client: TestClient, design: Str) -> Reply {
-  client.post("/drafts", "\{\"title\": \"Spring\", \"design\": {design}}")
+fn post_draft(client: TestClient, design: Str, title: Str = "Spring") -> Reply {
+  client.post("/drafts", "\{\"title\": \"{title}\", \"design\": {design}}")
 }
 
 test "designers and producers can save a draft, and strangers can't" {
@@ -250,9 +250,9 @@ fn release_body(draft: Str, starts_at: Moment?, revision: Int = 1) -> Text {
   json.object().put("draft", draft).put("revision", revision).put("starts_at", starts_at).finish()
 }
 
-fn release(design: Str, starts_at: Moment?) -> Reply {
-  producer()
-    .post("/releases", release_body(post_draft(designer(), design).text_at("id"), starts_at))
+fn release(design: Str, starts_at: Moment?, title: Str = "Spring") -> Reply {
+  draft = post_draft(designer(), design, title).text_at("id")
+  producer().post("/releases", release_body(draft, starts_at))
 }
 
 test "only a producer schedules a release, and only of the revision that they saw" {
@@ -327,6 +327,85 @@ test "the list of releases comes in pages, latest first" {
     last = designer().get("/releases?limit=2&from={first.text_at("next")}")
     expect last.int_at("releases.size") == 1 and last.text_at("releases.0.id") == ids[2]
     expect last.json_at("next") == "null"
+  })
+}
+
+// The `replaced_by` that names this release.
+fn naming(next: Reply?) -> Text {
+  named = next else return "null"
+  fields = ["id", "title", "starts_at"].map(field => "\"{field}\":{named.json_at(field)}")
+  "\{{fields.join(",")}}"
+}
+
+// Checks that these are all the releases, and that each is replaced by the one listed before it,
+// whether it's read in one list, page by page or alone.
+fn expect_schedule(latest_first: [Reply]) {
+  whole = designer().get("/releases")
+  expect whole.int_at("releases.size") == latest_first.size
+
+  var from = ""
+  for at, scheduled in latest_first {
+    (id, expected) = (scheduled.text_at("id"), naming(latest_first.get(at - 1)))
+    page = designer().get("/releases?limit=1&from={from}")
+    for (reply, path) in [
+      (whole, "releases.{at}."),
+      (page, "releases.0."),
+      (designer().get("/releases/{id}"), ""),
+    ] {
+      expect reply.text_at("{path}id") == id and reply.json_at("{path}replaced_by") == expected
+    }
+
+    if at + 1 < latest_first.size { from = page.text_at("next") }
+  }
+}
+
+test "the team is told which release replaces each one, and players only when" {
+  with_server(() => {
+    a = release(chest, time.parse("2040-01-01T00:00:00Z"), "Far-off")
+    expect a.json_at("replaced_by") == "null"
+    b = release(chest, none, "Urgent")
+    expect b.json_at("replaced_by")
+      == "\{\"id\":{a.json_at("id")},\"title\":\"Far-off\",\"starts_at\":\"2040-01-01T00:00:00.000Z\"}"
+    c = release(chest, time.parse("2039-01-01T00:00:00Z"), "Between")
+    expect c.json_at("replaced_by") == naming(a)
+    expect_schedule([a, c, b])
+    expect producer().delete("/releases/{c.text_at("id")}").status() == 204
+    expect_schedule([a, b])
+
+    wait(1m)
+    for path in ["/live", "/tables", "/odds", "/odds/chest"] {
+      reply = anonymous().get(path)
+      expect reply.text_at("release") == b.text_at("id")
+      expect reply.text_at("until") == a.text_at("starts_at")
+      for hidden in ["replaced_by", a.text_at("id"), "Far-off"] {
+        expect not reply.contains(hidden)
+      }
+    }
+
+    d = release(chest, none, "Later")
+    wait(1m)
+    for _ in 0..2 {
+      expect statuses() == ["scheduled", "live", "superseded"]
+      expect_schedule([a, d, b])
+      kill()
+      start([])
+    }
+  })
+}
+
+test "of two releases that race, the earlier is told of the later if that was saved first" {
+  with_server(() => {
+    draft = post_draft(designer(), chest).text_at("id")
+    replies = simulate(only: [], () => tasks.map_index(2, i => {
+      producer().post("/releases", release_body(draft, today("1{i}:00:00")))
+    }))
+
+    // Ids rise in the order of the saves.
+    (earlier, later) = (replies[0], replies[1])
+    was_known = later.text_at("id") < earlier.text_at("id")
+    expect earlier.json_at("replaced_by") == if was_known { naming(later) } else { naming(none) }
+    expect later.json_at("replaced_by") == "null"
+    expect_schedule([later, earlier])
   })
 }
 
@@ -1124,15 +1203,19 @@ type Actions = List<Action> where it.size <= 16
 test "what's live, now and before, agrees with a plain calendar" (actions: Actions) {
   with_server(() => {
     origin = Clock.now() - 30m
-    var calendar = Map<Int, Text>(), clock = 0, hour = 0
+    var calendar = Map<Int, Reply>(), clock = 0, hour = 0
     for action in actions {
       match action {
         :schedule(at) => {
           reply = release(chest.replace("gold", "gold-{at}"), origin + 1h * at)
           expect reply.status() == if at > hour and not calendar.has(at) { 201 } else { 409 }
-          if reply.status() == 201 { calendar[at] = reply.text_at("id") }
+          if reply.status() == 201 {
+            next = calendar.keys().filter(other => other > at).min()
+            expect reply.json_at("replaced_by") == naming(next.map(other => calendar[other]))
+            calendar[at] = reply
+          }
         }
-        :cancel(at) => if calendar.get(at) is some(id) {
+        :cancel(at) => if calendar.get(at)?.text_at("id") is some(id) {
           expect producer().delete("/releases/{id}").status() == if at > hour { 204 } else { 409 }
           if at > hour { _ = calendar.swap_remove(at) }
         }
@@ -1158,6 +1241,7 @@ test "what's live, now and before, agrees with a plain calendar" (actions: Actio
       })
 
       expect statuses().join(" ") == expected.join(" ")
+      expect_schedule(calendar.keys().sorted().reversed().map(at => calendar[at]))
       next_hour = anonymous().get("/live?at={origin + 1h * (hour + 1)}")
       expect next_hour.text_at("error") == "in_the_future"
       for asked in 0..=hour {
@@ -1168,7 +1252,7 @@ test "what's live, now and before, agrees with a plain calendar" (actions: Actio
           continue
         }
 
-        expect reply.text_at("release") == calendar[latest]
+        expect reply.text_at("release") == calendar[latest].text_at("id")
         expect reply.text_at("tables.common.0.gives.reward") == "gold-{latest}"
         expect reply.text_at("odds.chest.rewards.gold-{latest}.ordinary_draw.fraction") == "9/10"
       }

@@ -27,7 +27,16 @@ pub fn add_routes(edit router: http.Router<Text>) {
 
 type Status = scheduled | live | superseded
 
-data Summary is Json {
+data Successor { id: Text, title: Text, starts_at: Moment }
+
+// The release that starts next after this moment.
+fn successor(state: State, moment: Moment) -> Successor? {
+  starts_at = try state.next_start(moment)
+  state.releases.read(starts_at, next => Successor { id: next.id, title: next.title, starts_at })
+}
+
+// Every reply that shows the team a release has one of these.
+data Summary {
   id: Text,
   title: Text,
   status: Status,
@@ -36,7 +45,10 @@ data Summary is Json {
   revision: Int,
   scheduled_by: Text,
   scheduled_at: Moment,
+  replaced_by: Successor?,
 }
+
+Summary is Json { writes_null = true }
 
 fn summary(state: State, starts_at: Moment, release: Release, now: Moment) -> Summary {
   is_live = state.live_start(now) == starts_at
@@ -49,6 +61,7 @@ fn summary(state: State, starts_at: Moment, release: Release, now: Moment) -> Su
     revision: release.revision,
     scheduled_by: release.scheduled_by,
     scheduled_at: release.scheduled_at,
+    replaced_by: successor(state, starts_at),
   }
 }
 
