@@ -989,6 +989,44 @@ test "a change that certainly wasn't saved doesn't hold up players, though the d
   })
 }
 
+fn live_and_health() -> List<Int> {
+  ["/live", "/healthz"].map(path => anonymous().get(path).status())
+}
+
+test "the health check fails while a failed release keeps the live odds from players" {
+  is_urgent = each(true, false)
+  with_server(() => {
+    draft = release(chest, none).text_at("draft")
+    wait(1m)
+
+    set_disk_fault(:error)
+    starts_at = if is_urgent { none } else { some(Clock.now() + 1h) }
+    refusal = producer().post("/releases", release_body(draft, starts_at))
+    expect refusal.status() == 503 and refusal.text_at("error") == "unsure"
+    wait(5s)
+    expect live_and_health() == [200, 200]
+    wait(1m)
+    expect live_and_health() == if is_urgent { [503, 503] } else { [200, 200] }
+
+    set_disk_fault(:ok)
+    wait(5s)
+    expect live_and_health() == [200, 200]
+  })
+}
+
+test "a health check doesn't move the service's time on" {
+  with_server(() => {
+    a = release(chest, none).text_at("id")
+    _ = release(chest, Clock.now() + 24h * 30)
+    wait(1m)
+
+    move_clock(24h * 365)
+    expect anonymous().get("/healthz").status() == 200
+    move_clock(-24h * 365)
+    expect live_release() == a
+  })
+}
+
 test "whatever fails during a release, what a player is told stays on record" {
   set_time_limit(120s)
   with_server(() => {
