@@ -1027,6 +1027,55 @@ test "a health check doesn't move the service's time on" {
   })
 }
 
+type Lead = default_start | half_a_minute | an_hour
+
+type Incident =
+  | release_on_bad_disk(Lead)
+  | cancel_on_bad_disk(Lead)
+  | disk_recovers
+  | time_passes
+  | clock_jumps_ahead
+  | clock_jumps_back
+
+type Incidents = List<Incident> where 1 <= it.size <= 8
+
+// Every step takes a multiple of four seconds, and no lead but the hour does. So a doubt never
+// comes due between the two questions.
+test "the health check fails just when players are refused the live odds" (incidents: Incidents) {
+  with_server(() => {
+    draft = release(chest, none).text_at("draft")
+    wait(20s)
+    for incident in incidents {
+      match incident {
+        :release_on_bad_disk(lead) | :cancel_on_bad_disk(lead) => {
+          starts_at = match lead {
+            :default_start => none
+            :half_a_minute => some(server_clock() + 30s)
+            :an_hour => some(server_clock() + 1h)
+          }
+
+          if incident is :release_on_bad_disk(_) { set_disk_fault(:error, optional: true) }
+          scheduled = producer().post("/releases", release_body(draft, starts_at))
+          if scheduled.status() == 201 {
+            set_disk_fault(:error, optional: true)
+            _ = producer().delete("/releases/{scheduled.text_at("id")}")
+          }
+        }
+        :disk_recovers => set_disk_fault(:ok)
+        :time_passes => wait(28s)
+        :clock_jumps_ahead => move_clock(2m)
+        :clock_jumps_back => move_clock(-2m)
+      }
+
+      // The health check goes first, since it can't count on a player to have moved the time on.
+      wait(4s)
+      health = anonymous().get("/healthz").status()
+      live = anonymous().get("/live")
+      expect health == if live.contains("schedule_changing") { 503 } else { 200 }
+    }
+  })
+}
+
 test "whatever fails during a release, what a player is told stays on record" {
   set_time_limit(120s)
   with_server(() => {
