@@ -18,6 +18,7 @@ None.
 12. Asking for fewer `places` changes only how percentages are written. I get the same release, times, rewards, fractions and waits.
 13. With no `places`, or with 6, I get the figures as they were published, whatever anyone else has asked for.
 14. Whenever the team is shown a release, it's told which one replaces it. Players learn nothing of that one but its start.
+15. While a change in doubt keeps the live odds from players, the health check fails.
 
 ## Other rules
 - A release is the whole game's tables, and replaces the one before it, along with that one's events. A release that's already scheduled still starts after a newer, more urgent one, unless it's canceled. To roll back, release the old design again.
@@ -27,7 +28,7 @@ None.
 - A release may have no treasures, which is how to take them all down.
 - The live tables are public, like their odds. Game servers have no separate way in.
 - Two releases can't start at the same moment. A release is a copy, so editing or deleting its draft doesn't change it.
-- Every request that reads the schedule or makes a change moves the service's time on, even if it's then refused. `edited_at` and `scheduled_at` follow that time. While it stands still, so does the default start, so a second release with no `starts_at` gets `time_taken`. Give it a start, or cancel the first.
+- Every request that reads the schedule or makes a change moves the service's time on, even if it's then refused. A health check doesn't. `edited_at` and `scheduled_at` follow that time. While it stands still, so does the default start, so a second release with no `starts_at` gets `time_taken`. Give it a start, or cancel the first.
 - An event runs from `starts_at` until just before `ends_at`. It replaces whole tables, which have to exist, and can't otherwise change a treasure or a guarantee. Events may overlap unless they replace the same table.
 - A draft may be saved with flaws. Its preview and its release are refused if any combination of its events has one, even a combination that's already past.
 - A table that leads back to itself is refused, since such a draw has no last step.
@@ -44,4 +45,4 @@ None.
 - Drafts together may take a tenth of the server's memory limit, and releases a quarter. A save that would pass its share gets 507 `no_room`. An edit that doesn't grow a draft is always taken, and so is a removal.
 - Releases are kept forever. When their share is full, the answer is more memory, even to roll back.
 - A design gets `too_large` if its nested tables need a common denominator of over 1,024 bits, or its odds are too much work (src/budget.stet). That allows some 80,000 listed rewards, over all treasures and combinations of events, and fewer with long guarantees, long ramps or featured rewards.
-- If saving a release or its cancellation takes longer than the 10 seconds' notice, the public routes answer 503 `schedule_changing` about the moments that it could alter, until it's saved. They do the same if the disk fails during that save (503 `unsure`), until the disk works again or the server is restarted. The team's list of releases still answers meanwhile, but only then does it show for sure whether the change was made, and which release is `live`.
+- If saving a release or its cancellation takes longer than the 10 seconds' notice, the public routes answer 503 `schedule_changing` about the moments that it could alter, until it's saved. They do the same if the disk fails during that save (503 `unsure`), until the disk works again. A restart doesn't help, since the server won't start on that disk. The team's list of releases still answers meanwhile, but only then does it show for sure whether the change was made, and which release is `live`.

@@ -97,6 +97,7 @@ An earlier build won't start on data that has a banner in a draft or a release.
 | Anyone | `GET /odds`, `GET /odds/:treasure` | The live odds. They take `places` |
 | Anyone | `GET /tables` | The live tables and treasures, with those same odds |
 | Anyone | `GET /live` | Just the live `release`, `since` when it has been as it is, and `until` when. The routes above send these too |
+| Anyone | `GET /healthz` | 200, or 503 while `/live` would give `schedule_changing` |
 | Designer | `POST /drafts`, `PUT /drafts/:id` | Saves `title` and `design`. A PUT also sends the `revision` that it started from |
 | Designer | `GET /drafts`, `GET /drafts/:id`, `DELETE /drafts/:id` | |
 | Designer | `GET /drafts/:id/odds` | What would be published, for each combination of events, or a 422 that says what's wrong. It takes `places` |
@@ -107,6 +108,10 @@ An earlier build won't start on data that has a banner in a draft or a release.
 A producer may also do all that a designer may. The public routes take `?at=TIME` for what was live at a past moment, so `?at=` with one reply's `since` always gets the matching tables or odds.
 
 **Check `replaced_by` when you release.** Releases go live in the order of their starts, so one that was already scheduled still replaces a newer, more urgent one, perhaps within seconds. The 201, the list and a single release all have `replaced_by`, with the `id`, `title` and `starts_at` of the release that starts next, or null if there's none. If that one would undo yours, cancel it. If it's too late for that, release yours again to start after it.
+
+## If the disk stalls or fails
+
+Players are still answered, unless a release or a cancellation is caught being saved. Nobody then knows what's live from that release's start, so once that moment comes, the public routes give 503 `schedule_changing` and `/healthz` gives 503. Both recover by themselves when the disk does. Mend the disk rather than restart, since the server won't start on one that's failing.
 
 ## If the clock is wrong
 

@@ -75,6 +75,14 @@ fn from_live(request: Request, when: When, view: View) -> Response {
   database.read(request, state => reply(state, moment, view)).header("cache-control", "no-store")
 }
 
+// Whether a player who asked now would be told what's live. This is for the health check, which
+// mustn't make a fast clock stick, since a monitor would ask while nobody else did.
+pub fn is_available() -> Bool {
+  claim service_time.now never called
+
+  not Saving.may_alter(service_time.peek())
+}
+
 pub fn reply(state: State, moment: Moment, view: View) -> Response {
   claim before render(shown, period, edition) {
     shown == view and is_live(state, moment, period, edition)

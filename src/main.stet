@@ -25,7 +25,7 @@ fn add_routes(edit router: http.Router<Text>) {
   releases.add_routes(edit router)
   live.add_routes(edit router)
   router.background(saving.keep_settling)
-  router.health("/healthz", () => true)
+  router.health("/healthz", () => live.is_available())
 }
 
 fn main() {

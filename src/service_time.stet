@@ -8,7 +8,7 @@ import ./state { database, notice, State }
 pub type Latest { moment: Moment = Moment.epoch() }
   claim every method { @moment >= old @moment }
 
-pub locked port ServiceTime = Latest { advance }
+pub locked port ServiceTime = Latest { advance, peek }
 
 pub fn Latest.new() -> Latest { Latest {} }
 
@@ -18,6 +18,11 @@ fn Latest.advance(edit self, clock: Moment) -> Moment {
   @moment = max(@moment, clock)
   @moment
 }
+
+fn Latest.peek(self, clock: Moment) -> Moment { max(@moment, clock) }
+
+// What `now` would return, without moving the service's time on.
+pub fn peek() -> Moment { ServiceTime.peek(Clock.now()) }
 
 pub fn now() -> Moment {
   claim any Clock.now() returned clock { ServiceTime.advance(clock) returned result }
