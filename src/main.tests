@@ -892,6 +892,102 @@ test "a slow change to next hour's schedule doesn't hold up players, and nor doe
   })
 }
 
+data Stall { change: Reply, player: Reply, health: Reply }
+
+// The disk hangs on a draft's save, and a second later a producer asks for a change. After `delay`,
+// a player asks what's live and a monitor checks the health, and only then does the disk recover.
+fn behind_stalled_draft(delay: Duration, change: concurrent fn(TestClient) -> Reply) -> Stall {
+  set_disk_fault(:slow(1h))
+  replies = tasks.map_index(4, i => {
+    if i == 0 { return post_draft(designer().with_timeout(5m), chest) }
+    _ = tasks.sleep(1s)
+    if i == 1 { return change(producer().with_timeout(5m)) }
+    _ = tasks.sleep(delay)
+    if i == 2 { return anonymous().get("/live") }
+    health = anonymous().get("/healthz")
+    _ = tasks.sleep(1s)
+    set_disk_fault(:ok)
+    health
+  })
+
+  Stall { change: replies[1], player: replies[2], health: replies[3] }
+}
+
+const calls_missing_table = chest.replace(`{"table": "rare"}`, `{"table": "missing"}`)
+
+// The second delay is longer than a request's time limit.
+test "a request that could never work doesn't hold up players while it waits for the disk" {
+  (which, delay) = (each(0..6), each(14s, 45s))
+  with_server(() => {
+    a = release(chest, none)
+    (id, draft) = (a.text_at("id"), a.text_at("draft"))
+    flawed = post_draft(designer(), calls_missing_table).text_at("id")
+    wait(1m)
+
+    stall = behind_stalled_draft(delay, client => match which {
+      0 => client.delete("/releases/missing")
+      1 => client.delete("/releases/{id}")
+      2 => client.post("/releases", release_body("missing", none))
+      3 => client.post("/releases", release_body(draft, none, revision: 2))
+      4 => client.post("/releases", release_body(flawed, none))
+      else => client.post("/releases", release_body(draft, Clock.now() + 2s))
+    })
+
+    expect stall.player.status() == 200 and stall.player.text_at("release") == id
+    expect stall.health.status() == 200
+    expect "{stall.change.status()} {stall.change.text_at("error")}"
+      == [
+        "404 not_found",
+        "409 too_late",
+        "404 not_found",
+        "409 stale_revision",
+        "422 unknown_table",
+        "409 too_soon",
+      ][which]
+  })
+}
+
+test "a sound release that waits for the disk holds up players, and fails the health check" {
+  with_server(() => {
+    body = release_body(release(chest, none).text_at("draft"), none)
+    wait(1m)
+
+    stall = behind_stalled_draft(14s, client => client.post("/releases", body))
+    expect stall.player.text_at("error") == "schedule_changing" and stall.health.status() == 503
+    expect stall.change.status() == 201
+    expect live_and_health() == [200, 200]
+  })
+}
+
+fn ask_with_key(client: TestClient, is_cancel: Bool, id: Str, body: Str) -> Reply {
+  keyed = client.with_header("idempotency-key", "spring")
+  if is_cancel { keyed.delete("/releases/{id}") } else { keyed.post("/releases", body) }
+}
+
+test "a repeat gets its first answer, though the same request would now be refused" {
+  which = each(0..4)
+  with_server(() => {
+    a = release(chest, none)
+    body = release_body(a.text_at("draft"), Clock.now() + 1h)
+    later = release(chest, Clock.now() + 3h).text_at("id")
+    first = ask_with_key(producer(), which == 0, later, body)
+    expect first.status() == if which == 0 { 204 } else { 201 }
+
+    match which {
+      0 => {}
+      1 => expect designer().delete("/drafts/{a.text_at("draft")}").status() == 204
+      2 => expect put_draft(designer(), a.text_at("draft"), 1, chest).status() == 200
+      else => wait(2h)
+    }
+
+    wait(1m)
+    live = live_release()
+    stall = behind_stalled_draft(14s, client => ask_with_key(client, which == 0, later, body))
+    expect stall.change.status() == first.status() and stall.change.body == first.body
+    expect stall.player.text_at("release") == live and stall.health.status() == 200
+  })
+}
+
 // The change reaches the file, but then the disk turns read-only, so the store can neither sync it
 // nor take it out again. After a crash, it's there.
 const failed_undo = "error(Disk.sync_yielding, 1, failed(other)), error(Disk.truncate_and_reopen, 1, failed(read_only))"
