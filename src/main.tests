@@ -947,6 +947,50 @@ test "a request that could never work doesn't hold up players while it waits for
   })
 }
 
+type Seconds = Int where -15 <= it <= 15
+type Revision = Int where 0 <= it <= 3
+type WhichDraft = sound | flawed | deleted
+type WhichRelease = superseded | live | next | canceled
+type Attempt = release(WhichDraft, Revision, Seconds?) | cancel(WhichRelease)
+
+// A working disk says which requests are refused, so this needn't know why. The next release is due
+// within `due` of the notice running out.
+test "a request that's refused on a working disk is as harmless on a stalled one" (
+  attempt: Attempt,
+  due: Seconds,
+) {
+  with_server(() => {
+    drafts = [chest, calls_missing_table, chest].map(design => {
+      id = post_draft(designer(), design).text_at("id")
+      expect put_draft(designer(), id, 1, design).status() == 200
+      id
+    })
+
+    origin = Clock.now() + 1h + 500ms
+    ids = [-2m, -1m, 10s + 1s * due, 1h].map(lead => release(chest, origin + lead).text_at("id"))
+    expect designer().delete("/drafts/{drafts[Int(WhichDraft.deleted)]}").status() == 204
+    expect producer().delete("/releases/{ids[Int(WhichRelease.canceled)]}").status() == 204
+    wait(1h)
+
+    usual = attempt.send(producer(), drafts, ids)
+    if usual.status() < 400 { return }
+    stall = behind_stalled_draft(28s, client => attempt.send(client, drafts, ids))
+    expect stall.change.status() == usual.status() and stall.change.body == usual.body
+    expect stall.player.status() == 200 and stall.health.status() == 200
+    expect stall.player.body == anonymous().get("/live").body
+  })
+}
+
+fn Attempt.send(self, client: TestClient, drafts: [Text], releases: [Text]) -> Reply {
+  match self {
+    :release(draft, revision, lead) => {
+      starts_at = lead.map(seconds => Clock.now() + 1s * seconds)
+      client.post("/releases", release_body(drafts[Int(draft)], starts_at, revision))
+    }
+    :cancel(which) => client.delete("/releases/{releases[Int(which)]}")
+  }
+}
+
 test "a sound release that waits for the disk holds up players, and fails the health check" {
   with_server(() => {
     body = release_body(release(chest, none).text_at("draft"), none)
