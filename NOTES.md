@@ -19,6 +19,7 @@ None.
 13. With no `places`, or with 6, I get the figures as they were published, whatever anyone else has asked for.
 14. Whenever the team is shown a release, it's told which one replaces it. Players learn nothing of that one but its start.
 15. While a change in doubt keeps the live odds from players, the health check fails.
+16. A request that could never work doesn't keep the live odds from players, or fail the health check. That's canceling a release that's unknown or too close to its start, and releasing a missing draft, a wrong revision, a flawed design, or with a start that's too soon.
 
 ## Other rules
 - A release is the whole game's tables, and replaces the one before it, along with that one's events. A release that's already scheduled still starts after a newer, more urgent one, unless it's canceled. To roll back, release the old design again.
@@ -46,3 +47,4 @@ None.
 - Releases are kept forever. When their share is full, the answer is more memory, even to roll back.
 - A design gets `too_large` if its nested tables need a common denominator of over 1,024 bits, or its odds are too much work (src/budget.stet). That allows some 80,000 listed rewards, over all treasures and combinations of events, and fewer with long guarantees, long ramps or featured rewards.
 - If saving a release or its cancellation takes longer than the 10 seconds' notice, the public routes answer 503 `schedule_changing` about the moments that it could alter, until it's saved. They do the same if the disk fails during that save (503 `unsure`), until the disk works again. A restart doesn't help, since the server won't start on that disk. The team's list of releases still answers meanwhile, but only then does it show for sure whether the change was made, and which release is `live`.
+- Rule 16 goes by what's saved when the request comes, and its refusal may still wait for the disk. Any other request is in doubt while it waits, like a sound one, even if it's refused in the end. It may be overtaken by its start or by an edit that was still being saved, or get `time_taken` or `no_room`, which a cancellation ahead of it could have cured.

@@ -111,7 +111,7 @@ A producer may also do all that a designer may. The public routes take `?at=TIME
 
 ## If the disk stalls or fails
 
-Players are still answered, unless a release or a cancellation is caught being saved. Nobody then knows what's live from that release's start, so once that moment comes, the public routes give 503 `schedule_changing` and `/healthz` gives 503. Both recover by themselves when the disk does. Mend the disk rather than restart, since the server won't start on one that's failing.
+Players are still answered, unless a release or a cancellation is caught being saved. Nobody then knows what's live from that release's start, so once that moment comes, the public routes give 503 `schedule_changing` and `/healthz` gives 503. Both recover by themselves when the disk does. A request that could never work, such as one for a missing draft, may wait for its refusal but holds up nobody else. Mend the disk rather than restart, since the server won't start on one that's failing.
 
 ## If the clock is wrong
 

@@ -896,10 +896,14 @@ data Stall { change: Reply, player: Reply, health: Reply }
 
 // The disk hangs on a draft's save, and a second later a producer asks for a change. After `delay`,
 // a player asks what's live and a monitor checks the health, and only then does the disk recover.
-fn behind_stalled_draft(delay: Duration, change: concurrent fn(TestClient) -> Reply) -> Stall {
+fn behind_stalled_save(
+  delay: Duration,
+  save: concurrent fn(TestClient) -> Reply,
+  change: concurrent fn(TestClient) -> Reply,
+) -> Stall {
   set_disk_fault(:slow(1h))
   replies = tasks.map_index(4, i => {
-    if i == 0 { return post_draft(designer().with_timeout(5m), chest) }
+    if i == 0 { return save(designer().with_timeout(5m)) }
     _ = tasks.sleep(1s)
     if i == 1 { return change(producer().with_timeout(5m)) }
     _ = tasks.sleep(delay)
@@ -911,6 +915,10 @@ fn behind_stalled_draft(delay: Duration, change: concurrent fn(TestClient) -> Re
   })
 
   Stall { change: replies[1], player: replies[2], health: replies[3] }
+}
+
+fn behind_stalled_draft(delay: Duration, change: concurrent fn(TestClient) -> Reply) -> Stall {
+  behind_stalled_save(delay, client => post_draft(client, chest), change)
 }
 
 const calls_missing_table = chest.replace(`{"table": "rare"}`, `{"table": "missing"}`)
@@ -1000,6 +1008,25 @@ test "a sound release that waits for the disk holds up players, and fails the he
     expect stall.player.text_at("error") == "schedule_changing" and stall.health.status() == 503
     expect stall.change.status() == 201
     expect live_and_health() == [200, 200]
+  })
+}
+
+// Nothing was put in doubt for these, so they mustn't work after all once their turn comes.
+test "a release is still refused if the stalled save is the edit that would have made it sound" {
+  revision = each(1, 2)
+  with_server(() => {
+    a = release(chest, none).text_at("id")
+    draft = post_draft(designer(), calls_missing_table).text_at("id")
+    wait(1m)
+
+    stall = behind_stalled_save(
+      14s,
+      client => put_draft(client, draft, 1, chest),
+      client => client.post("/releases", release_body(draft, none, revision)),
+    )
+
+    expect stall.player.text_at("release") == a and stall.health.status() == 200
+    expect stall.change.text_at("error") == "stale_revision" and statuses() == ["live"]
   })
 }
 

@@ -116,22 +116,33 @@ fn prepare(state: State, new: NewRelease) -> Prepared {
   :ready(SoundSeason { season })
 }
 
+fn too_soon() -> error.Error {
+  error.conflict("a release has to start at least {notice} from now", code: "too_soon")
+}
+
+// Why a release is refused, if it wasn't ready or was already too soon when it was asked for.
+fn refusal(state: State, new: NewRelease, prepared: Prepared) -> Response {
+  _ = drafts.at_revision(state, new.draft, new.revision)
+  match prepared {
+    :stale => fail error.conflict("the draft was being edited", code: "stale_revision")
+    :flawed(flaw) => flaw.response()
+    :ready(_) => fail too_soon()
+  }
+}
+
 fn schedule(producer: Producer, request: Request, new: NewRelease) -> Response {
   prepared = database.read(request, state => prepare(state, new))
+  is_too_soon = new.starts_at is some(start) and saving.is_fixed(start)
+  ready = match take prepared {
+    :ready(sound) if not is_too_soon => sound
+    hopeless => return saving.refuse(request, producer, state => refusal(state, new, hopeless))
+  }
+
   room = Room.of(:releases)
   saving.change_schedule(request, producer, new.starts_at, (state, tx, now) => {
     draft = drafts.at_revision(state, new.draft, new.revision)
-    season = match prepared {
-      :ready(ready) => ready.season
-      :flawed(flaw) => return flaw.response()
-      :stale => fail error.conflict("the draft was being edited", code: "stale_revision")
-    }
-
     starts_at = new.starts_at else (now + notice)
-    if starts_at < now + notice {
-      fail error.conflict("a release has to start at least {notice} from now", code: "too_soon")
-    }
-
+    if starts_at < now + notice { fail too_soon() }
     if state.releases.has(starts_at) {
       fail error.conflict("another release starts at that moment", code: "time_taken")
     }
@@ -141,7 +152,7 @@ fn schedule(producer: Producer, request: Request, new: NewRelease) -> Response {
       title: draft.title,
       draft: new.draft,
       revision: new.revision,
-      season,
+      season: ready.season,
       scheduled_by: tx.user_id,
       scheduled_at: now,
     }
@@ -154,17 +165,27 @@ fn schedule(producer: Producer, request: Request, new: NewRelease) -> Response {
   })
 }
 
+fn too_late() -> error.Error {
+  error.conflict(
+    "it has started or is about to, so schedule another in its place",
+    code: "too_late",
+  )
+}
+
 fn cancel(producer: Producer, request: Request, id: Str) -> Response {
   due = database.read(request, state => state.releases.find(it => it.id, id)?.0)
+    else return saving.refuse(request, producer, _ => fail error.not_found())
+  if saving.is_fixed(due) {
+    return saving.refuse(request, producer, state => {
+      // A cancellation that was still being saved may have removed it.
+      _ = error.found(state.releases.find(it => it.id, id))
+      fail too_late()
+    })
+  }
+
   saving.change_schedule(request, producer, due, (state, _, now) => {
     (starts_at, _) = error.found(state.releases.find(it => it.id, id))
-    if starts_at < now + notice {
-      fail error.conflict(
-        "it has started or is about to, so schedule another in its place",
-        code: "too_late",
-      )
-    }
-
+    if starts_at < now + notice { fail too_late() }
     state.releases.remove(starts_at)
     http.empty(204)
   })

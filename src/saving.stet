@@ -2,8 +2,10 @@
 // slow disk can take longer than the notice. A failing one can leave a change that only shows after
 // a restart. Until that's settled, nobody knows what's live from the moment that the change is
 // about, so players mustn't be told.
+import error
 import tasks
 import server/http { Request, Response }
+import server/marks
 import server/rules
 import server/saved_state { Database }
 import ./access { Producer }
@@ -46,8 +48,30 @@ pub fn Unsaved.may_alter(self, moment: Moment) -> Bool { @changes.any((_, from) 
 
 unique type Change { id: Int } cleanup Saving.abandon(id)
 
+// The first moment that a change could still alter. A change's time is rounded down to a
+// millisecond.
+fn soonest() -> Moment { Moment.from_ms(service_time.now().ms()) + notice }
+
+// Whether it's too late to add or remove a release at this moment. Once it is, it stays so.
+pub fn is_fixed(starts_at: Moment) -> Bool { starts_at < soonest() }
+
+// Answers a request that could never work. `why` can only read, so nothing is in doubt. It's still
+// a write, so that a repeat of a request that did work gets its first response.
+pub fn refuse(
+  request: Request,
+  producer: Producer,
+  why: pure fn(State) -> Response fails error.Error allowing marks.InTx,
+) -> Response {
+  claim Saving.begin never called
+
+  // However long the disk takes, the producer gets the refusal and not a timeout.
+  tasks.uncanceled(forever, () => {
+    service_time.write(request, producer.caller, (state, _, _) => why(state))
+  })
+}
+
 // Saves `change`, which adds or removes the release at `starts_at`. With none, that may be as soon
-// as the notice allows.
+// as the notice allows. Players may be held up meanwhile, so `refuse` what could never work.
 pub fn change_schedule(
   request: Request,
   producer: Producer,
@@ -62,8 +86,8 @@ pub fn change_schedule(
   // The change reads the time after the doubt has begun, so no player is told of a later one.
   claim before service_time.write(_, _, _) { Saving.begin returned _ }
 
-  soonest = service_time.now() + notice - 1ms  // A change's time is rounded down to a millisecond.
-  pending = Change { id: Saving.begin(max(starts_at else soonest, soonest)) }
+  first = soonest()
+  pending = Change { id: Saving.begin(max(starts_at else first, first)) }
 
   // If the request gave up waiting, the change could still be saved afterward.
   tasks.uncanceled(forever, () => {
