@@ -1831,6 +1831,51 @@ test "a game with five large banners and four events is accepted" {
   })
 }
 
+// The urn calls 50 tables, and table i gives ai or bi with the weights that are returned for it.
+fn fifty_pairs(weights: fn(Int) -> (Int, Int)) -> Text {
+  var tables = Map<Name, Entries>()
+  tables["all"] = List.filled_by(50, i => Entry { weight: 1, gives: :table("t{i + 1}") })
+  for i in 1..=50 {
+    (a, b) = weights(i)
+    tables["t{i}"] = [
+      Entry { weight: a, gives: :reward("a{i}") },
+      Entry { weight: b, gives: :reward("b{i}") },
+    ]
+  }
+
+  json.encode(Design { tables, treasures: Map.of_pairs([("urn", Treasure { table: "all" })]) })
+}
+
+test "equal weights give the same odds however large they are, and are published as written" {
+  with_server(() => {
+    design = fifty_pairs(i => (999_999_000 + i, 999_999_000 + i))
+    previewed = preview(design)
+    expect previewed.status() == 200
+    odds = previewed.json_at("editions.0.odds")
+    expect odds == preview(fifty_pairs(_ => (1, 1))).json_at("editions.0.odds")
+
+    go_live(design)
+    tables = anonymous().get("/tables")
+    expect tables.json_at("odds") == odds
+    expect [0, 1].map(at => tables.int_at("tables.t1.{at}.weight")) == [999_999_001, 999_999_001]
+    for i in 1..=50 {
+      for line in ["a", "b"].map(letter => "odds.urn.rewards.{letter}{i}") {
+        expect tables.json_at("{line}.ordinary_draw") == `{"fraction":"1/100","percent":"1%"}`
+        expect tables.text_at("{line}.expected_draws") == "100"
+      }
+    }
+  })
+}
+
+test "chances that do need a huge denominator are refused" {
+  with_server(() => {
+    design = fifty_pairs(i => (1, 999_999_000 + i))
+    for refusal in [preview(design), release(design, none)] {
+      expect refusal.status() == 422 and refusal.text_at("error") == "too_large"
+    }
+  })
+}
+
 // The chest that README.md shows.
 const shop_chest = `
   {
