@@ -105,6 +105,13 @@ data NewRelease is Json { draft: Text, revision: Int, starts_at: Moment? }
 type SoundSeason { season: Season }
   claim @season.is_sound()
 
+// Restates the type's claim inside the change, whose proof needs it.
+fn SoundSeason.get(self) -> Season {
+  claim result.is_sound()
+
+  @season
+}
+
 type Prepared = ready(SoundSeason) | flawed(Flaw) | stale
 
 // Other writers would have to wait if the odds were worked out inside the change. This refuses
@@ -152,7 +159,7 @@ fn schedule(producer: Producer, request: Request, new: NewRelease) -> Response {
       title: draft.title,
       draft: new.draft,
       revision: new.revision,
-      season: ready.season,
+      season: ready.get(),
       scheduled_by: tx.user_id,
       scheduled_at: now,
     }
