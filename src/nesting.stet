@@ -115,7 +115,7 @@ pub proof fn odds_are_exact(resolved: Resolved, name: Name, reward: Name, depth:
     if entry.gives is :table(inner) { odds_are_exact(resolved, inner, reward, depth - 1) }
   }
 
-  unit = found.total.value() / max(entries.sum(entry => entry.weight), 1)
+  unit = found.total.value()
   portions_add_up(resolved, entries, unit, reward, depth - 1)
   if found.shares.has(reward) { some_entry_gives(found, entries, resolved.odds, reward) }
 }

@@ -59,6 +59,18 @@ fn chance_by_paths(tables: Tables, name: Name, reward: Name) -> (Nat, Nat) {
   (top, bottom.mul(weights))
 }
 
+// The denominator that earlier builds used, which took the weights as they're written.
+fn written_total(tables: Tables, name: Name) -> Nat {
+  var unit = nat(1)
+  for entry in tables[name] {
+    :table(inner) = entry.gives else continue
+    total = written_total(tables, inner)
+    unit = unit.mul(fraction.divide_exactly(total, total.gcd(unit)))
+  }
+
+  unit.mul(nat(tables[name].sum(entry => entry.weight)))
+}
+
 test "the odds agree with following every path" (rows: Rows) {
   var written = Map<Name, Entries>()
   for slot in 0..4 {
@@ -83,5 +95,10 @@ test "the odds agree with following every path" (rows: Rows) {
     (top, bottom) = chance_by_paths(written, "t0", "r{slot}")
     expected = if top.is_zero() { none } else { some(Fraction(top, bottom).exact_text()) }
     expect resolved.odds["t0"].chance("r{slot}")?.exact_text() == expected
+  }
+
+  // No denominator is longer than it was, so a design that those builds accepted still fits.
+  for name, found in resolved.odds {
+    expect written_total(written, name).div_rem(found.total)?.remainder == nat(0)
   }
 }

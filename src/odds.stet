@@ -4,6 +4,8 @@ import ./budget
 import ./design { Entries, Entry, Name }
 import ./fraction { Fraction, Ratio, divide_exactly, nat }
 
+part proofs/odds
+
 // A reward's chance is its share over the total. One that the draw can't give has no share.
 pub type Odds { pub readonly shares: Map<Name, Nat>, pub readonly total: Nat }
   // The outcomes of one draw add up to exactly one.
@@ -46,14 +48,15 @@ pub fn Odds.combined_share(self, rewards: Set<Name>) -> Nat {
 }
 
 // What it means for `odds` to be the true odds of a table, given the odds of those that it calls.
-// Each unit of weight is worth `unit` shares. An entry's shares all go to its reward, or are
-// divided with nothing left over in the proportions of the table that it calls.
+// A reward's share is the average, by weight, of what each entry would give it. An entry gives the
+// whole total to its reward, or divides it with nothing left over as the table that it calls does.
 pub spec fn are_true(odds: Odds, entries: [Entry], called: Map<Name, Odds>) -> Bool {
-  unit = odds.total.value() / max(entries.sum(entry => entry.weight), 1)
-  odds.total.value() == unit * entries.sum(entry => entry.weight)
-    and entries.all(entry => divides_evenly(entry, unit, called))
+  total = odds.total.value()
+  entries.size > 0
+    and entries.all(entry => divides_evenly(entry, total, called))
     and every reward: Name {
-      odds.share(reward) == entries.sum(entry => portion(entry, unit, called, reward))
+      odds.share(reward) * entries.sum(entry => entry.weight)
+        == entries.sum(entry => portion(entry, total, called, reward))
     }
 }
 
@@ -76,28 +79,61 @@ pub spec fn portion(entry: Entry, unit: Int, called: Map<Name, Odds>, reward: Na
   }
 }
 
-// `called` has the odds of every table that these entries call.
+// `called` has the odds of every table that these entries call. The weights are taken in lowest
+// terms, so that no limit depends on the scale that a designer wrote them in.
 pub fn Odds.of(entries: Entries, called: Map<Name, Odds>) -> Odds {
   claim if succeeds { are_true(result, entries, called) }
 
-  unit = common_total(entries, called)
+  (factor, unit) = (common_factor(entries), common_total(entries, called))
+  spec var weights = 0
   var shares = Map<Name, Nat>(), total = Nat.zero()
   for at, entry in entries {
-    invariant total.value() == unit.value() * entries[..at].sum(done => done.weight)
-    invariant entries[..at].sum(done => done.weight) >= at
+    invariant total.value() == unit.value() * weights and weights >= at
+    invariant weights * factor == entries[..at].sum(done => done.weight)
     invariant shares.values().sum(share => share.value()) == total.value()
     invariant every _, share in shares { share.value() > 0 }
     invariant entries[..at].all(done => divides_evenly(done, unit.value(), called))
     invariant every reward: Name {
-      share_in(shares, reward)
+      share_in(shares, reward) * factor
         == entries[..at].sum(done => portion(done, unit.value(), called, reward))
     }
 
-    add_entry(edit shares, entry, unit, called)
-    total = total.add(unit.mul(nat(entry.weight)))
+    lowest = Entry { ..entry, weight: entry.weight / factor }
+    add_entry(edit shares, lowest, unit, called)
+    total = total.add(unit.mul(nat(lowest.weight)))
+    spec weights += lowest.weight
+  }
+
+  prove every reward: Name {
+    share_in(shares, reward) * entries.sum(entry => entry.weight)
+      == entries.sum(entry => portion(entry, total.value(), called, reward))
+  } by {
+    portions_scale(entries, unit.value(), weights, called, reward)
+    prove share_in(shares, reward) * factor
+      == entries.sum(entry => portion(entry, unit.value(), called, reward))
+    prove entries.sum(entry => entry.weight) == weights * factor
+    sum_same(
+      entries,
+      entry => portion(entry, total.value(), called, reward),
+      entry => portion(entry, unit.value() * weights, called, reward),
+    )
   }
 
   Odds { shares, total }
+}
+
+// The greatest common divisor of the weights.
+fn common_factor(entries: Entries) -> Int {
+  claim result > 0 and every entry in entries { entry.weight % result == 0 }
+
+  var factor: Int = entries[0].weight
+  for at, entry in entries {
+    invariant factor > 0 and every done in entries[..at] { done.weight % factor == 0 }
+
+    factor = factor.gcd(entry.weight)
+  }
+
+  factor
 }
 
 // The least common multiple of the called tables' totals.

@@ -154,7 +154,8 @@ test "odds that would take too much work are refused" {
 
 test "a ramp and featured rewards each count toward the work" {
   names: List<Name> = List.filled_by(1_000, i => "r{i}")
-  entries = names.map(name => Entry { weight: 1_000_000, gives: :reward(name) })
+  entries =
+    List.filled_by(1_000, i => Entry { weight: 1_000_000 + i % 2, gives: :reward(names[i]) })
   var design = chest([])
   design.tables["common"] = entries
   design.tables["rare"] = only("r0")

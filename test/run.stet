@@ -48,14 +48,21 @@ data Draft is Json { title: Text, design: Design }
 
 fn reward_name(number: Int) -> Text { "r{number}".pad_end(64, 'x') }
 
-// Each treasure goes through `depth` tables, and then gives one of `rewards` equally likely ones.
+// Each treasure goes through up to `depth` tables, and then gives one of `rewards` that are about
+// equally likely. No table's weights have a common factor, which would make it cheaper.
 fn design(treasures: Int, depth: Int, rewards: Int, after_misses: Int?) -> Design {
   var tables = Map<Text, List<Entry>>()
   tables["rare"] = [Entry { weight: 1, gives: :reward(reward_name(0)) }]
-  tables["t0"] =
-    List.filled_by(rewards, i => Entry { weight: 1_000_000_000, gives: :reward(reward_name(i)) })
+  tables["t0"] = List.filled_by(rewards, i => Entry {
+    weight: 1_000_000_000 - i % 2,
+    gives: :reward(reward_name(i)),
+  })
+
   for i in 1..=depth {
-    tables["t{i}"] = [Entry { weight: 3, gives: :table("t{i - 1}") }]
+    tables["t{i}"] = [
+      Entry { weight: 2, gives: :table("t{i - 1}") },
+      Entry { weight: 1, gives: :reward(reward_name(0)) },
+    ]
   }
 
   guarantee = after_misses.map(misses => Guarantee {
@@ -127,7 +134,7 @@ fn main() {
     live = json.parse(response.body)
     chance = live.at("odds").at("c99").at("rewards").at(reward_name(849)).at("ordinary_draw")
     if live.at("release").text() != last { panic("the wrong release is live") }
-    if chance.at("fraction").text() != "1/850" { panic("the odds are wrong") }
+    if chance.at("fraction").text() != "999999999/849999999575" { panic("the odds are wrong") }
     if chance.at("percent").text() != percent { panic("the percentage is wrong") }
   }
 

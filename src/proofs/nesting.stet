@@ -11,7 +11,7 @@ proof fn stays_true(
   require every name, known in before { after.get(name) is some(kept) and identical(kept, known) }
   claim are_true(found, entries, after)
 
-  unit = found.total.value() / max(entries.sum(entry => entry.weight), 1)
+  unit = found.total.value()
   prove every reward: Name {
     entries.sum(entry => portion(entry, unit, before, reward))
       == entries.sum(entry => portion(entry, unit, after, reward))
@@ -36,7 +36,7 @@ proof fn one_entry_is_enough(found: Odds, entries: [Entry], called: Map<Name, Od
 
   claim found.shares.has(reward)
 
-  unit = found.total.value() / max(entries.sum(entry => entry.weight), 1)
+  unit = found.total.value()
   prove every entry in entries { portion(entry, unit, called, reward) >= 0 }
   prove any entry in entries { portion(entry, unit, called, reward) > 0 }
 }
@@ -51,7 +51,7 @@ proof fn some_entry_gives(found: Odds, entries: [Entry], called: Map<Name, Odds>
     }
   }
 
-  unit = found.total.value() / max(entries.sum(entry => entry.weight), 1)
+  unit = found.total.value()
   prove any entry in entries { portion(entry, unit, called, reward) > 0 }
 }
 
