@@ -101,7 +101,10 @@ fn release(api: web.Client, take written: Design) -> Text {
 
 fn main() {
   url = settings.url("URL") else panic("URL isn't set")
-  api = web.Client { site: web.site(url), auth: web.bearer_from_secret(copy token, url) }
+
+  // Scripts get a build that isn't optimized, so this waits for as long as the server allows.
+  auth = web.bearer_from_secret(copy token, url)
+  api = web.Client { site: web.site(url), auth, timeout: 30s }
   var server = start()
 
   // These are the slowest banners, by their ramps and by their losses.
