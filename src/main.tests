@@ -12,6 +12,7 @@ import server/two_worlds
 import ./design { Design, Entries, Entry, Event, Name, Treasure }
 import ./fraction { Places }
 import ./model
+import ./samples
 
 with scenarios
 
@@ -1828,6 +1829,37 @@ test "a game with five large banners and four events is accepted" {
     expect preview(json.encode(game)).int_at("editions.size") == 5
     go_live(json.encode(game))
     expect anonymous().get("/odds").text_at("odds.wish-4.rewards.star.expected_draws") == "93.46"
+  })
+}
+
+test "a year of weekly events is previewed, released and served" {
+  set_time_limit(120s)
+  first_week = time.parse("2040-01-01T00:00:00Z") else panic("it's a time")
+  last_week = first_week + 24h * 7 * 49
+  with_server(() => {
+    draft = post_draft(designer(), json.encode(samples.weekly_game(first_week))).text_at("id")
+    previewed = designer().get("/drafts/{draft}/odds")
+    expect previewed.status() == 200
+    editions = json.parse(previewed.body).at("editions").decode<List<model.Published>>()
+    expect editions.size == 51 and editions[0].events == [] and editions[50].events == ["w49"]
+    for (edition, i, fraction) in [(0, 9, "1/5050"), (50, 9, "1/100"), (50, 8, "1/5050")] {
+      line = editions[edition].odds["c{i}"].rewards["r{i}-1"]
+      expect line.ordinary_draw?.fraction == fraction and line.longest_wait == 50
+    }
+
+    expect producer().post("/releases", release_body(draft, none)).status() == 201
+    set_clock(last_week + 1h)
+    for is_restarted in [false, true] {
+      if is_restarted {
+        kill()
+        start([])
+      }
+
+      for (query, edition) in [("?at={first_week - 1h}", 0), ("", 50)] {
+        sent = json.decode<model.Published>(anonymous().get("/tables{query}").body)
+        expect sent == editions[edition]
+      }
+    }
   })
 }
 

@@ -1,5 +1,7 @@
-// Small treasures for the tests of streaks and waits.
-import ./design { Entries, Entry, Featured, Guarantee, Misses, Name, Ramp, Tables }
+// Small treasures for the tests of streaks and waits, and a large game for those of the limits.
+import ./design {
+  Design, Entries, Entry, Event, Featured, Guarantee, Misses, Name, Ramp, Tables, Treasure,
+}
 import ./odds { Odds }
 import ./streaks { Draws, Pity }
 
@@ -91,4 +93,33 @@ pub fn small_banners(
   }
 
   banners
+}
+
+// Twenty treasures of 100 rewards, each with a guarantee, and 50 weekly events that each change the
+// first weight of one table. The weights are the 100 numbers from `least_weight` up.
+pub fn weekly_game(first_week: Moment, least_weight: Int = 1, after_misses: Misses = 49) -> Design {
+  var game = Design { tables: Map(), treasures: Map() }
+  for i in 0..20 {
+    prize: Name = "r{i}-1"
+    game.tables["t{i}"] = List.filled_by(100, at => Entry {
+      weight: least_weight + at,
+      gives: :reward("r{i}-{at + 1}"),
+    })
+
+    game.tables["j{i}"] = [Entry { weight: 1, gives: :reward(prize) }]
+    guarantee = Guarantee { rewards: Set.of([prize]), after_misses, table: "j{i}" }
+    game.treasures["c{i}"] = Treasure { table: "t{i}", guarantee }
+  }
+
+  week = 24h * 7
+  for k in 0..50 {
+    table: Name = "t{k % 20}"
+    var entries = copy game.tables[table]
+    entries[0].weight = k + 2
+    starts_at = first_week + week * k
+    tables = Map<Name, Entries>.of_pairs([(table, entries)])
+    game.events["w{k}"] = Event { starts_at, ends_at: starts_at + week, tables }
+  }
+
+  game
 }
