@@ -1,5 +1,6 @@
 import ./design { Entries, Entry, Featured, Guarantee, Ramp, Treasure }
 import ./model
+import ./samples
 
 fn only(reward: Name) -> Entries { [Entry { weight: 1, gives: :reward(reward) }] }
 
@@ -150,6 +151,15 @@ test "odds that would take too much work are refused" {
   wide.tables["common"] = List.filled_by(1_000, _ => Entry { weight: 1, gives: :table("inner") })
   wide.tables["inner"] = List.filled_by(5_000, i => Entry { weight: 1, gives: :reward("r{i}") })
   expect Season(wide) fails Flaw { code: :too_large, .. }
+}
+
+// The cost only rises with the weights and the misses, so the last of these stands for all below
+// it.
+test "a year of weekly events fits, with weights up to a million and up to 89 misses" {
+  set_time_limit(120s)
+  (least_weight, after_misses) = each((1, 1), (999_901, 89))
+  game = samples.weekly_game(Moment.epoch(), least_weight, after_misses)
+  expect Season(game).editions.size == 51
 }
 
 test "a ramp and featured rewards each count toward the work" {
