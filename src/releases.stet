@@ -180,18 +180,18 @@ fn too_late() -> error.Error {
 }
 
 fn cancel(producer: Producer, request: Request, id: Str) -> Response {
-  due = database.read(request, state => state.releases.find(it => it.id, id)?.0)
+  due = database.read(request, state => state.start_of(id))
     else return saving.refuse(request, producer, _ => fail error.not_found())
   if saving.is_fixed(due) {
     return saving.refuse(request, producer, state => {
       // A cancellation that was still being saved may have removed it.
-      _ = error.found(state.releases.find(it => it.id, id))
+      _ = error.found(state.start_of(id))
       fail too_late()
     })
   }
 
   saving.change_schedule(request, producer, due, (state, _, now) => {
-    (starts_at, _) = error.found(state.releases.find(it => it.id, id))
+    starts_at = error.found(state.start_of(id))
     if starts_at < now + notice { fail too_late() }
     state.releases.remove(starts_at)
     http.empty(204)

@@ -62,6 +62,11 @@ pub fn State.size_of_releases(self) -> Size { @releases.sum_by(it => it.size, al
 // what a player had just been told is live, and a game server couldn't rely on an answer at all.
 pub const notice = 10s
 
+// When the release with this id starts. Unlike `find`, this doesn't copy a row that may be huge.
+pub fn State.start_of(self, id: Text) -> Moment? {
+  @releases.all_with_key(it => it.id, id).keys().first()
+}
+
 // When the release that's live at this moment started.
 pub fn State.live_start(self, moment: Moment) -> Moment? {
   claim if result is some(start) { start <= moment and @releases.row(start) is not none }
