@@ -46,6 +46,7 @@ None.
 - Drafts together may take a tenth of the server's memory limit, and releases a quarter. A save that would pass its share gets 507 `no_room`. An edit that doesn't grow a draft is always taken, and so is a removal.
 - Releases are kept forever. When their share is full, the answer is more memory, even to roll back.
 - Only the ratios of a table's weights count. Multiplying them all by one number changes neither the odds nor whether the design is accepted, and they're published as written.
-- A design gets `too_large` if its nested tables need a common denominator of over 1,024 bits, or its odds are too much work (src/budget.stet). That allows some 80,000 listed rewards, over all treasures and combinations of events, and fewer with long guarantees, long ramps or featured rewards.
+- A design gets `too_large` if its nested tables need a common denominator of over 1,024 bits, or its odds are too much work (src/budget.stet). That allows some 175,000 listed rewards, over all treasures and combinations of events, where each published entry counts as a third of one. It's fewer with large weights, deep nesting, long guarantees, long ramps or featured rewards. With 50 weekly events, that's 25 treasures of 100 rewards, each with a guarantee.
+- A release of 20 such treasures and 50 events takes about 47 MB of memory, and the largest take up to 120 MB. Making one needs a `STET_MEMORY` of 384M, or 1G for the largest.
 - If saving a release or its cancellation takes longer than the 10 seconds' notice, the public routes answer 503 `schedule_changing` about the moments that it could alter, until it's saved. They do the same if the disk fails during that save (503 `unsure`), until the disk works again. A restart doesn't help, since the server won't start on that disk. The team's list of releases still answers meanwhile, but only then does it show for sure whether the change was made, and which release is `live`.
 - Rule 16 goes by what's saved when the request comes, and its refusal may still wait for the disk. Any other request is in doubt while it waits, like a sound one, even if it's refused in the end. It may be overtaken by its start or by an edit that was still being saved, or get `time_taken` or `no_room`, which a cancellation ahead of it could have cured.

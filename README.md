@@ -7,7 +7,7 @@ An HTTP service that releases a game's reward tables together with their true od
     stet build
     DESIGNER_TOKENS=dee:[REDACTED] PRODUCER_TOKENS=pat:[REDACTED] tmp/main
 
-Each setting is a list of `name:token` pairs, separated by commas. It listens on `HOST` and `PORT` (127.0.0.1:8080), and keeps its data in the folder `DATA` (data). All of that data is also in memory, and `STET_MEMORY` (the machine's or container's) sets how much it will take. The largest releases need about 38 MB each, so `STET_MEMORY=4G` holds some 28 of those, or thousands of small ones.
+Each setting is a list of `name:token` pairs, separated by commas. It listens on `HOST` and `PORT` (127.0.0.1:8080), and keeps its data in the folder `DATA` (data). All of that data is also in memory, and `STET_MEMORY` (the machine's or container's) sets how much it will take. Releases may take a quarter of that, and are kept forever. `STET_MEMORY=4G` holds thousands of small ones, and "How large a game can be" has the figures for large ones.
 
 Put a buffering proxy in front of it. Game servers use the same public routes as everyone else, and large replies share a quarter of the memory until they've been read. So without one, a few dozen strangers who ask for a large `/tables` and don't read it can get everyone else a 503 there, again and again.
 
@@ -89,6 +89,17 @@ All of a banner's averages and longest waits take both parts into account. The g
 The featured lists have just what can then be won, as the guarantee's do. Their `within_draws` is always the guarantee's times one more than `after_losses`. Nobody goes that many draws without a reward that was featured at the time of its draw, whatever their counters and the release's events do. One reward's `longest_wait` can be shorter, but only holds while the tables stay as they are.
 
 An earlier build won't start on data that has a banner in a draft or a release.
+
+## How large a game can be
+
+A release holds every treasure's odds for each combination of its events, even past ones. It may list some 175,000 rewards in all, where each entry of a published table counts as a third of one. Large weights, deep nesting, long guarantees and banners lower that, and a design that passes it gets `too_large`. With 50 weekly events, there's room for 25 treasures of 100 rewards, each with weights of 1 to 100 and a guarantee after 49 misses.
+
+| A release | Takes | `STET_MEMORY` to make one | How many `4G` holds |
+|-|-|-|-|
+| 20 such treasures, with 50 weekly events | About 47 MB | `384M` | 22 |
+| The largest that's accepted | Up to 120 MB | `1G` | 9 |
+
+A design is also `too_large` if its nested tables need a common denominator of over 1,024 bits. Both limits take each table's weights in lowest terms, so multiplying them all by one number changes nothing but the published weights.
 
 ## Routes
 

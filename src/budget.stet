@@ -1,6 +1,9 @@
 // A small design can imply an enormous amount of exact arithmetic. So each piece of work is paid
 // for before it's done, in steps that cover its time, its memory and what it adds to a release.
 // Unlike a timer, that gives a preview and a release the same answer.
+//
+// The prices of an entry and of a listed reward set the size of the largest release, which has to
+// fit in the 64 MiB that the store lets one change write. test/largest.stet tries that.
 import big { Nat }
 import ./flaw { Flaw }
 
@@ -24,14 +27,14 @@ pub fn check_denominator(denominator: Nat) {
 
 // `inherited` is how many rewards the entries take from the tables that they call, with repeats.
 pub fn Budget.spend_on_table(edit self, entries: Int, inherited: Int) {
-  @spend(10 * entries + 2 * inherited)
+  @spend(5 * entries + 2 * inherited)
 }
 
 // `bits` is the size of the treasure's denominators. Averages raise them to the power of
 // `after_misses`, which is 0 if there's no guarantee.
 pub fn Budget.spend_on_rewards(edit self, rewards: Int, bits: Int, after_misses: Int) {
   power_words = (bits * after_misses).ceil_div(64)
-  @spend(rewards * (30 + bits / 8 + power_words / 8 + power_words * power_words / 4_000))
+  @spend(rewards * (16 + bits / 8 + power_words / 8 + power_words * power_words / 4_000))
 }
 
 // Each of `rows` counters is shown, and each of `streaks` is followed through them all. `bits` is

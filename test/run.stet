@@ -116,10 +116,10 @@ fn main() {
   losing = design(treasures: 3, depth: 0, rewards: 900, after_misses: 200)
   _ = release(api, banners(losing, prizes: 800, ramp: none, after_losses: 10))
 
-  // Of other designs, these take the most time, the most memory and the most space.
+  // Of other designs, these take the most time, the most working memory and the most to send.
   _ = release(api, design(treasures: 3, depth: 0, rewards: 4_000, after_misses: 1_000))
   _ = release(api, design(treasures: 1, depth: 498, rewards: 2_600, after_misses: none))
-  last = release(api, design(treasures: 100, depth: 0, rewards: 850, after_misses: none))
+  last = release(api, design(treasures: 100, depth: 0, rewards: 1_420, after_misses: none))
 
   // The last one goes live ten seconds after it was scheduled, though the server was killed.
   _ = exec.stop(server, :kill, 0s)
@@ -128,16 +128,16 @@ fn main() {
 
   player = web.Client { site: web.site(url) }
   for (response, percent) in [
-    (player.request("/odds?places=2", large), "0.12%"),
-    (player.request("/odds/c99?places=2", large), "0.12%"),
-    (player.request("/tables", large), "0.117647%"),
-    (player.request("/odds", large), "0.117647%"),
-    (player.request("/odds/c99", large), "0.117647%"),
+    (player.request("/odds?places=2", large), "0.07%"),
+    (player.request("/odds/c99?places=2", large), "0.07%"),
+    (player.request("/tables", large), "0.070423%"),
+    (player.request("/odds", large), "0.070423%"),
+    (player.request("/odds/c99", large), "0.070423%"),
   ] {
     live = json.parse(response.body)
-    chance = live.at("odds").at("c99").at("rewards").at(reward_name(849)).at("ordinary_draw")
+    chance = live.at("odds").at("c99").at("rewards").at(reward_name(1_419)).at("ordinary_draw")
     if live.at("release").text() != last { panic("the wrong release is live") }
-    if chance.at("fraction").text() != "999999999/849999999575" { panic("the odds are wrong") }
+    if chance.at("fraction").text() != "999999999/1419999999290" { panic("the odds are wrong") }
     if chance.at("percent").text() != percent { panic("the percentage is wrong") }
   }
 
