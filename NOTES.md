@@ -1,7 +1,7 @@
 # Notes
 
 ## Open questions
-None.
+- Should rule 16 cover a request that's sound when it comes, but is refused once the disk lets it through? Its start may have come too close by then, or an edit that was still being saved may have made its revision stale. Nothing can tell that in advance, so it's in doubt while it waits, like any sound request. So is one that gets `time_taken` or `no_room`, since a cancellation ahead of it could have let it through.
 
 ## Rules that must always hold
 1. The chances of everything that one draw can give add up to exactly one.
@@ -49,4 +49,4 @@ None.
 - A design gets `too_large` if its nested tables need a common denominator of over 1,024 bits, or its odds are too much work (src/budget.stet). That allows some 175,000 listed rewards, over all treasures and combinations of events, where each published entry counts as a third of one. It's fewer with large weights, deep nesting, long guarantees, long ramps or featured rewards. With 50 weekly events, that's 25 treasures of 100 rewards, each with a guarantee.
 - A release of 20 such treasures and 50 events takes about 47 MB of memory, and the largest take up to 120 MB. Making one needs a `STET_MEMORY` of 384M, or 1G for the largest.
 - If saving a release or its cancellation takes longer than the 10 seconds' notice, the public routes answer 503 `schedule_changing` about the moments that it could alter, until it's saved. They do the same if the disk fails during that save (503 `unsure`), until the disk works again. A restart doesn't help, since the server won't start on that disk. The team's list of releases still answers meanwhile, but only then does it show for sure whether the change was made, and which release is `live`.
-- Rule 16 goes by what's saved when the request comes, and its refusal may still wait for the disk. Any other request is in doubt while it waits, like a sound one, even if it's refused in the end. It may be overtaken by its start or by an edit that was still being saved, or get `time_taken` or `no_room`, which a cancellation ahead of it could have cured.
+- A refusal under rule 16 may still wait for the disk.

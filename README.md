@@ -180,6 +180,9 @@ Only tested:
 - Under a guarantee, the values of `expected_draws` and `overall_percent`, against a model that plays draw by draw. Another model follows both of a banner's counters, and checks all that's published for generated designs with several treasures, banners and events, directly and through the routes (src/model.tests). It also checks thousands of small banners, with every mix of misses, losses and featured rewards.
 - That a release's status, its default start and the times that are saved follow the service's time. A change that waits for its turn goes by the time of that turn. If the clock is set back before it ends, the service only keeps the time at which it began to wait.
 - That `since` and `until` are as far apart as they can be, and what the team's own routes send. A preview shortens its percentages by the same proved code as the public routes.
+- That `replaced_by` names the next release, against a plain calendar.
+- That scaling a table's weights doesn't change whether a design is accepted. That it doesn't change the chances follows from what's proved above.
+- That `/healthz` fails just when `/live` gives `schedule_changing`, and that a request that could never work holds nobody up.
 - Sign-in, the limits on a draft, and that a player can't tell what a later event holds.
 - Races, crashes, a failing disk, and the largest designs.
 - That a server with no room for more drafts or releases still sends its tables, cancels a release and restarts (test/full_memory.stet).

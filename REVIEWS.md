@@ -42,3 +42,6 @@ The seven above still stand. README.md or NOTES.md names these too, so I don't c
 9. **A restart while the clock is behind lets a producer erase what was live.** Let release B replace A, fetch `/live` five minutes later, set the clock back ten minutes, and `kill -9`. After the restart A is live, canceling B gets 204, and `?at=` B's start later gives A. README.md says to wait before restarting, but a crash doesn't wait. This is gap 2 with a slow clock, and one decision could settle both.
 10. **An event can take away a `longest_wait` that a player is counting on.** Give README.md's chest a guarantee of "dragon" or "yeti", and an event that makes `jackpot` just the yeti. A minute before it starts, players read that the guarantee is the dragon alone, within 50 draws, and that the dragon's `longest_wait` is 50. Once it starts that wait is null, and a player with 49 misses is guaranteed the yeti. The earlier reply's `until` is the only hint. Should the preview warn the designer, or README.md tell shops to print `until` beside a wait?
 11. **`too_large` can refuse a modest game.** Twenty treasures of 100 rewards are accepted with 30 weekly events, and refused with 39, though each event changes one table and all of them are over. Separately, a table that calls 50 others is refused for needing "a denominator of over 300 digits" if each of those has two rewards of equal weight, and its own nine-digit number for that weight. Every chance there is 1/100. The designer is told in both cases, and can drop old events or use smaller weights.
+
+## Since those reviews
+The owner's ticket "Silent undoing, hidden outages and needless refusals" settled gaps 1, 7, 8 and 11. The others stand.
