@@ -127,11 +127,7 @@ fn common_factor(entries: Entries) -> Int {
   claim result > 0 and every entry in entries { entry.weight % result == 0 }
 
   var factor: Int = entries[0].weight
-  for at, entry in entries {
-    invariant factor > 0 and every done in entries[..at] { done.weight % factor == 0 }
-
-    factor = factor.gcd(entry.weight)
-  }
+  for entry in entries { factor = factor.gcd(entry.weight) }
 
   factor
 }
@@ -142,8 +138,6 @@ fn common_total(entries: Entries, called: Map<Name, Odds>) -> Nat {
 
   var multiple = nat(1)
   for entry in entries {
-    invariant multiple.value() > 0
-
     if entry.gives is :table(name) {
       total = called[name].total
       multiple = multiple.mul(divide_exactly(total, total.gcd(multiple)))

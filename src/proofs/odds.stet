@@ -15,13 +15,10 @@ proof fn portions_scale(
   if entries.last() is some(last) {
     portions_scale(entries[..entries.size - 1], unit, times, called, reward)
     if last.gives is :table(name) { quotient_scales(unit, times, called[name].total.value()) }
-    prove portion(last, unit * times, called, reward) == times * portion(last, unit, called, reward)
   }
 }
 
 proof fn quotient_scales(number: Int, times: Int, divisor: Int) {
   require divisor > 0 and number % divisor == 0
   claim number * times / divisor == times * (number / divisor)
-
-  prove number * times == times * (number / divisor) * divisor
 }
