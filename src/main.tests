@@ -5,7 +5,7 @@ import time
 import server/access_test
 import server/request_search
 import server/scenarios {
-  DiskFault, Reply, TestClient, anonymous, as_user, kill, move_clock, power_loss, send_sigterm,
+  DiskFault, Reply, TestClient, anonymous, kill, move_clock, power_loss, send_sigterm,
   set_disk_fault, start, wait,
 }
 import server/two_worlds
@@ -13,6 +13,14 @@ import ./design { Design, Entries, Entry, Event, Name, Treasure }
 import ./fraction { Places }
 import ./model
 import ./samples
+import ./scenes/designs {
+  calls_missing_table, chest, chest_with_event, seasonal_chest, shop_chest, three_treasures, wish,
+  wish_featured, wish_ramp, with_wish_event,
+}
+import ./scenes/steps {
+  designer, dragon_chance, go_live, live_and_health, live_release, post_draft, preview, producer,
+  put_draft, release, release_body, server_clock, set_clock, signed_in, statuses, today,
+}
 
 with scenarios
 
@@ -21,41 +29,7 @@ const tokens: List<Text> = [
   "PRODUCER_TOKENS=pat:[REDACTED]pat",
 ]
 
-fn with_server(scene: fn()) { scenarios.run(main, settings: tokens, scene) }
-
-fn signed_in(name: Str) -> TestClient {
-  as_user(name).with_header("authorization", "Bearer [REDACTED]{name}")
-}
-
-fn designer() -> TestClient { signed_in("dee") }
-fn producer() -> TestClient { signed_in("pat") }
-
-// The chest gives gold 9 times in 10, a sword 3 times in 40, and a dragon once in 40. The
-// tenth draw is never gold after nine that were.
-const chest = `
-  {
-    "tables": {
-      "common": [
-        {"weight": 9, "gives": {"reward": "gold"}},
-        {"weight": 1, "gives": {"table": "rare"}}
-      ],
-      "rare": [
-        {"weight": 3, "gives": {"reward": "sword"}},
-        {"weight": 1, "gives": {"reward": "dragon"}}
-      ]
-    },
-    "treasures": {
-      "chest": {
-        "table": "common",
-        "guarantee": {"rewards": ["sword", "dragon"], "after_misses": 9, "table": "rare"}
-      }
-    }
-  }
-  `
-
-fn post_draft(client: TestClient, design: Str, title: Str = "Spring") -> Reply {
-  client.post("/drafts", "\{\"title\": \"{title}\", \"design\": {design}}")
-}
+pub fn with_server(scene: fn()) { scenarios.run(main, settings: tokens, scene) }
 
 test "designers and producers can save a draft, and strangers can't" {
   with_server(() => {
@@ -137,13 +111,6 @@ test "a draft may reach each of its limits, but not pass one" {
   })
 }
 
-fn put_draft(client: TestClient, id: Str, revision: Int, design: Str) -> Reply {
-  client.put(
-    "/drafts/{id}",
-    "\{\"revision\": {revision}, \"title\": \"Spring\", \"design\": {design}}",
-  )
-}
-
 test "a draft can be read, revised and deleted, and outlasts a crash" {
   with_server(() => {
     id = post_draft(designer(), chest).text_at("id")
@@ -182,10 +149,6 @@ test "when two designers revise a draft at once, one is told that theirs is stal
   })
 }
 
-fn preview(design: Str) -> Reply {
-  designer().get("/drafts/{post_draft(designer(), design).text_at("id")}/odds")
-}
-
 test "a preview has the true odds of nested tables, and the guarantee" {
   with_server(() => {
     odds = preview(chest)
@@ -214,27 +177,6 @@ test "a flawed draft can be saved, and its preview says what's wrong" {
   })
 }
 
-// Scenes begin on 2027-03-01 just after 09:00, so this event starts about a day later. It makes a
-// dragon three times as likely.
-fn chest_with_event() -> Text {
-  event = `
-    "events": {
-      "dragon-day": {
-        "starts_at": "2027-03-02T09:00:00Z",
-        "ends_at": "2027-03-03T09:00:00Z",
-        "tables": {
-          "rare": [
-            {"weight": 1, "gives": {"reward": "sword"}},
-            {"weight": 3, "gives": {"reward": "dragon"}}
-          ]
-        }
-      }
-    },
-    `
-
-  chest.replace(`"treasures"`, "{event} \"treasures\"")
-}
-
 test "a preview has the odds during each event" {
   with_server(() => {
     odds = preview(chest_with_event())
@@ -245,15 +187,6 @@ test "a preview has the odds during each event" {
     backward = chest_with_event().replace("2027-03-03", "2027-03-02")
     expect post_draft(designer(), backward).status() == 400
   })
-}
-
-fn release_body(draft: Str, starts_at: Moment?, revision: Int = 1) -> Text {
-  json.object().put("draft", draft).put("revision", revision).put("starts_at", starts_at).finish()
-}
-
-fn release(design: Str, starts_at: Moment?, title: Str = "Spring") -> Reply {
-  draft = post_draft(designer(), design, title).text_at("id")
-  producer().post("/releases", release_body(draft, starts_at))
 }
 
 test "only a producer schedules a release, and only of the revision that they saw" {
@@ -410,10 +343,6 @@ test "of two releases that race, the earlier is told of the later if that was sa
   })
 }
 
-fn dragon_chance(reply: Reply) -> Text {
-  reply.text_at("odds.chest.rewards.dragon.ordinary_draw.fraction")
-}
-
 test "tables and odds go live together, and change together for an event" {
   with_server(() => {
     starts_at = Clock.now() + 1h
@@ -461,23 +390,6 @@ test "a release can start in the middle of its own event, and ends that of the o
   })
 }
 
-// The crate shares a table with the chest and the shrine shares its rewards, so that a mix-up
-// between any two of them gives a plausible answer.
-fn three_treasures() -> Text {
-  others = `
-    "treasures": {
-      "crate": {"table": "common"},
-      "shrine": {
-        "table": "rare",
-        "guarantee": {"rewards": ["dragon"], "after_misses": 2, "table": "jackpot"}
-      },
-    `
-
-  chest
-    .replace(`"treasures": {`, others)
-    .replace(`"rare": [`, `"jackpot": [{"weight": 1, "gives": {"reward": "dragon"}}], "rare": [`)
-}
-
 test "each treasure is sent with its own odds, on every route" {
   with_server(() => {
     scheduled = release(three_treasures(), none)
@@ -519,41 +431,6 @@ test "each treasure is sent with its own odds, on every route" {
     expect anonymous().get("/odds/rare").status() == 404
   })
 }
-
-// Only the dragon can be won from this chest. The phoenix is the prize of an event that's a day
-// away, and the yeti was that of one that's over.
-const seasonal_chest = `
-  {
-    "tables": {
-      "top": [{"weight": 9, "gives": {"reward": "gold"}}, {"weight": 1, "gives": {"reward": "dragon"}}],
-      "jack": [{"weight": 1, "gives": {"reward": "dragon"}}]
-    },
-    "treasures": {
-      "chest": {
-        "table": "top",
-        "guarantee": {"rewards": ["phoenix", "dragon", "yeti"], "after_misses": 9, "table": "jack"}
-      }
-    },
-    "events": {
-      "spring": {
-        "starts_at": "2027-03-02T09:00:00Z",
-        "ends_at": "2027-03-03T09:00:00Z",
-        "tables": {
-          "top": [
-            {"weight": 8, "gives": {"reward": "gold"}},
-            {"weight": 1, "gives": {"reward": "dragon"}},
-            {"weight": 1, "gives": {"reward": "phoenix"}}
-          ]
-        }
-      },
-      "winter": {
-        "starts_at": "2026-12-01T00:00:00Z",
-        "ends_at": "2027-01-01T00:00:00Z",
-        "tables": {"jack": [{"weight": 1, "gives": {"reward": "yeti"}}]}
-      }
-    }
-  }
-  `
 
 // Checks that chest's guarantee on each public route that has it.
 fn expect_guarantee(rewards: Str, percent: Str, draws: Str, query: Str = "") {
@@ -922,8 +799,6 @@ fn behind_stalled_draft(delay: Duration, change: concurrent fn(TestClient) -> Re
   behind_stalled_save(delay, client => post_draft(client, chest), change)
 }
 
-const calls_missing_table = chest.replace(`{"table": "rare"}`, `{"table": "missing"}`)
-
 // The second delay is longer than a request's time limit.
 test "a request that could never work doesn't hold up players while it waits for the disk" {
   (which, delay) = (each(0..6), each(14s, 45s))
@@ -1157,10 +1032,6 @@ test "a change that certainly wasn't saved doesn't hold up players, though the d
   })
 }
 
-fn live_and_health() -> List<Int> {
-  ["/live", "/healthz"].map(path => anonymous().get(path).status())
-}
-
 test "the health check fails while a failed release keeps the live odds from players" {
   is_urgent = each(true, false)
   with_server(() => {
@@ -1276,23 +1147,6 @@ test "a release that comes due while the server is down is live once it's back" 
     start([])
     expect dragon_chance(anonymous().get("/odds/chest")) == "1/40"
   })
-}
-
-// A time of day on the date that scenes begin.
-fn today(time_of_day: Str) -> Moment {
-  time.parse("2027-03-01T{time_of_day}Z") else panic("it's a time")
-}
-
-fn server_clock() -> Moment { Moment.from_ms(scenarios.checkpoint().at) }
-fn set_clock(to: Moment) { move_clock(to - server_clock()) }
-
-fn live_release(at: Moment? = none) -> Text {
-  anonymous().get(if at is some(moment) { "/live?at={moment}" } else { "/live" }).text_at("release")
-}
-
-fn statuses() -> List<Text> {
-  listed = designer().get("/releases")
-  List.filled_by(listed.int_at("releases.size"), i => listed.text_at("releases.{i}.status"))
 }
 
 test "setting the clock back doesn't change what's live, or let a producer rewrite it" {
@@ -1557,35 +1411,6 @@ test "no sequence of requests breaks a rule or causes a panic" (seed: request_se
   request_search.run(with_server, seed, set_up_team)
 }
 
-const wish_ramp = `, "ramp": {"after_misses": 73, "step": 600}`
-const wish_featured = `, "featured": {"rewards": ["star"], "after_losses": 1, "table": "promo"}`
-
-// A banner. Its top prize is a star or an old one, which comes 6 times in 1,000 and by draw 90.
-fn wish(parts: Str = wish_ramp + wish_featured) -> Text {
-  design = `
-    {
-      "tables": {
-        "top": [{"weight": 994, "gives": {"reward": "dust"}}, {"weight": 6, "gives": {"table": "five"}}],
-        "five": [{"weight": 1, "gives": {"reward": "star"}}, {"weight": 1, "gives": {"reward": "old"}}],
-        "promo": [{"weight": 1, "gives": {"reward": "star"}}]
-      },
-      "treasures": {
-        "wish": {
-          "table": "top",
-          "guarantee": {"rewards": ["star", "old"], "after_misses": 89, "table": "five" PARTS}
-        }
-      }
-    }
-    `
-
-  design.replace("PARTS", parts)
-}
-
-fn go_live(design: Str) {
-  expect release(design, none).status() == 201
-  wait(1m)
-}
-
 // The most draws, the overall percentage and the expected draws, of a guarantee or of a reward.
 fn wish_waits(path: Str) -> Text {
   (reply, at) = (anonymous().get("/odds/wish"), "odds.wish.{path}")
@@ -1652,22 +1477,6 @@ test "a banner's numbers may reach each of their limits, but not pass one" {
       expect post_draft(designer(), wish().replace(`["star"]`, rewards)).status() == status
     }
   })
-}
-
-// Adds an event that starts in about a day, and has this table give just this reward for a day.
-fn with_wish_event(design: Str, event: Str, table: Str, reward: Str) -> Text {
-  events = `
-    "events": {
-      "EVENT": {
-        "starts_at": "2027-03-02T09:00:00Z",
-        "ends_at": "2027-03-03T09:00:00Z",
-        "tables": {"TABLE": [{"weight": 1, "gives": {"reward": "REWARD"}}]}
-      }
-    },
-    `
-
-  named = events.replace("EVENT", event).replace("TABLE", table).replace("REWARD", reward)
-  design.replace(`"treasures"`, "{named} \"treasures\"")
 }
 
 test "a banner is refused if its featured table could lose, or is missing" {
@@ -1907,27 +1716,6 @@ test "chances that do need a huge denominator are refused" {
     }
   })
 }
-
-// The chest that README.md shows.
-const shop_chest = `
-  {
-    "tables": {
-      "common": [{"weight": 9, "gives": {"reward": "gold"}}, {"weight": 1, "gives": {"table": "rare"}}],
-      "rare": [{"weight": 3, "gives": {"reward": "sword"}}, {"weight": 1, "gives": {"reward": "dragon"}}],
-      "jackpot": [{"weight": 1, "gives": {"reward": "dragon"}}]
-    },
-    "treasures": {
-      "chest": {"table": "common", "guarantee": {"rewards": ["dragon"], "after_misses": 49, "table": "jackpot"}}
-    },
-    "events": {
-      "gold-rush": {
-        "starts_at": "2040-04-01T00:00:00Z",
-        "ends_at": "2040-04-08T00:00:00Z",
-        "tables": {"common": [{"weight": 4, "gives": {"reward": "gold-pile"}}, {"weight": 1, "gives": {"table": "rare"}}]}
-      }
-    }
-  }
-  `
 
 // One field of each of a treasure's rewards, in the order of `rewards`.
 fn column(reply: Reply, treasure: Str, rewards: Str, field: Str) -> Text {
