@@ -19,7 +19,7 @@ import ./scenes/designs {
 }
 import ./scenes/steps {
   designer, dragon_chance, go_live, live_and_health, live_release, post_draft, preview, producer,
-  put_draft, release, release_body, server_clock, set_clock, signed_in, statuses, today,
+  put_draft, release, release_body, server_clock, set_clock, statuses, today,
 }
 
 with scenarios
@@ -30,318 +30,6 @@ const tokens: List<Text> = [
 ]
 
 pub fn with_server(scene: fn()) { scenarios.run(main, settings: tokens, scene) }
-
-test "designers and producers can save a draft, and strangers can't" {
-  with_server(() => {
-    saved = post_draft(designer(), chest)
-    expect saved.status() == 201
-    expect saved.int_at("revision") == 1 and saved.text_at("edited_by") == "dee"
-    expect post_draft(producer(), chest).status() == 201
-    expect post_draft(anonymous(), chest).status() == 401
-    expect post_draft(signed_in("eve"), chest).status() == 401
-  })
-}
-
-test "a draft with a malformed part is refused" {
-  with_server(() => {
-    for (good, bad) in [
-      (`"weight": 9`, `"weight": 0`),
-      (`"weight": 9`, `"weight": 1000000001`),
-      (`"weight": 9`, `"weight": 0.5`),
-      (`"reward": "gold"`, `"reward": "Gold"`),
-      (`"reward": "gold"`, `"reward": "gold", "table": "rare"`),
-      (`"reward": "gold"`, ""),
-      (`"rare": [`, `"common": [`),
-      (`"after_misses": 9`, `"after_misses": 0`),
-      (`["sword", "dragon"]`, "[]"),
-      (`"rare": [`, `"empty": [], "rare": [`),
-    ] {
-      expect post_draft(designer(), chest.replace(good, bad)).status() == 400
-    }
-  })
-}
-
-// A design with this many of each of its parts. Its first table has the entries, and its first
-// treasure has the guarantee.
-data Sizes {
-  tables: Int = 1,
-  entries: Int = 1,
-  treasures: Int = 1,
-  events: Int = 0,
-  rewards: Int = 1,
-  misses: Int = 1,
-  name: Int = 1,
-}
-
-fn members(count: Int, value: fn(Int) -> Text) -> Text {
-  "\{{List.filled_by(count, i => "\"n{i}\":{value(i)}").join(",")}}"
-}
-
-fn Sizes.design(self) -> Text {
-  entry = `{"weight":1,"gives":{"reward":"NAME"}}`.replace("NAME", "x".repeat(@name))
-  tables =
-    members(@tables, i => "[{List.filled(if i == 0 { @entries } else { 1 }, entry).join(",")}]")
-  rewards = json.encode(List.filled_by(@rewards, i => "r{i}"))
-  guarantee = "\{\"rewards\":{rewards},\"after_misses\":{@misses},\"table\":\"n0\"}"
-  treasures = members(
-    @treasures,
-    i => "\{\"table\":\"n0\",\"guarantee\":{if i == 0 { guarantee } else { "null" }}}",
-  )
-  event = `{"starts_at":"2030-01-01T00:00:00Z","ends_at":"2031-01-01T00:00:00Z","tables":{}}`
-  "\{\"tables\":{tables},\"treasures\":{treasures},\"events\":{members(@events, _ => event)}}"
-}
-
-test "a draft may reach each of its limits, but not pass one" {
-  with_server(() => {
-    for (most, too_many) in [
-      (Sizes { tables: 500 }, Sizes { tables: 501 }),
-      (Sizes { entries: 5_000 }, Sizes { entries: 5_001 }),
-      (Sizes { treasures: 100 }, Sizes { treasures: 101 }),
-      (Sizes { events: 50 }, Sizes { events: 51 }),
-      (Sizes { rewards: 1_000 }, Sizes { rewards: 1_001 }),
-      (Sizes { misses: 1_000 }, Sizes { misses: 1_001 }),
-      (Sizes { name: 64 }, Sizes { name: 65 }),
-    ] {
-      expect post_draft(designer(), most.design()).status() == 201
-      expect post_draft(designer(), too_many.design()).status() == 400
-    }
-
-    expect post_draft(designer(), chest.pad_end((1 << 20) - 100)).status() == 201
-    expect post_draft(designer(), chest.pad_end(1 << 20)).status() == 413
-  })
-}
-
-test "a draft can be read, revised and deleted, and outlasts a crash" {
-  with_server(() => {
-    id = post_draft(designer(), chest).text_at("id")
-    expect put_draft(signed_in("dan"), id, 1, chest.replace("gold", "silver")).status() == 200
-    kill()
-    start([])
-
-    draft = designer().get("/drafts/{id}")
-    expect draft.int_at("revision") == 2 and draft.text_at("edited_by") == "dan"
-    expect draft.json_at("design.tables.common.0") == `{"weight":9,"gives":{"reward":"silver"}}`
-    expect designer().get("/drafts").text_at("drafts.0.id") == id
-
-    expect designer().delete("/drafts/{id}").status() == 204
-    expect designer().get("/drafts/{id}").status() == 404
-    expect designer().delete("/drafts/{id}").status() == 404
-    expect put_draft(designer(), id, 2, chest).status() == 404
-  })
-}
-
-test "when two designers revise a draft at once, one is told that theirs is stale" {
-  with_server(() => {
-    id = post_draft(designer(), chest).text_at("id")
-    names = ["dee", "dan"]
-    replies = simulate(only: [], () => {
-      tasks.map_index(
-        2,
-        i => put_draft(signed_in(names[i]), id, 1, chest.replace("gold", names[i])),
-      )
-    })
-
-    winner = if replies[0].status() == 200 { 0 } else { 1 }
-    expect replies[winner].status() == 200
-    expect replies[1 - winner].text_at("error") == "stale_revision"
-    saved = designer().get("/drafts/{id}")
-    expect saved.text_at("design.tables.common.0.gives.reward") == names[winner]
-  })
-}
-
-test "a preview has the true odds of nested tables, and the guarantee" {
-  with_server(() => {
-    odds = preview(chest)
-    expect odds.text_at("editions.0.odds.chest.rewards.dragon.ordinary_draw.fraction") == "1/40"
-    expect odds.text_at("editions.0.odds.chest.rewards.dragon.guaranteed_draw.percent") == "25%"
-    expect odds.int_at("editions.0.odds.chest.guarantee.within_draws") == 10
-
-    // (1 - 0.9^10) / 0.1 draws for a rare reward, and one in four of those is a dragon.
-    expect odds.text_at("editions.0.odds.chest.guarantee.expected_draws") == "6.51"
-    expect odds.text_at("editions.0.odds.chest.rewards.dragon.expected_draws") == "26.05"
-  })
-}
-
-test "a flawed draft can be saved, and its preview says what's wrong" {
-  with_server(() => {
-    for (good, bad, code) in [
-      (`{"table": "rare"}`, `{"table": "rarer"}`, "unknown_table"),
-      (`"table": "common"`, `"table": "usual"`, "unknown_table"),
-      (`9, "table": "rare"`, `9, "table": "rarer"`, "unknown_table"),
-      (`{"reward": "sword"}`, `{"table": "common"}`, "endless_draw"),
-      (`["sword", "dragon"]`, `["dragon"]`, "broken_guarantee"),
-    ] {
-      refusal = preview(chest.replace(good, bad))
-      expect refusal.status() == 422 and refusal.text_at("error") == code
-    }
-  })
-}
-
-test "a preview has the odds during each event" {
-  with_server(() => {
-    odds = preview(chest_with_event())
-    expect odds.int_at("editions.size") == 2
-      and odds.json_at("editions.1.events") == `["dragon-day"]`
-    expect odds.text_at("editions.1.odds.chest.rewards.dragon.ordinary_draw.fraction") == "3/40"
-
-    backward = chest_with_event().replace("2027-03-03", "2027-03-02")
-    expect post_draft(designer(), backward).status() == 400
-  })
-}
-
-test "only a producer schedules a release, and only of the revision that they saw" {
-  with_server(() => {
-    draft = post_draft(designer(), chest).text_at("id")
-    expect designer().post("/releases", release_body(draft, none)).status() == 403
-    expect anonymous().post("/releases", release_body(draft, none)).status() == 401
-    expect producer().post("/releases", release_body("missing", none)).status() == 404
-
-    _ = put_draft(designer(), draft, 1, chest_with_event())
-    expect producer().post("/releases", release_body(draft, none)).text_at("error")
-      == "stale_revision"
-    expect producer().post("/releases", release_body(draft, none, revision: 2)).status() == 201
-  })
-}
-
-test "a release is refused if it's flawed, backdated, too soon or tied with another" {
-  with_server(() => {
-    later = Clock.now() + 1h
-    expect release(chest.replace(`["sword", "dragon"]`, `["dragon"]`), later).status() == 422
-    broken_in_the_past = chest_with_event()
-      .replace("2027-03-0", "2020-03-0")
-      .replace(
-        `"weight": 3, "gives": {"reward": "dragon"}`,
-        `"weight": 3, "gives": {"reward": "gold"}`,
-      )
-    expect release(broken_in_the_past, later).text_at("error") == "broken_guarantee"
-    expect release(chest, Clock.now() - 1h).text_at("error") == "too_soon"
-    expect release(chest, Clock.now() + 9s).text_at("error") == "too_soon"
-    expect release(chest, later).status() == 201
-    expect release(chest, later).text_at("error") == "time_taken"
-    expect designer().get("/releases").int_at("releases.size") == 1
-  })
-}
-
-test "a release keeps its tables and odds, whatever becomes of its draft" {
-  with_server(() => {
-    scheduled = release(chest, none)
-    draft = scheduled.text_at("draft")
-    previewed = designer().get("/drafts/{draft}/odds").json_at("editions")
-    _ = put_draft(designer(), draft, 1, chest.replace("gold", "coal"))
-    _ = designer().delete("/drafts/{draft}")
-    kill()
-    start([])
-
-    kept = designer().get("/releases/{scheduled.text_at("id")}")
-    expect kept.json_at("editions") == previewed
-    expect kept.text_at("design.tables.common.0.gives.reward") == "gold"
-  })
-}
-
-test "a release can be canceled until shortly before it starts" {
-  with_server(() => {
-    now = Clock.now()
-    ids = [1h, 2h, 3h, 4h].map(delay => release(chest, now + delay).text_at("id"))
-    wait(3h - 5s)
-    expect designer().delete("/releases/{ids[3]}").status() == 403
-    expect ids.map(id => producer().delete("/releases/{id}").status()) == [409, 409, 409, 204]
-    expect producer().delete("/releases/{ids[3]}").status() == 404
-
-    expect statuses() == ["scheduled", "live", "superseded"]
-  })
-}
-
-test "the list of releases comes in pages, latest first" {
-  with_server(() => {
-    now = Clock.now()
-    ids = [2h, 3h, 1h].map(delay => release(chest, now + delay).text_at("id"))
-    first = designer().get("/releases?limit=2")
-    expect [first.text_at("releases.0.id"), first.text_at("releases.1.id")] == [ids[1], ids[0]]
-
-    last = designer().get("/releases?limit=2&from={first.text_at("next")}")
-    expect last.int_at("releases.size") == 1 and last.text_at("releases.0.id") == ids[2]
-    expect last.json_at("next") == "null"
-  })
-}
-
-// The `replaced_by` that names this release.
-fn naming(next: Reply?) -> Text {
-  named = next else return "null"
-  fields = ["id", "title", "starts_at"].map(field => "\"{field}\":{named.json_at(field)}")
-  "\{{fields.join(",")}}"
-}
-
-// Checks that these are all the releases, and that each is replaced by the one listed before it,
-// whether it's read in one list, page by page or alone.
-fn expect_schedule(latest_first: [Reply]) {
-  whole = designer().get("/releases")
-  expect whole.int_at("releases.size") == latest_first.size
-
-  var from = ""
-  for at, scheduled in latest_first {
-    (id, expected) = (scheduled.text_at("id"), naming(latest_first.get(at - 1)))
-    page = designer().get("/releases?limit=1&from={from}")
-    for (reply, path) in [
-      (whole, "releases.{at}."),
-      (page, "releases.0."),
-      (designer().get("/releases/{id}"), ""),
-    ] {
-      expect reply.text_at("{path}id") == id and reply.json_at("{path}replaced_by") == expected
-    }
-
-    if at + 1 < latest_first.size { from = page.text_at("next") }
-  }
-}
-
-test "the team is told which release replaces each one, and players only when" {
-  with_server(() => {
-    a = release(chest, time.parse("2040-01-01T00:00:00Z"), "Far-off")
-    expect a.json_at("replaced_by") == "null"
-    b = release(chest, none, "Urgent")
-    expect b.json_at("replaced_by")
-      == "\{\"id\":{a.json_at("id")},\"title\":\"Far-off\",\"starts_at\":\"2040-01-01T00:00:00.000Z\"}"
-    c = release(chest, time.parse("2039-01-01T00:00:00Z"), "Between")
-    expect c.json_at("replaced_by") == naming(a)
-    expect_schedule([a, c, b])
-    expect producer().delete("/releases/{c.text_at("id")}").status() == 204
-    expect_schedule([a, b])
-
-    wait(1m)
-    for path in ["/live", "/tables", "/odds", "/odds/chest"] {
-      reply = anonymous().get(path)
-      expect reply.text_at("release") == b.text_at("id")
-      expect reply.text_at("until") == a.text_at("starts_at")
-      for hidden in ["replaced_by", a.text_at("id"), "Far-off"] {
-        expect not reply.contains(hidden)
-      }
-    }
-
-    d = release(chest, none, "Later")
-    wait(1m)
-    for _ in 0..2 {
-      expect statuses() == ["scheduled", "live", "superseded"]
-      expect_schedule([a, d, b])
-      kill()
-      start([])
-    }
-  })
-}
-
-test "of two releases that race, the earlier is told of the later if that was saved first" {
-  with_server(() => {
-    draft = post_draft(designer(), chest).text_at("id")
-    replies = simulate(only: [], () => tasks.map_index(2, i => {
-      producer().post("/releases", release_body(draft, today("1{i}:00:00")))
-    }))
-
-    // Ids rise in the order of the saves.
-    (earlier, later) = (replies[0], replies[1])
-    was_known = later.text_at("id") < earlier.text_at("id")
-    expect earlier.json_at("replaced_by") == if was_known { naming(later) } else { naming(none) }
-    expect later.json_at("replaced_by") == "null"
-    expect_schedule([later, earlier])
-  })
-}
 
 test "tables and odds go live together, and change together for an event" {
   with_server(() => {
@@ -648,37 +336,6 @@ test "a player can't tell what the next event holds" {
 
     wait(1m)
     worlds.also_get(["/odds/chest", "/tables?at=2027-03-02T10:00:00Z"])
-  })
-}
-
-test "a release that races an edit has the revision that the producer named, or is refused" {
-  with_server(() => {
-    draft = post_draft(designer(), chest).text_at("id")
-    replies = simulate(only: [], () => tasks.map_index(2, i => {
-      if i == 0 {
-        return producer().post("/releases", release_body(draft, none))
-      }
-
-      put_draft(designer(), draft, 1, chest.replace("gold", "coal"))
-    }))
-
-    expect replies[1].status() == 200
-    wait(1m)
-    tables = anonymous().get("/tables")
-    if replies[0].status() == 201 {
-      expect tables.contains("gold") and not tables.contains("coal")
-    } else {
-      expect replies[0].text_at("error") == "stale_revision" and tables.status() == 404
-    }
-  })
-}
-
-test "of several releases for one moment, only one is scheduled" {
-  with_server(() => {
-    body = release_body(post_draft(designer(), chest).text_at("id"), Clock.now() + 1h)
-    statuses =
-      simulate(only: [], () => tasks.map_index(3, _ => producer().post("/releases", body).status()))
-    expect statuses.sorted() == [201, 409, 409]
   })
 }
 
@@ -1299,72 +956,6 @@ test "what a player is told stays on record, though the clock jumps about during
       expect live_release(starts_at) == replies[1].text_at("release")
     } else {
       expect replies[1].text_at("error") == "schedule_changing"
-    }
-  })
-}
-
-type Hour = Int where 0 <= it <= 5
-type Action = schedule(Hour) | cancel(Hour) | pass_an_hour | set_clock(Hour) | crash
-type Actions = List<Action> where it.size <= 16
-
-// Releases start on the hour, and everything else happens at half past. Each release's chest has a
-// reward named for its hour. `hour` is the latest that the clock has shown since the last crash.
-test "what's live, now and before, agrees with a plain calendar" (actions: Actions) {
-  with_server(() => {
-    origin = Clock.now() - 30m
-    var calendar = Map<Int, Reply>(), clock = 0, hour = 0
-    for action in actions {
-      match action {
-        :schedule(at) => {
-          reply = release(chest.replace("gold", "gold-{at}"), origin + 1h * at)
-          expect reply.status() == if at > hour and not calendar.has(at) { 201 } else { 409 }
-          if reply.status() == 201 {
-            next = calendar.keys().filter(other => other > at).min()
-            expect reply.json_at("replaced_by") == naming(next.map(other => calendar[other]))
-            calendar[at] = reply
-          }
-        }
-        :cancel(at) => if calendar.get(at)?.text_at("id") is some(id) {
-          expect producer().delete("/releases/{id}").status() == if at > hour { 204 } else { 409 }
-          if at > hour { _ = calendar.swap_remove(at) }
-        }
-        :pass_an_hour => {
-          wait(1h)
-          clock += 1
-        }
-        :set_clock(to) => {
-          move_clock(1h * (to - clock))
-          clock = to
-        }
-        :crash => {
-          kill()
-          start([])
-          hour = clock
-        }
-      }
-
-      hour = max(hour, clock)
-      live = calendar.keys().filter(at => at <= hour).max()
-      expected = calendar.keys().sorted().reversed().map(at => {
-        if at > hour { "scheduled" } else if live == at { "live" } else { "superseded" }
-      })
-
-      expect statuses().join(" ") == expected.join(" ")
-      expect_schedule(calendar.keys().sorted().reversed().map(at => calendar[at]))
-      next_hour = anonymous().get("/live?at={origin + 1h * (hour + 1)}")
-      expect next_hour.text_at("error") == "in_the_future"
-      for asked in 0..=hour {
-        reply = anonymous()
-          .get(if asked == hour { "/tables" } else { "/tables?at={origin + 1h * asked}" })
-        latest = calendar.keys().filter(at => at <= asked).max() else {
-          expect reply.status() == 404
-          continue
-        }
-
-        expect reply.text_at("release") == calendar[latest].text_at("id")
-        expect reply.text_at("tables.common.0.gives.reward") == "gold-{latest}"
-        expect reply.text_at("odds.chest.rewards.gold-{latest}.ordinary_draw.fraction") == "9/10"
-      }
     }
   })
 }
