@@ -8,14 +8,13 @@ import server/scenarios {
   DiskFault, Reply, TestClient, anonymous, kill, move_clock, power_loss, send_sigterm,
   set_disk_fault, start, wait,
 }
-import server/two_worlds
 import ./design { Design, Entries, Entry, Event, Name, Treasure }
 import ./fraction { Places }
 import ./model
 import ./samples
 import ./scenes/designs {
-  calls_missing_table, chest, chest_with_event, seasonal_chest, shop_chest, three_treasures, wish,
-  wish_featured, wish_ramp, with_wish_event,
+  calls_missing_table, chest, chest_with_event, shop_chest, wish, wish_featured, wish_ramp,
+  with_wish_event,
 }
 import ./scenes/steps {
   designer, dragon_chance, go_live, live_and_health, live_release, post_draft, preview, producer,
@@ -31,311 +30,12 @@ const tokens: List<Text> = [
 
 pub fn with_server(scene: fn()) { scenarios.run(main, settings: tokens, scene) }
 
-test "tables and odds go live together, and change together for an event" {
-  with_server(() => {
-    starts_at = Clock.now() + 1h
-    id = release(chest_with_event(), starts_at).text_at("id")
-    expect anonymous().get("/tables").text_at("error") == "nothing_live"
-
-    for (pause, dragon_weight, chance, events, since, until) in [
-      (2h, 1, "1/40", "[]", "{starts_at}", `"2027-03-02T09:00:00.000Z"`),
-      (24h, 3, "3/40", `["dragon-day"]`, "2027-03-02T09:00:00Z", `"2027-03-03T09:00:00.000Z"`),
-      (24h, 1, "1/40", "[]", "2027-03-03T09:00:00Z", "null"),
-    ] {
-      wait(pause)
-      tables = anonymous().get("/tables")
-      expect tables.int_at("tables.rare.1.weight") == dragon_weight
-        and dragon_chance(tables) == chance
-      expect tables.int_at("treasures.chest.guarantee.after_misses") == 9
-      for path in ["/live", "/tables", "/odds", "/odds/chest"] {
-        reply = anonymous().get(path)
-        expect reply.text_at("release") == id and reply.json_at("until") == until
-        expect time.parse(reply.text_at("since")) == time.parse(since)
-        expect reply.header("cache-control").contains("no-store")
-        if path == "/live" { continue }
-        expect reply.json_at("odds") == tables.json_at("odds") and reply.json_at("events") == events
-      }
-    }
-
-    expect anonymous().get("/odds/crate").status() == 404
-  })
-}
-
-test "a release can start in the middle of its own event, and ends that of the one before" {
-  with_server(() => {
-    (joined, replaced) = ("2027-03-02T12:00:00.000Z", "2027-03-02T18:00:00.000Z")
-    _ = release(chest_with_event(), time.parse(joined))
-    _ = release(chest, time.parse(replaced))
-    wait(28h)
-    during = anonymous().get("/odds")
-    expect dragon_chance(during) == "3/40" and during.json_at("events") == `["dragon-day"]`
-    expect during.text_at("since") == joined and during.text_at("until") == replaced
-
-    wait(6h)
-    after = anonymous().get("/odds")
-    expect dragon_chance(after) == "1/40" and after.json_at("events") == "[]"
-    expect after.text_at("since") == replaced and after.json_at("until") == "null"
-  })
-}
-
-test "each treasure is sent with its own odds, on every route" {
-  with_server(() => {
-    scheduled = release(three_treasures(), none)
-    wait(1m)
-
-    for (name, chance, forced, within_draws, expected_draws, longest_wait) in [
-      ("crate", "1/40", "null", "", "40", "null"),
-      ("shrine", "1/4", `{"fraction":"1/1","percent":"100%"}`, "3", "2.31", "3"),
-      ("chest", "1/40", `{"fraction":"1/4","percent":"25%"}`, "10", "26.05", "null"),
-    ] {
-      alone = anonymous().get("/odds/{name}")
-      told = alone.json_at("odds.{name}")
-      expect alone.json_at("odds") == "\{\"{name}\":{told}}"
-
-      dragon = "odds.{name}.rewards.dragon"
-      expect alone.text_at("{dragon}.ordinary_draw.fraction") == chance
-      expect alone.json_at("{dragon}.guaranteed_draw") == forced
-      expect alone.text_at("{dragon}.expected_draws") == expected_draws
-      expect alone.json_at("{dragon}.longest_wait") == longest_wait
-      if within_draws == "" {
-        expect alone.json_at("odds.{name}.guarantee") == "null"
-      } else {
-        expect alone.json_at("odds.{name}.guarantee.within_draws") == within_draws
-      }
-
-      for path in ["/odds", "/tables"] {
-        expect anonymous().get(path).json_at("odds.{name}") == told
-      }
-
-      for path in [
-        "/drafts/{scheduled.text_at("draft")}/odds",
-        "/releases/{scheduled.text_at("id")}",
-      ] {
-        expect designer().get(path).json_at("editions.0.odds.{name}") == told
-      }
-    }
-
-    // A table's name isn't a treasure's.
-    expect anonymous().get("/odds/rare").status() == 404
-  })
-}
-
-// Checks that chest's guarantee on each public route that has it.
-fn expect_guarantee(rewards: Str, percent: Str, draws: Str, query: Str = "") {
-  for path in ["/odds/chest", "/odds", "/tables"] {
-    expect anonymous().get("{path}{query}").json_at("odds.chest.guarantee")
-      == "\{\"any_of\":{rewards},\"within_draws\":10,"
-        + "\"overall_percent\":\"{percent}\",\"expected_draws\":\"{draws}\"}"
-  }
-
-  expect anonymous().get("/tables{query}").json_at("treasures.chest")
-    == "\{\"table\":\"top\",\"guarantee\":\{\"rewards\":{rewards},\"after_misses\":9,\"table\":\"jack\"}}"
-}
-
-test "a guarantee only names an event's reward while that event runs" {
-  with_server(() => {
-    _ = release(seasonal_chest, none)
-    wait(1m)
-    expect_guarantee(`["dragon"]`, "15.353399%", "6.51")
-    for path in ["/live", "/tables", "/odds", "/odds/chest"] {
-      reply = anonymous().get(path)
-      expect not reply.contains("phoenix") and not reply.contains("yeti")
-    }
-
-    wait(24h)
-    expect_guarantee(`["phoenix","dragon"]`, "22.405805%", "4.46")
-    wait(24h)
-    expect_guarantee(`["dragon"]`, "15.353399%", "6.51")
-    expect_guarantee(`["phoenix","dragon"]`, "22.405805%", "4.46", "?at=2027-03-02T12:00:00Z")
-  })
-}
-
-test "the team sees each edition's list of guaranteed rewards, and the design's whole list" {
-  with_server(() => {
-    scheduled = release(seasonal_chest, none)
-    (draft, released) =
-      ("/drafts/{scheduled.text_at("draft")}", "/releases/{scheduled.text_at("id")}")
-    for path in ["{draft}/odds", released] {
-      reply = designer().get(path)
-      for at, (events, rewards) in [
-        ("[]", `["dragon"]`),
-        (`["winter"]`, `["dragon","yeti"]`),
-        (`["spring"]`, `["phoenix","dragon"]`),
-      ] {
-        expect reply.json_at("editions.{at}.events") == events
-        expect reply.json_at("editions.{at}.odds.chest.guarantee.any_of") == rewards
-        expect reply.json_at("editions.{at}.treasures.chest.guarantee.rewards") == rewards
-      }
-    }
-
-    for path in [draft, released] {
-      expect designer().get(path).json_at("design.treasures.chest.guarantee.rewards")
-        == `["phoenix","dragon","yeti"]`
-    }
-
-    var no_winter = json.decode<Design>(seasonal_chest)
-    _ = no_winter.events.swap_remove("winter")
-    refusal = preview(json.encode(no_winter))
-    expect refusal.status() == 422 and refusal.text_at("error") == "unreachable_reward"
-  })
-}
-
-test "a guarantee doesn't name what only another treasure gives, or what an event takes away" {
-  jack = `"jack": [{"weight": 1, "gives": {"reward": "dragon"}}]`
-  ashes = `"ashes": [{"weight": 1, "gives": {"reward": "phoenix"}}]`
-  drought = `
-    "events": {
-      "drought": {
-        "starts_at": "2027-03-01T10:00:00Z",
-        "ends_at": "2027-03-01T12:00:00Z",
-        "tables": {
-          "top": [{"weight": 1, "gives": {"reward": "gold"}}],
-          "jack": [{"weight": 1, "gives": {"reward": "yeti"}}]
-        }
-      },
-    `
-
-  with_urn = seasonal_chest
-    .replace(jack, "{jack}, {ashes}")
-    .replace(`"treasures": {`, `"treasures": {"urn": {"table": "ashes"},`)
-    .replace(`"events": {`, drought)
-  with_server(() => {
-    _ = release(with_urn, none)
-    wait(1m)
-    expect anonymous().get("/odds/urn").contains("phoenix")
-    expect_guarantee(`["dragon"]`, "15.353399%", "6.51")
-    wait(1h)
-    expect_guarantee(`["yeti"]`, "10%", "10")
-  })
-}
-
-// The data of a build that published whole lists, once it had released `seasonal_chest`, and its
-// reply to /tables.
-const earlier_data: [(Str, [u8])] = embed "earlier-build/data/"
-const earlier_tables: Str = embed "earlier-build/tables.json"
-
-test "a release from an earlier build keeps its whole list, until it's released again" {
+// The same, but the server starts with these files in its data folder.
+pub fn with_saved_data(files: [(Str, [u8])], scene: fn()) {
   scenarios.run(main, autostart: false, settings: tokens, () => {
-    for (name, contents) in earlier_data { scenarios.write_file("data/{name}", contents) }
+    for (name, contents) in files { scenarios.write_file("data/{name}", contents) }
     start([])
-    before = anonymous().get("/tables")
-    expect before.body == earlier_tables
-    expect_guarantee(`["phoenix","dragon","yeti"]`, "15.353399%", "6.51")
-
-    draft = designer().get("/drafts").text_at("drafts.0.id")
-    expect producer().post("/releases", release_body(draft, none)).status() == 201
-    wait(1m)
-    expect_guarantee(`["dragon"]`, "15.353399%", "6.51")
-    expect_guarantee(
-      `["phoenix","dragon","yeti"]`,
-      "15.353399%",
-      "6.51",
-      "?at={before.text_at("since")}",
-    )
-  })
-}
-
-test "what was live can be fetched again, to the microsecond" {
-  with_server(() => {
-    _ = release(chest, none)
-    switch = Clock.now() + 1h + 1us
-    _ = release(chest.replace(`"weight": 9`, `"weight": 19`), switch)
-    wait(1m)
-    first = anonymous().get("/tables")
-    expect time.parse(first.text_at("until")) == switch
-
-    wait(1h)
-    expect anonymous().get("/tables?at={first.text_at("since")}").body == first.body
-    expect dragon_chance(anonymous().get("/odds?at={switch - 1us}")) == "1/40"
-    expect dragon_chance(anonymous().get("/odds?at={switch}")) == "1/80"
-    expect anonymous().get("/odds?at=2020-01-01T00:00:00Z").text_at("error") == "nothing_live"
-    expect anonymous().get("/odds?at=").status() == 400
-  })
-}
-
-test "players can't see drafts, later releases or later events" {
-  with_server(() => {
-    secret_event = chest_with_event()
-      .replace("dragon-day", "secret-day")
-      .replace(
-        `"common": [`,
-        `"secret-table": [{"weight": 1, "gives": {"reward": "secret-hat"}}], "common": [`,
-      )
-    current = release(secret_event, none)
-    later = release(chest.replace("gold", "secret-gold"), Clock.now() + 1h)
-    wait(1m)
-
-    for path in ["/live", "/tables", "/odds", "/odds/chest"] {
-      reply = anonymous().get(path)
-      expect reply.status() == 200
-        and not reply.contains("secret")
-        and not reply.contains(later.text_at("id"))
-      expect anonymous().get("{path}?at={Clock.now() + 2h}").text_at("error") == "in_the_future"
-    }
-
-    draft = "/drafts/{current.text_at("draft")}"
-    for path in [
-      "/drafts",
-      draft,
-      "{draft}/odds",
-      "/releases",
-      "/releases/{current.text_at("id")}",
-    ] {
-      expect anonymous().get(path).status() == 401
-    }
-  })
-}
-
-test "a player can't tell that a draft exists" {
-  two_worlds.run(with_server, worlds => {
-    _ = worlds.secretly(
-      owner: designer(),
-      outsiders: [anonymous()],
-      () => post_draft(designer(), chest.replace("chest", "vault")),
-    )
-
-    // Neither a refusal nor the id of a later release may count the drafts.
-    expect anonymous().get("/odds").status() == 404
-    _ = release(chest, none)
-    wait(1m)
-    worlds.also_get(["/odds/chest", "/odds/vault"])
-  })
-}
-
-test "a player can't tell what the next release holds" {
-  two_worlds.run(with_server, worlds => {
-    _ = release(chest, none)
-    starts_at = Clock.now() + 1h
-    _ = worlds.secretly_either(
-      owner: producer(),
-      outsiders: [anonymous()],
-      () => release(three_treasures(), starts_at),
-      () => release(chest_with_event(), starts_at),
-    )
-
-    wait(1m)
-    worlds.also_get(["/odds/chest", "/odds/shrine", "/odds/shrine?at={starts_at}"])
-  })
-}
-
-test "a player can't tell what the next event holds" {
-  two_worlds.run(with_server, worlds => {
-    other_event = chest_with_event()
-      .replace("dragon-day", "sword-day")
-      .replace("2027-03-03", "2027-03-04")
-      .replace(
-        `"weight": 1, "gives": {"reward": "sword"}`,
-        `"weight": 50, "gives": {"reward": "sword"}`,
-      )
-    _ = worlds.secretly_either(
-      owner: producer(),
-      outsiders: [anonymous()],
-      () => release(chest_with_event(), none),
-      () => release(other_event, none),
-    )
-
-    wait(1m)
-    worlds.also_get(["/odds/chest", "/tables?at=2027-03-02T10:00:00Z"])
+    scene()
   })
 }
 
@@ -796,16 +496,6 @@ test "whatever fails during a release, what a player is told stays on record" {
   })
 }
 
-test "a release that comes due while the server is down is live once it's back" {
-  with_server(() => {
-    _ = release(chest, Clock.now() + 1h)
-    power_loss()
-    wait(2h)
-    start([])
-    expect dragon_chance(anonymous().get("/odds/chest")) == "1/40"
-  })
-}
-
 test "setting the clock back doesn't change what's live, or let a producer rewrite it" {
   with_server(() => {
     a = release(chest, today("10:00:00")).text_at("id")
@@ -956,34 +646,6 @@ test "what a player is told stays on record, though the clock jumps about during
       expect live_release(starts_at) == replies[1].text_at("release")
     } else {
       expect replies[1].text_at("error") == "schedule_changing"
-    }
-  })
-}
-
-test "a sound design is released, and what's sent for it agrees with a plain model" (
-  plan: model.Plan,
-) {
-  with_server(() => {
-    origin = Clock.now() + 1h
-    design = plan.design(origin)
-    reply = release(json.encode(design), origin)
-    if model.has_clash(design) {
-      expect reply.text_at("error") == "clashing_events"
-      return
-    }
-
-    expect reply.status() == 201
-    wait(1h * (model.last_hour + 2))
-    for hour in 0..=model.last_hour {
-      moment = origin + 1h * hour
-      sent = anonymous().get("/tables?at={moment}")
-      live = json.decode<model.Published>(sent.body)
-      model.expect_published(live, design, moment)
-      expect anonymous().get("/odds?at={moment}").json_at("odds") == sent.json_at("odds")
-      for name, told in live.odds {
-        expect anonymous().get("/odds/{name}?at={moment}").json_at("odds")
-          == json.object().put(name, told).finish()
-      }
     }
   })
 }
@@ -1499,9 +1161,7 @@ test "places changes nothing but the percentages of a generated design" (
 const replaced_chest_data: [(Str, [u8])] = embed "earlier-build/replaced-chest/"
 
 test "a past release that an earlier build saved can be had with fewer places" {
-  scenarios.run(main, autostart: false, settings: tokens, () => {
-    for (name, contents) in replaced_chest_data { scenarios.write_file("data/{name}", contents) }
-    start([])
+  with_saved_data(replaced_chest_data, () => {
     listed = designer().get("/releases")
     (second, first) = (listed.text_at("releases.0.id"), listed.text_at("releases.1.id"))
 

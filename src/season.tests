@@ -104,7 +104,7 @@ test "a guarantee can't list a reward that never comes" {
   }
 }
 
-// main.tests has the same test through the routes, where it gets far fewer designs.
+// scenes/live.tests has the same test through the routes, where it gets far fewer designs.
 test "every edition of a sound design agrees with a plain model" (plan: model.Plan) {
   design = plan.design(Moment.epoch())
   if model.has_clash(design) {
