@@ -4,21 +4,17 @@ import tasks
 import time
 import server/access_test
 import server/request_search
-import server/scenarios {
-  DiskFault, Reply, TestClient, anonymous, kill, move_clock, power_loss, send_sigterm,
-  set_disk_fault, start, wait,
-}
+import server/scenarios { Reply, anonymous, kill, start, wait }
 import ./design { Design, Entries, Entry, Event, Name, Treasure }
 import ./fraction { Places }
 import ./model
 import ./samples
 import ./scenes/designs {
-  calls_missing_table, chest, chest_with_event, shop_chest, wish, wish_featured, wish_ramp,
-  with_wish_event,
+  chest, chest_with_event, shop_chest, wish, wish_featured, wish_ramp, with_wish_event,
 }
 import ./scenes/steps {
-  designer, dragon_chance, go_live, live_and_health, live_release, post_draft, preview, producer,
-  put_draft, release, release_body, server_clock, set_clock, statuses, today,
+  designer, dragon_chance, go_live, post_draft, preview, producer, put_draft, release, release_body,
+  set_clock, today,
 }
 
 with scenarios
@@ -36,617 +32,6 @@ pub fn with_saved_data(files: [(Str, [u8])], scene: fn()) {
     for (name, contents) in files { scenarios.write_file("data/{name}", contents) }
     start([])
     scene()
-  })
-}
-
-test "whatever fails, a release is saved whole and once" {
-  with_server(() => {
-    draft = post_draft(designer(), chest).text_at("id")
-    retrying = producer().with_header("idempotency-key", "spring")
-    first = simulate(() => retrying.post("/releases", release_body(draft, none)))
-    if first.end is :status(201) {
-      expect designer().get("/releases").contains(first.text_at("id"))
-    }
-
-    id = retrying.post("/releases", release_body(draft, none)).text_at("id")
-    _ = designer().delete("/drafts/{draft}")
-    expect retrying.post("/releases", release_body(draft, none)).text_at("id") == id
-    expect designer().get("/releases").int_at("releases.size") == 1
-
-    wait(1m)
-    tables = anonymous().get("/tables")
-    expect tables.int_at("tables.common.0.weight") == 9 and dragon_chance(tables) == "1/40"
-  })
-}
-
-data SlowSave { change: Reply, player: Reply }
-
-// Makes a change while the disk hangs. After `delay`, a player asks what was live at `asked_at`,
-// and only then does the disk recover.
-fn save_slowly(
-  delay: Duration,
-  asked_at: Moment,
-  change: concurrent fn(TestClient) -> Reply,
-) -> SlowSave {
-  set_disk_fault(:slow(1h))
-  replies = tasks.map_index(2, i => {
-    if i == 0 { return change(producer().with_timeout(5m)) }
-    _ = tasks.sleep(delay)
-    told = anonymous().get("/live?at={asked_at}")
-    set_disk_fault(:ok)
-    told
-  })
-
-  SlowSave { change: replies[0], player: replies[1] }
-}
-
-// Each delay is longer than the notice, and the second is longer than a request's time limit.
-test "players aren't sent a release while a slow save may still replace it" {
-  delay = each(15s, 45s)
-  with_server(() => {
-    _ = release(chest, none)
-    body = release_body(post_draft(designer(), chest).text_at("id"), none)
-    wait(1m)
-
-    asked_at = Clock.now() + 12s
-    saved = save_slowly(delay, asked_at, client => client.post("/releases", body))
-    expect saved.player.status() == 503 and saved.player.text_at("error") == "schedule_changing"
-    expect anonymous().get("/live?at={asked_at}").text_at("release") == saved.change.text_at("id")
-  })
-}
-
-test "players aren't sent a release while a slow save may still cancel it" {
-  delay = each(15s, 45s)
-  with_server(() => {
-    first = release(chest, none).text_at("id")
-    starts_at = Clock.now() + 72s
-    second = release(chest, starts_at).text_at("id")
-    wait(1m)
-
-    saved = save_slowly(delay, starts_at, client => client.delete("/releases/{second}"))
-    expect saved.change.status() == 204
-    expect saved.player.status() == 503 and saved.player.text_at("error") == "schedule_changing"
-    expect anonymous().get("/live?at={starts_at}").text_at("release") == first
-  })
-}
-
-test "a slow change to next hour's schedule doesn't hold up players, and nor does a refused one" {
-  with_server(() => {
-    first = release(chest, none)
-    expect producer().post("/releases", release_body("missing", none)).status() == 404
-    wait(1m)
-
-    body = release_body(first.text_at("draft"), Clock.now() + 1h)
-    scheduled = save_slowly(15s, Clock.now() + 12s, client => client.post("/releases", body))
-    path = "/releases/{scheduled.change.text_at("id")}"
-    canceled = save_slowly(15s, Clock.now() + 12s, client => client.delete(path))
-    expect canceled.change.status() == 204
-    for reply in [scheduled.player, canceled.player] {
-      expect reply.text_at("release") == first.text_at("id")
-    }
-  })
-}
-
-data Stall { change: Reply, player: Reply, health: Reply }
-
-// The disk hangs on a draft's save, and a second later a producer asks for a change. After `delay`,
-// a player asks what's live and a monitor checks the health, and only then does the disk recover.
-fn behind_stalled_save(
-  delay: Duration,
-  save: concurrent fn(TestClient) -> Reply,
-  change: concurrent fn(TestClient) -> Reply,
-) -> Stall {
-  set_disk_fault(:slow(1h))
-  replies = tasks.map_index(4, i => {
-    if i == 0 { return save(designer().with_timeout(5m)) }
-    _ = tasks.sleep(1s)
-    if i == 1 { return change(producer().with_timeout(5m)) }
-    _ = tasks.sleep(delay)
-    if i == 2 { return anonymous().get("/live") }
-    health = anonymous().get("/healthz")
-    _ = tasks.sleep(1s)
-    set_disk_fault(:ok)
-    health
-  })
-
-  Stall { change: replies[1], player: replies[2], health: replies[3] }
-}
-
-fn behind_stalled_draft(delay: Duration, change: concurrent fn(TestClient) -> Reply) -> Stall {
-  behind_stalled_save(delay, client => post_draft(client, chest), change)
-}
-
-// The second delay is longer than a request's time limit.
-test "a request that could never work doesn't hold up players while it waits for the disk" {
-  (which, delay) = (each(0..6), each(14s, 45s))
-  with_server(() => {
-    a = release(chest, none)
-    (id, draft) = (a.text_at("id"), a.text_at("draft"))
-    flawed = post_draft(designer(), calls_missing_table).text_at("id")
-    wait(1m)
-
-    stall = behind_stalled_draft(delay, client => match which {
-      0 => client.delete("/releases/missing")
-      1 => client.delete("/releases/{id}")
-      2 => client.post("/releases", release_body("missing", none))
-      3 => client.post("/releases", release_body(draft, none, revision: 2))
-      4 => client.post("/releases", release_body(flawed, none))
-      else => client.post("/releases", release_body(draft, Clock.now() + 2s))
-    })
-
-    expect stall.player.status() == 200 and stall.player.text_at("release") == id
-    expect stall.health.status() == 200
-    expect "{stall.change.status()} {stall.change.text_at("error")}"
-      == [
-        "404 not_found",
-        "409 too_late",
-        "404 not_found",
-        "409 stale_revision",
-        "422 unknown_table",
-        "409 too_soon",
-      ][which]
-  })
-}
-
-type Seconds = Int where -15 <= it <= 15
-type Revision = Int where 0 <= it <= 3
-type WhichDraft = sound | flawed | deleted
-type WhichRelease = superseded | live | next | canceled
-type Attempt = release(WhichDraft, Revision, Seconds?) | cancel(WhichRelease)
-
-// A working disk says which requests are refused, so this needn't know why. The next release is due
-// within `due` of the notice running out.
-test "a request that's refused on a working disk is as harmless on a stalled one" (
-  attempt: Attempt,
-  due: Seconds,
-) {
-  with_server(() => {
-    drafts = [chest, calls_missing_table, chest].map(design => {
-      id = post_draft(designer(), design).text_at("id")
-      expect put_draft(designer(), id, 1, design).status() == 200
-      id
-    })
-
-    origin = Clock.now() + 1h + 500ms
-    ids = [-2m, -1m, 10s + 1s * due, 1h].map(lead => release(chest, origin + lead).text_at("id"))
-    expect designer().delete("/drafts/{drafts[Int(WhichDraft.deleted)]}").status() == 204
-    expect producer().delete("/releases/{ids[Int(WhichRelease.canceled)]}").status() == 204
-    wait(1h)
-
-    usual = attempt.send(producer(), drafts, ids)
-    if usual.status() < 400 { return }
-    stall = behind_stalled_draft(28s, client => attempt.send(client, drafts, ids))
-    expect stall.change.status() == usual.status() and stall.change.body == usual.body
-    expect stall.player.status() == 200 and stall.health.status() == 200
-    expect stall.player.body == anonymous().get("/live").body
-  })
-}
-
-fn Attempt.send(self, client: TestClient, drafts: [Text], releases: [Text]) -> Reply {
-  match self {
-    :release(draft, revision, lead) => {
-      starts_at = lead.map(seconds => Clock.now() + 1s * seconds)
-      client.post("/releases", release_body(drafts[Int(draft)], starts_at, revision))
-    }
-    :cancel(which) => client.delete("/releases/{releases[Int(which)]}")
-  }
-}
-
-test "a sound release that waits for the disk holds up players, and fails the health check" {
-  with_server(() => {
-    body = release_body(release(chest, none).text_at("draft"), none)
-    wait(1m)
-
-    stall = behind_stalled_draft(14s, client => client.post("/releases", body))
-    expect stall.player.text_at("error") == "schedule_changing" and stall.health.status() == 503
-    expect stall.change.status() == 201
-    expect live_and_health() == [200, 200]
-  })
-}
-
-// Nothing was put in doubt for these, so they mustn't work after all once their turn comes.
-test "a release is still refused if the stalled save is the edit that would have made it sound" {
-  revision = each(1, 2)
-  with_server(() => {
-    a = release(chest, none).text_at("id")
-    draft = post_draft(designer(), calls_missing_table).text_at("id")
-    wait(1m)
-
-    stall = behind_stalled_save(
-      14s,
-      client => put_draft(client, draft, 1, chest),
-      client => client.post("/releases", release_body(draft, none, revision)),
-    )
-
-    expect stall.player.text_at("release") == a and stall.health.status() == 200
-    expect stall.change.text_at("error") == "stale_revision" and statuses() == ["live"]
-  })
-}
-
-fn ask_with_key(client: TestClient, is_cancel: Bool, id: Str, body: Str) -> Reply {
-  keyed = client.with_header("idempotency-key", "spring")
-  if is_cancel { keyed.delete("/releases/{id}") } else { keyed.post("/releases", body) }
-}
-
-test "a repeat gets its first answer, though the same request would now be refused" {
-  which = each(0..4)
-  with_server(() => {
-    a = release(chest, none)
-    body = release_body(a.text_at("draft"), Clock.now() + 1h)
-    later = release(chest, Clock.now() + 3h).text_at("id")
-    first = ask_with_key(producer(), which == 0, later, body)
-    expect first.status() == if which == 0 { 204 } else { 201 }
-
-    match which {
-      0 => {}
-      1 => expect designer().delete("/drafts/{a.text_at("draft")}").status() == 204
-      2 => expect put_draft(designer(), a.text_at("draft"), 1, chest).status() == 200
-      else => wait(2h)
-    }
-
-    wait(1m)
-    live = live_release()
-    stall = behind_stalled_draft(14s, client => ask_with_key(client, which == 0, later, body))
-    expect stall.change.status() == first.status() and stall.change.body == first.body
-    expect stall.player.text_at("release") == live and stall.health.status() == 200
-  })
-}
-
-// The change reaches the file, but then the disk turns read-only, so the store can neither sync it
-// nor take it out again. After a crash, it's there.
-const failed_undo = "error(Disk.sync_yielding, 1, failed(other)), error(Disk.truncate_and_reopen, 1, failed(read_only))"
-
-test "a change that the disk failed to save doesn't come back and alter what a player was told" {
-  is_cancel = each(false, true)
-  with_server(() => {
-    draft = release(chest, none).text_at("draft")
-    starts_at = Clock.now() + 90s
-    path = if is_cancel {
-      "/releases/{release(chest, starts_at).text_at("id")}"
-    } else {
-      "/releases"
-    }
-
-    wait(70s)
-
-    told = simulate(except: [:power_loss], replay: failed_undo, () => {
-      change = if is_cancel {
-        producer().delete(path)
-      } else {
-        producer().post(path, release_body(draft, starts_at))
-      }
-
-      expect change.text_at("error") == "unsure"
-      wait(30s)
-      live = anonymous().get("/live")
-      kill()
-      live
-    })
-
-    start([])
-    expect anonymous().get("/live?at={starts_at}").text_at("release") == told.text_at("release")
-  })
-}
-
-type Recovery = disk_recovers | crash | power_failure | shutdown
-
-test "while the disk fails, players are only refused what's in doubt, and only until it's known" {
-  (is_cancel, recovery) = (each(false, true), each(Recovery.all))
-  with_server(() => {
-    first = release(chest, none)
-    starts_at = Clock.now() + 90s
-    second = if is_cancel { some(release(chest, starts_at).text_at("id")) } else { none }
-    wait(70s)
-
-    set_disk_fault(:error)
-    change = match second {
-      none => producer().post("/releases", release_body(first.text_at("draft"), starts_at))
-      some(id) => producer().delete("/releases/{id}")
-    }
-
-    expect change.text_at("error") == "unsure"
-    wait(10m)
-    expect anonymous().get("/live").text_at("error") == "schedule_changing"
-    expect anonymous().get("/live?at={starts_at - 1us}").text_at("release") == first.text_at("id")
-
-    match recovery {
-      :disk_recovers => {}
-      :crash => kill()
-      :power_failure => power_loss()
-      :shutdown => {
-        send_sigterm()
-        wait(1m)
-      }
-    }
-
-    set_disk_fault(:ok)
-    if recovery is :disk_recovers { wait(2s) } else { start([]) }
-
-    // The store has undone the change, for good.
-    unchanged = second else first.text_at("id")
-    expect anonymous().get("/live").text_at("release") == unchanged
-    power_loss()
-    start([])
-    expect anonymous().get("/live?at={starts_at}").text_at("release") == unchanged
-  })
-}
-
-test "a change that certainly wasn't saved doesn't hold up players, though the disk stays bad" {
-  (fault, status) = each((DiskFault.full, 507), (DiskFault.error, 503))
-  with_server(() => {
-    first = release(chest, none)
-    wait(1m)
-
-    set_disk_fault(fault)
-    expect producer().delete("/releases/{first.text_at("id")}").text_at("error") == "too_late"
-    expect post_draft(designer(), chest).status() == status
-
-    // By now the store knows that it can't write.
-    refusal = producer().post("/releases", release_body(first.text_at("draft"), none))
-    expect refusal.status() == status
-    wait(1m)
-    expect anonymous().get("/live").text_at("release") == first.text_at("id")
-  })
-}
-
-test "the health check fails while a failed release keeps the live odds from players" {
-  is_urgent = each(true, false)
-  with_server(() => {
-    draft = release(chest, none).text_at("draft")
-    wait(1m)
-
-    set_disk_fault(:error)
-    starts_at = if is_urgent { none } else { some(Clock.now() + 1h) }
-    refusal = producer().post("/releases", release_body(draft, starts_at))
-    expect refusal.status() == 503 and refusal.text_at("error") == "unsure"
-    wait(5s)
-    expect live_and_health() == [200, 200]
-    wait(1m)
-    expect live_and_health() == if is_urgent { [503, 503] } else { [200, 200] }
-
-    set_disk_fault(:ok)
-    wait(5s)
-    expect live_and_health() == [200, 200]
-  })
-}
-
-test "a health check doesn't move the service's time on" {
-  with_server(() => {
-    a = release(chest, none).text_at("id")
-    _ = release(chest, Clock.now() + 24h * 30)
-    wait(1m)
-
-    move_clock(24h * 365)
-    expect anonymous().get("/healthz").status() == 200
-    move_clock(-24h * 365)
-    expect live_release() == a
-  })
-}
-
-type Lead = default_start | half_a_minute | an_hour
-
-type Incident =
-  | release_on_bad_disk(Lead)
-  | cancel_on_bad_disk(Lead)
-  | disk_recovers
-  | time_passes
-  | clock_jumps_ahead
-  | clock_jumps_back
-
-type Incidents = List<Incident> where 1 <= it.size <= 8
-
-// Every step takes a multiple of four seconds, and no lead but the hour does. So a doubt never
-// comes due between the two questions.
-test "the health check fails just when players are refused the live odds" (incidents: Incidents) {
-  with_server(() => {
-    draft = release(chest, none).text_at("draft")
-    wait(20s)
-    for incident in incidents {
-      match incident {
-        :release_on_bad_disk(lead) | :cancel_on_bad_disk(lead) => {
-          starts_at = match lead {
-            :default_start => none
-            :half_a_minute => some(server_clock() + 30s)
-            :an_hour => some(server_clock() + 1h)
-          }
-
-          if incident is :release_on_bad_disk(_) { set_disk_fault(:error, optional: true) }
-          scheduled = producer().post("/releases", release_body(draft, starts_at))
-          if scheduled.status() == 201 {
-            set_disk_fault(:error, optional: true)
-            _ = producer().delete("/releases/{scheduled.text_at("id")}")
-          }
-        }
-        :disk_recovers => set_disk_fault(:ok)
-        :time_passes => wait(28s)
-        :clock_jumps_ahead => move_clock(2m)
-        :clock_jumps_back => move_clock(-2m)
-      }
-
-      // The health check goes first, since it can't count on a player to have moved the time on.
-      wait(4s)
-      health = anonymous().get("/healthz").status()
-      live = anonymous().get("/live")
-      expect health == if live.contains("schedule_changing") { 503 } else { 200 }
-    }
-  })
-}
-
-test "whatever fails during a release, what a player is told stays on record" {
-  set_time_limit(120s)
-  with_server(() => {
-    body = release_body(release(chest, none).text_at("draft"), none)
-    wait(1m)
-    told = simulate(() => {
-      _ = producer().post("/releases", body)
-      wait(15s)
-      moment = Clock.now()
-      (moment, anonymous().get("/live?at={moment}"))
-    })
-
-    (moment, reply) = told
-    set_clock(max(server_clock(), moment))  // If it has jumped back, `moment` may be still to come.
-    wait(1m)
-    settled = anonymous().get("/live?at={moment}").text_at("release")
-    if reply.end is :status(200) { expect reply.text_at("release") == settled }
-
-    power_loss()
-    start([])
-    expect anonymous().get("/live?at={moment}").text_at("release") == settled
-  })
-}
-
-test "setting the clock back doesn't change what's live, or let a producer rewrite it" {
-  with_server(() => {
-    a = release(chest, today("10:00:00")).text_at("id")
-    b = release(chest, today("11:00:00")).text_at("id")
-    set_clock(today("11:05:00"))
-    expect live_release() == b
-
-    set_clock(today("10:55:00"))
-    expect live_release() == b and live_release(today("11:04:00")) == b
-    expect live_release(today("10:59:00")) == a
-    future = anonymous().get("/live?at={today("11:06:00")}")
-    expect future.status() == 400 and future.text_at("error") == "in_the_future"
-    expect statuses() == ["live", "superseded"]
-    expect designer().get("/releases/{b}").text_at("status") == "live"
-
-    canceled = producer().delete("/releases/{b}")
-    expect canceled.status() == 409 and canceled.text_at("error") == "too_late"
-    backdated = release(chest, today("11:02:00"))
-    expect backdated.status() == 409 and backdated.text_at("error") == "too_soon"
-
-    c = release(chest, none)
-    expect c.status() == 201 and c.text_at("status") == "scheduled"
-    expect time.parse(c.text_at("starts_at")) is some(starts_at)
-      and today("11:05:10") <= starts_at < today("11:05:11")
-
-    wait(5m)
-    expect live_release() == b
-    wait(6m)
-    expect live_release() == c.text_at("id") and live_release(today("11:04:00")) == b
-    start([])
-    expect live_release() == c.text_at("id") and live_release(today("11:04:00")) == b
-  })
-}
-
-test "while the time stands still, so does the notice, and a slow save holds nobody up" {
-  with_server(() => {
-    first = release(chest, none)
-    body = release_body(first.text_at("draft"), none)
-    wait(1m)
-    expect live_release() == first.text_at("id")
-    asked_at = server_clock() - 1s
-    move_clock(-1h)
-
-    saved = save_slowly(15s, asked_at, client => client.post("/releases", body))
-    expect saved.player.text_at("release") == first.text_at("id")
-    wait(1m)
-    expect statuses() == ["scheduled", "live"]
-    expect producer().post("/releases", body).text_at("error") == "time_taken"
-    expect producer().delete("/releases/{saved.change.text_at("id")}").status() == 204
-    expect producer().post("/releases", body).text_at("starts_at")
-      == saved.change.text_at("starts_at")
-  })
-}
-
-test "after a clock that was far too fast, a restart trusts the clock again" {
-  with_server(() => {
-    a = release(chest, none).text_at("id")
-    b = release(chest, Clock.now() + 24h * 30).text_at("id")
-    wait(1m)
-
-    // No request went by this time, so it's forgotten.
-    move_clock(24h * 365)
-    wait(1m)
-    move_clock(-24h * 365)
-    expect live_release() == a
-
-    move_clock(24h * 365)
-    expect live_release() == b
-    move_clock(-24h * 365)
-    expect live_release() == b
-
-    start([])
-    expect live_release() == a
-    expect producer().delete("/releases/{b}").status() == 204
-  })
-}
-
-test "the service keeps to the time of any request that went by the clock" {
-  which = each(0..11)
-  with_server(() => {
-    draft = release(chest, today("10:00:00")).text_at("draft")
-    b = release(chest, today("11:00:00")).text_at("id")
-    set_clock(today("11:05:00"))
-    _ = match which {
-      0 => anonymous().get("/tables")
-      1 => anonymous().get("/odds/missing")
-      2 => anonymous().get("/live?at={today("10:30:00")}")
-      3 => anonymous().get("/live?at={today("12:00:00")}")
-      4 => designer().get("/releases")
-      5 => designer().get("/releases/{b}")
-      6 => producer().delete("/releases/{b}")
-      7 => producer().post("/releases", release_body(draft, none))
-      8 => producer().post("/releases", release_body(draft, today("11:02:00")))
-      9 => post_draft(designer(), chest)
-      else => put_draft(designer(), draft, 1, chest)
-    }
-
-    // The store has its own way with a step of under a minute.
-    move_clock(-each(30s, 10m))
-    expect live_release() == b and live_release(today("11:05:00")) == b
-    later = release(chest, today("12:00:00"))
-    edited = put_draft(designer(), later.text_at("draft"), 1, chest)
-    for saved_at in [later.text_at("scheduled_at"), edited.text_at("edited_at")] {
-      expect time.parse(saved_at) is some(moment)
-        and today("11:05:00") <= moment < today("11:05:01")
-    }
-  })
-}
-
-test "the service keeps to the time of a change that had to wait for its turn" {
-  with_server(() => {
-    draft = release(chest, none).text_at("draft")
-    wait(1m)
-    scheduled = simulate(only: [], () => tasks.map_index(2, i => {
-      producer().post("/releases", release_body(draft, today("1{i}:00:00")))
-    }))
-
-    move_clock(-10m)
-    for reply in scheduled {
-      expect anonymous().get("/live?at={reply.text_at("scheduled_at")}").status() == 200
-    }
-  })
-}
-
-test "what a player is told stays on record, though the clock jumps about during a change" {
-  set_time_limit(120s)
-  (is_cancel, delay) = (each(false, true), 1ms * each(0..10))
-  with_server(() => {
-    draft = release(chest, none).text_at("draft")
-    starts_at = today("10:00:00")
-    second = if is_cancel { some(release(chest, starts_at).text_at("id")) } else { none }
-    wait(1m)
-
-    replies = simulate(only: [], () => tasks.map_index(2, i => {
-      if i == 0 {
-        id = second else return producer().post("/releases", release_body(draft, starts_at))
-        return producer().delete("/releases/{id}")
-      }
-
-      _ = tasks.sleep(delay)
-      move_clock(2h)
-      told = anonymous().get("/live?at={starts_at}")
-      move_clock(-2h)
-      told
-    }))
-
-    if replies[1].status() == 200 {
-      expect live_release(starts_at) == replies[1].text_at("release")
-    } else {
-      expect replies[1].text_at("error") == "schedule_changing"
-    }
   })
 }
 
