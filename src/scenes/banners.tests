@@ -4,7 +4,7 @@ import server/scenarios { anonymous, kill, start, wait }
 import ../design { Design }
 import ../main { with_server }
 import ../model
-import ./designs { wish, wish_featured, wish_ramp, with_wish_event }
+import ./designs { wish, wish_featured, wish_ramp, with_event }
 import ./steps { designer, go_live, post_draft, preview, release }
 
 with scenarios
@@ -98,7 +98,8 @@ test "a banner is published with both of its parts and all of its tables" {
 
 test "a banner only names a featured reward while it can be won" {
   with_server(() => {
-    go_live(with_wish_event(wish().replace(`["star"`, `["moon", "star"`), "rerun", "promo", "moon"))
+    with_moon = wish().replace(`["star"`, `["moon", "star"`)
+    go_live(with_event(with_moon, "rerun", "promo", [(1, "moon")]))
     for path in ["/live", "/tables", "/odds", "/odds/wish"] {
       expect not anonymous().get(path).contains("moon")
     }
@@ -162,7 +163,7 @@ test "a reward that's only ever owed has its waits, and so does the loss that ea
 
 test "an event that takes away the losses doesn't shorten the featured promise" {
   with_server(() => {
-    go_live(with_wish_event(wish(), "lucky", "five", "star"))
+    go_live(with_event(wish(), "lucky", "five", [(1, "star")]))
     wait(24h)
     expect anonymous().get("/odds/wish").json_at("odds.wish.guarantee.any_of") == `["star"]`
     expect wish_waits("rewards.star") == "90 1.604959% 62.31"
@@ -197,7 +198,7 @@ test "a banner is refused if its featured table could lose, or is missing" {
     for (design, code, during) in [
       (wish().replace(`["star"]`, `["star", "dust"]`), "broken_guarantee", "[]"),
       (wish().replace(`"table": "promo"`, `"table": "five"`), "broken_guarantee", "[]"),
-      (with_wish_event(wish(), "sale", "promo", "old"), "broken_guarantee", `["sale"]`),
+      (with_event(wish(), "sale", "promo", [(1, "old")]), "broken_guarantee", `["sale"]`),
       (wish().replace(`"table": "promo"`, `"table": "missing"`), "unknown_table", "[]"),
     ] {
       for refusal in [preview(design), release(design, none)] {

@@ -25,25 +25,30 @@ pub const chest = `
 
 pub const calls_missing_table = chest.replace(`{"table": "rare"}`, `{"table": "missing"}`)
 
-// Scenes begin on 2027-03-01 just after 09:00, so this event starts about a day later. It makes a
-// dragon three times as likely.
-pub fn chest_with_event() -> Text {
+// Adds an event that lasts a day, during which `table` has these weights and rewards. Scenes begin
+// on 2027-03-01 just after 09:00, so it starts about a day later.
+pub fn with_event(design: Str, name: Str, table: Str, rewards: [(Int, Str)]) -> Text {
   event = `
     "events": {
-      "dragon-day": {
+      "NAME": {
         "starts_at": "2027-03-02T09:00:00Z",
         "ends_at": "2027-03-03T09:00:00Z",
-        "tables": {
-          "rare": [
-            {"weight": 1, "gives": {"reward": "sword"}},
-            {"weight": 3, "gives": {"reward": "dragon"}}
-          ]
-        }
+        "tables": {"TABLE": [ENTRIES]}
       }
     },
     `
 
-  chest.replace(`"treasures"`, "{event} \"treasures\"")
+  entries = rewards.map(((weight, reward)) => {
+    "\{\"weight\": {weight}, \"gives\": \{\"reward\": \"{reward}\"}}"
+  })
+
+  filled = event.replace("NAME", name).replace("TABLE", table).replace("ENTRIES", entries.join(","))
+  design.replace(`"treasures"`, "{filled} \"treasures\"")
+}
+
+// The event makes a dragon three times as likely.
+pub fn chest_with_event() -> Text {
+  with_event(chest, "dragon-day", "rare", [(1, "sword"), (3, "dragon")])
 }
 
 // The crate shares a table with the chest and the shrine shares its rewards, so that a mix-up
@@ -141,20 +146,4 @@ pub fn wish(parts: Str = wish_ramp + wish_featured) -> Text {
     `
 
   design.replace("PARTS", parts)
-}
-
-// Adds an event that starts in about a day, and has this table give just this reward for a day.
-pub fn with_wish_event(design: Str, event: Str, table: Str, reward: Str) -> Text {
-  events = `
-    "events": {
-      "EVENT": {
-        "starts_at": "2027-03-02T09:00:00Z",
-        "ends_at": "2027-03-03T09:00:00Z",
-        "tables": {"TABLE": [{"weight": 1, "gives": {"reward": "REWARD"}}]}
-      }
-    },
-    `
-
-  named = events.replace("EVENT", event).replace("TABLE", table).replace("REWARD", reward)
-  design.replace(`"treasures"`, "{named} \"treasures\"")
 }

@@ -2,7 +2,7 @@
 import server/scenarios { anonymous, wait }
 import server/two_worlds
 import ../main { with_server }
-import ./designs { chest, chest_with_event, three_treasures }
+import ./designs { chest, chest_with_event, three_treasures, with_event }
 import ./steps { designer, post_draft, producer, release }
 
 with scenarios
@@ -74,13 +74,8 @@ test "a player can't tell what the next release holds" {
 
 test "a player can't tell what the next event holds" {
   two_worlds.run(with_server, worlds => {
-    other_event = chest_with_event()
-      .replace("dragon-day", "sword-day")
+    other_event = with_event(chest, "sword-day", "rare", [(50, "sword"), (3, "dragon")])
       .replace("2027-03-03", "2027-03-04")
-      .replace(
-        `"weight": 1, "gives": {"reward": "sword"}`,
-        `"weight": 50, "gives": {"reward": "sword"}`,
-      )
     _ = worlds.secretly_either(
       owner: producer(),
       outsiders: [anonymous()],

@@ -3,7 +3,7 @@ import tasks
 import time
 import server/scenarios { Reply, anonymous, kill, move_clock, start, wait }
 import ../main { with_server }
-import ./designs { chest, chest_with_event }
+import ./designs { chest, chest_with_event, with_event }
 import ./steps {
   designer, post_draft, producer, put_draft, release, release_body, set_clock, statuses, today,
 }
@@ -28,12 +28,8 @@ test "a release is refused if it's flawed, backdated, too soon or tied with anot
   with_server(() => {
     later = Clock.now() + 1h
     expect release(chest.replace(`["sword", "dragon"]`, `["dragon"]`), later).status() == 422
-    broken_in_the_past = chest_with_event()
+    broken_in_the_past = with_event(chest, "gold-day", "rare", [(1, "sword"), (3, "gold")])
       .replace("2027-03-0", "2020-03-0")
-      .replace(
-        `"weight": 3, "gives": {"reward": "dragon"}`,
-        `"weight": 3, "gives": {"reward": "gold"}`,
-      )
     expect release(broken_in_the_past, later).text_at("error") == "broken_guarantee"
     expect release(chest, Clock.now() - 1h).text_at("error") == "too_soon"
     expect release(chest, Clock.now() + 9s).text_at("error") == "too_soon"

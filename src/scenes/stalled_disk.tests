@@ -4,56 +4,53 @@ import server/scenarios { Reply, TestClient, anonymous, move_clock, set_disk_fau
 import ../main { with_server }
 import ./designs { calls_missing_table, chest }
 import ./steps {
-  designer, live_and_health, live_release, post_draft, producer, put_draft, release, release_body,
-  server_clock, statuses,
+  designer, get_live, live_and_health, live_release, post_draft, producer, put_draft, release,
+  release_body, server_clock, statuses,
 }
 
 with scenarios
 
-data SlowSave { change: Reply, player: Reply }
-
-// Makes a change while the disk hangs. After `delay`, a player asks what was live at `asked_at`,
-// and only then does the disk recover.
-fn save_slowly(
-  delay: Duration,
-  asked_at: Moment,
-  change: concurrent fn(TestClient) -> Reply,
-) -> SlowSave {
-  set_disk_fault(:slow(1h))
-  replies = tasks.map_index(2, i => {
-    if i == 0 { return change(producer().with_timeout(5m)) }
-    _ = tasks.sleep(delay)
-    told = anonymous().get("/live?at={asked_at}")
-    set_disk_fault(:ok)
-    told
-  })
-
-  SlowSave { change: replies[0], player: replies[1] }
-}
-
 data Stall { change: Reply, player: Reply, health: Reply }
 
-// The disk hangs on a draft's save, and a second later a producer asks for a change. After `delay`,
-// a player asks what's live and a monitor checks the health, and only then does the disk recover.
+// A producer asks for a change while the disk hangs. After `delay`, a monitor checks the health and
+// a player asks what's live, or what was at `asked_at`. Only then does the disk recover.
+fn save_slowly(
+  delay: Duration,
+  asked_at: Moment?,
+  change: concurrent fn(TestClient) -> Reply,
+) -> Stall {
+  set_disk_fault(:slow(1h))
+  (changed, (player, health)) = tasks.all(
+    () => change(producer().with_timeout(5m)),
+    () => {
+      _ = tasks.sleep(delay)
+      checked = anonymous().get("/healthz")
+      told = get_live(asked_at)
+      set_disk_fault(:ok)
+      (told, checked)
+    },
+  )
+
+  Stall { change: changed, player, health }
+}
+
+// The same, but it's a designer's save that hangs, and the change comes a second behind it.
 fn behind_stalled_save(
   delay: Duration,
   save: concurrent fn(TestClient) -> Reply,
   change: concurrent fn(TestClient) -> Reply,
 ) -> Stall {
-  set_disk_fault(:slow(1h))
-  replies = tasks.map_index(4, i => {
-    if i == 0 { return save(designer().with_timeout(5m)) }
-    _ = tasks.sleep(1s)
-    if i == 1 { return change(producer().with_timeout(5m)) }
-    _ = tasks.sleep(delay)
-    if i == 2 { return anonymous().get("/live") }
-    health = anonymous().get("/healthz")
-    _ = tasks.sleep(1s)
-    set_disk_fault(:ok)
-    health
-  })
+  save_slowly(1s + delay, none, client => {
+    (_, changed) = tasks.all(
+      () => save(designer().with_timeout(5m)),
+      () => {
+        _ = tasks.sleep(1s)
+        change(client)
+      },
+    )
 
-  Stall { change: replies[1], player: replies[2], health: replies[3] }
+    changed
+  })
 }
 
 fn behind_stalled_draft(delay: Duration, change: concurrent fn(TestClient) -> Reply) -> Stall {

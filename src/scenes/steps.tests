@@ -39,9 +39,11 @@ pub fn go_live(design: Str) {
   wait(1m)
 }
 
-pub fn live_release(at: Moment? = none) -> Text {
-  anonymous().get(if at is some(moment) { "/live?at={moment}" } else { "/live" }).text_at("release")
+pub fn get_live(at: Moment?) -> Reply {
+  anonymous().get(if at is some(moment) { "/live?at={moment}" } else { "/live" })
 }
+
+pub fn live_release(at: Moment? = none) -> Text { get_live(at).text_at("release") }
 
 pub fn statuses() -> List<Text> {
   listed = designer().get("/releases")
