@@ -81,24 +81,37 @@ test "a health check doesn't move the service's time on" {
   })
 }
 
+type TimedRequest =
+  | read_tables
+  | read_unknown_treasure
+  | read_past
+  | read_future
+  | list_releases
+  | show_release
+  | cancel_too_late
+  | release_soon
+  | release_backdated
+  | create_draft
+  | edit_draft
+
 test "the service keeps to the time of any request that went by the clock" {
-  which = each(0..11)
+  request = each(TimedRequest.all)
   with_server(() => {
     draft = release(chest, today("10:00:00")).text_at("draft")
     b = release(chest, today("11:00:00")).text_at("id")
     set_clock(today("11:05:00"))
-    _ = match which {
-      0 => anonymous().get("/tables")
-      1 => anonymous().get("/odds/missing")
-      2 => anonymous().get("/live?at={today("10:30:00")}")
-      3 => anonymous().get("/live?at={today("12:00:00")}")
-      4 => designer().get("/releases")
-      5 => designer().get("/releases/{b}")
-      6 => producer().delete("/releases/{b}")
-      7 => producer().post("/releases", release_body(draft, none))
-      8 => producer().post("/releases", release_body(draft, today("11:02:00")))
-      9 => post_draft(designer(), chest)
-      else => put_draft(designer(), draft, 1, chest)
+    _ = match request {
+      :read_tables => anonymous().get("/tables")
+      :read_unknown_treasure => anonymous().get("/odds/missing")
+      :read_past => anonymous().get("/live?at={today("10:30:00")}")
+      :read_future => anonymous().get("/live?at={today("12:00:00")}")
+      :list_releases => designer().get("/releases")
+      :show_release => designer().get("/releases/{b}")
+      :cancel_too_late => producer().delete("/releases/{b}")
+      :release_soon => producer().post("/releases", release_body(draft, none))
+      :release_backdated => producer().post("/releases", release_body(draft, today("11:02:00")))
+      :create_draft => post_draft(designer(), chest)
+      :edit_draft => put_draft(designer(), draft, 1, chest)
     }
 
     // The store has its own way with a step of under a minute.

@@ -136,35 +136,36 @@ test "a sound release that waits for the disk holds up players, and fails the he
   })
 }
 
+table HopelessRequest    | refusal: Str {
+  cancel_unknown_release | "404 not_found"
+  cancel_live_release    | "409 too_late"
+  release_unknown_draft  | "404 not_found"
+  release_wrong_revision | "409 stale_revision"
+  release_flawed_draft   | "422 unknown_table"
+  release_too_soon       | "409 too_soon"
+}
+
 // The second delay is longer than a request's time limit.
 test "a request that could never work doesn't hold up players while it waits for the disk" {
-  (which, delay) = (each(0..6), each(14s, 45s))
+  (hopeless, delay) = (each(HopelessRequest.all), each(14s, 45s))
   with_server(() => {
     a = release(chest, none)
     (id, draft) = (a.text_at("id"), a.text_at("draft"))
     flawed = post_draft(designer(), calls_missing_table).text_at("id")
     wait(1m)
 
-    stall = behind_stalled_draft(delay, client => match which {
-      0 => client.delete("/releases/missing")
-      1 => client.delete("/releases/{id}")
-      2 => client.post("/releases", release_body("missing", none))
-      3 => client.post("/releases", release_body(draft, none, revision: 2))
-      4 => client.post("/releases", release_body(flawed, none))
-      else => client.post("/releases", release_body(draft, Clock.now() + 2s))
+    stall = behind_stalled_draft(delay, client => match hopeless {
+      :cancel_unknown_release => client.delete("/releases/missing")
+      :cancel_live_release => client.delete("/releases/{id}")
+      :release_unknown_draft => client.post("/releases", release_body("missing", none))
+      :release_wrong_revision => client.post("/releases", release_body(draft, none, revision: 2))
+      :release_flawed_draft => client.post("/releases", release_body(flawed, none))
+      :release_too_soon => client.post("/releases", release_body(draft, Clock.now() + 2s))
     })
 
     expect stall.player.status() == 200 and stall.player.text_at("release") == id
     expect stall.health.status() == 200
-    expect "{stall.change.status()} {stall.change.text_at("error")}"
-      == [
-        "404 not_found",
-        "409 too_late",
-        "404 not_found",
-        "409 stale_revision",
-        "422 unknown_table",
-        "409 too_soon",
-      ][which]
+    expect "{stall.change.status()} {stall.change.text_at("error")}" == hopeless.refusal
   })
 }
 
@@ -236,25 +237,30 @@ fn ask_with_key(client: TestClient, is_cancel: Bool, id: Str, body: Str) -> Repl
   if is_cancel { keyed.delete("/releases/{id}") } else { keyed.post("/releases", body) }
 }
 
+type Repeat = cancellation | release_of_deleted_draft | release_of_edited_draft | release_now_live
+
 test "a repeat gets its first answer, though the same request would now be refused" {
-  which = each(0..4)
+  repeat = each(Repeat.all)
+  is_cancel = repeat is :cancellation
   with_server(() => {
     a = release(chest, none)
     body = release_body(a.text_at("draft"), Clock.now() + 1h)
     later = release(chest, Clock.now() + 3h).text_at("id")
-    first = ask_with_key(producer(), which == 0, later, body)
-    expect first.status() == if which == 0 { 204 } else { 201 }
+    first = ask_with_key(producer(), is_cancel, later, body)
+    expect first.status() == if is_cancel { 204 } else { 201 }
 
-    match which {
-      0 => {}
-      1 => expect designer().delete("/drafts/{a.text_at("draft")}").status() == 204
-      2 => expect put_draft(designer(), a.text_at("draft"), 1, chest).status() == 200
-      else => wait(2h)
+    match repeat {
+      :cancellation => {}
+      :release_of_deleted_draft =>
+        expect designer().delete("/drafts/{a.text_at("draft")}").status() == 204
+      :release_of_edited_draft =>
+        expect put_draft(designer(), a.text_at("draft"), 1, chest).status() == 200
+      :release_now_live => wait(2h)
     }
 
     wait(1m)
     live = live_release()
-    stall = behind_stalled_draft(14s, client => ask_with_key(client, which == 0, later, body))
+    stall = behind_stalled_draft(14s, client => ask_with_key(client, is_cancel, later, body))
     expect stall.change.status() == first.status() and stall.change.body == first.body
     expect stall.player.text_at("release") == live and stall.health.status() == 200
   })
