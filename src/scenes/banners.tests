@@ -161,6 +161,41 @@ test "a reward that's only ever owed has its waits, and so does the loss that ea
   })
 }
 
+test "a player who brings misses can wait three draws for what every ordinary draw gives" {
+  design = `
+    {
+      "tables": {
+        "top": [{"weight": 1, "gives": {"reward": "star"}}],
+        "five": [{"weight": 1, "gives": {"reward": "old"}}],
+        "promo": [{"weight": 1, "gives": {"reward": "moon"}}]
+      },
+      "treasures": {
+        "wish": {
+          "table": "top",
+          "guarantee": {
+            "rewards": ["star", "old", "moon"], "after_misses": 9, "table": "five",
+            "featured": {"rewards": ["star", "moon"], "after_losses": 1, "table": "promo"}
+          }
+        }
+      }
+    }
+    `
+
+  with_server(() => {
+    odds = preview(design)
+    for (reward, expected) in [
+      ("star", `"100%" "1" 3`),
+      ("old", "null null null"),
+      ("moon", "null null null"),
+    ] {
+      waits = ["overall_percent", "expected_draws", "longest_wait"].map(
+        field => odds.json_at("editions.0.odds.wish.rewards.{reward}.{field}")
+      )
+      expect waits.join(" ") == expected
+    }
+  })
+}
+
 test "an event that takes away the losses doesn't shorten the featured promise" {
   with_server(() => {
     go_live(with_event(wish(), "lucky", "five", [(1, "star")]))

@@ -3,7 +3,7 @@ import json
 import tasks
 import server/scenarios { anonymous, kill, start }
 import ../main { with_server }
-import ./designs { chest, chest_with_event }
+import ./designs { chest, chest_with_event, shop_chest }
 import ./steps { designer, post_draft, preview, producer, put_draft, signed_in }
 
 with scenarios
@@ -35,6 +35,21 @@ test "a draft with a malformed part is refused" {
     ] {
       expect post_draft(designer(), chest.replace(good, bad)).status() == 400
     }
+  })
+}
+
+test "a misspelled field is refused by name" {
+  with_server(() => {
+    refusal = post_draft(designer(), shop_chest.replace("guarantee", "garantee"))
+    expect refusal.status() == 400 and refusal.text_at("error") == "unknown_name"
+    expect refusal.text_at("field") == "design.treasures.chest.garantee"
+  })
+}
+
+test "a title has 1 to 200 characters, however many bytes they take" {
+  with_server(() => {
+    expect [0, 1, 200, 201].map(size => post_draft(designer(), chest, "é".repeat(size)).status())
+      == [400, 201, 201, 400]
   })
 }
 

@@ -6,7 +6,7 @@ import ../design { Design, Entries, Entry, Event, Name, Treasure }
 import ../main { with_server }
 import ../model
 import ../samples
-import ./designs { wish }
+import ./designs { wish, with_event }
 import ./steps {
   designer, go_live, post_draft, preview, producer, release, release_body, set_clock, today,
 }
@@ -72,6 +72,36 @@ test "a year of weekly events is previewed, released and served" {
         expect sent == editions[edition]
       }
     }
+  })
+}
+
+// There are 100 banners, each with the slowest ramp and the most losses, and one event.
+fn hundred_banners(after_misses: Int) -> Text {
+  tables = `"top": [{"weight": 1, "gives": {"reward": "dust"}}], `
+    + `"five": [{"weight": 1, "gives": {"reward": "star"}}]`
+  banner = `
+    {
+      "table": "top",
+      "guarantee": {
+        "rewards": ["star"], "after_misses": MISSES, "table": "five",
+        "ramp": {"after_misses": 1, "step": 1},
+        "featured": {"rewards": ["star"], "after_losses": 10, "table": "five"}
+      }
+    }
+    `
+
+  treasures = List.filled_by(100, i => "\"c{i}\": {banner.replace("MISSES", "{after_misses}")}")
+  design = "\{\"tables\": \{{tables}}, \"treasures\": \{{treasures.join(",")}}}"
+  with_event(design, "e", "top", [(1, "coal")])
+}
+
+test "one more miss takes a hundred banners past the budget, during their event" {
+  set_time_limit(120s)
+  with_server(() => {
+    expect preview(hundred_banners(after_misses: 619)).status() == 200
+    refusal = preview(hundred_banners(after_misses: 620))
+    expect refusal.status() == 422 and refusal.text_at("error") == "too_large"
+    expect refusal.json_at("during") == `["e"]`
   })
 }
 

@@ -2,10 +2,11 @@
 import json
 import time
 import server/scenarios { anonymous, power_loss, start, wait }
+import ../design { Design }
 import ../main { with_server }
 import ../model
-import ./designs { chest, chest_with_event, three_treasures }
-import ./steps { designer, dragon_chance, release }
+import ./designs { chest, chest_with_event, shop_chest, three_treasures }
+import ./steps { designer, dragon_chance, live_and_health, producer, release, release_body }
 
 with scenarios
 
@@ -113,6 +114,30 @@ test "what was live can be fetched again, to the microsecond" {
     expect dragon_chance(anonymous().get("/odds?at={switch}")) == "1/80"
     expect anonymous().get("/odds?at=2020-01-01T00:00:00Z").text_at("error") == "nothing_live"
     expect anonymous().get("/odds?at=").status() == 400
+  })
+}
+
+test "a release with no treasures takes them all down, and the old draft brings them back" {
+  with_server(() => {
+    expect anonymous().get("/live").text_at("error") == "nothing_live"
+    expect live_and_health() == [404, 200]
+    draft = release(shop_chest, none).text_at("draft")
+    wait(1m)
+    first = anonymous().get("/odds/chest")
+
+    empty =
+      release(json.encode(Design { ..json.decode<Design>(shop_chest), treasures: Map() }), none)
+    wait(1m)
+    tables = anonymous().get("/tables")
+    for part in ["tables", "treasures", "odds"] { expect tables.json_at(part) == `{}` }
+    expect anonymous().get("/odds/chest").status() == 404
+
+    id = producer().post("/releases", release_body(draft, none)).text_at("id")
+    wait(1m)
+    again = anonymous().get("/odds/chest")
+    expect again.text_at("release") == id and id != first.text_at("release")
+    expect again.json_at("odds") == first.json_at("odds")
+    expect anonymous().get("/odds/chest?at={empty.text_at("starts_at")}").status() == 404
   })
 }
 

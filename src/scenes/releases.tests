@@ -1,9 +1,10 @@
 // Scheduling, canceling and listing releases, and the order that they go live in.
+import json
 import tasks
 import time
 import server/scenarios { Reply, anonymous, kill, move_clock, start, wait }
 import ../main { with_server }
-import ./designs { chest, chest_with_event, with_event }
+import ./designs { chest, chest_with_event, shop_chest, with_event }
 import ./steps {
   designer, post_draft, producer, put_draft, release, release_body, set_clock, statuses, today,
 }
@@ -36,6 +37,41 @@ test "a release is refused if it's flawed, backdated, too soon or tied with anot
     expect release(chest, later).status() == 201
     expect release(chest, later).text_at("error") == "time_taken"
     expect designer().get("/releases").int_at("releases.size") == 1
+  })
+}
+
+test "a release is refused for its draft, then its revision, then a flaw, and then its start" {
+  with_server(() => {
+    taken = time.parse("2040-01-01T00:00:00Z")
+    sound = release(shop_chest, taken).text_at("draft")
+    missing_table = shop_chest.replace(`"table": "common"`, `"table": "missing"`)
+    flawed = post_draft(designer(), missing_table).text_at("id")
+    for (starts_at, bad_start) in [(some(Clock.now() + 2s), "too_soon"), (taken, "time_taken")] {
+      for (body, status, code) in [
+        (release_body("missing", starts_at), 404, "not_found"),
+        (release_body(flawed, starts_at, revision: 2), 409, "stale_revision"),
+        (release_body(flawed, starts_at), 422, "unknown_table"),
+        (release_body(sound, starts_at), 409, bad_start),
+      ] {
+        refusal = producer().post("/releases", body)
+        expect refusal.status() == status and refusal.text_at("error") == code
+      }
+    }
+  })
+}
+
+test "a start is taken however it's written, until its release is canceled" {
+  with_server(() => {
+    draft = post_draft(designer(), shop_chest).text_at("id")
+    (with_offset, in_utc) = ("2040-01-01T02:00:00+02:00", "2040-01-01T00:00:00Z")
+    body = json.object().put("draft", draft).put("revision", 1).put("starts_at", in_utc).finish()
+    first = producer().post("/releases", body.replace(in_utc, with_offset))
+    expect first.status() == 201 and first.text_at("starts_at") == "2040-01-01T00:00:00.000Z"
+
+    refusal = producer().post("/releases", body)
+    expect refusal.status() == 409 and refusal.text_at("error") == "time_taken"
+    expect producer().delete("/releases/{first.text_at("id")}").status() == 204
+    expect producer().post("/releases", body).status() == 201
   })
 }
 
@@ -112,6 +148,13 @@ test "the list of releases comes in pages, latest first" {
   })
 }
 
+test "a page of releases holds 1 to 200" {
+  with_server(() => {
+    expect [0, 1, 200, 201].map(limit => designer().get("/releases?limit={limit}").status())
+      == [400, 200, 200, 400]
+  })
+}
+
 // The `replaced_by` that names this release.
 fn naming(next: Reply?) -> Text {
   named = next else return "null"
@@ -172,6 +215,21 @@ test "the team is told which release replaces each one, and players only when" {
       kill()
       start([])
     }
+  })
+}
+
+test "a repeat has the replaced_by of its first answer" {
+  with_server(() => {
+    draft = post_draft(designer(), shop_chest).text_at("id")
+    body = release_body(draft, time.parse("2040-01-01T00:00:00Z"))
+    keyed = producer().with_header("idempotency-key", "spring")
+    a = keyed.post("/releases", body)
+    b = release(shop_chest, time.parse("2041-01-01T00:00:00Z"))
+
+    repeat = keyed.post("/releases", body)
+    expect repeat.status() == 201 and repeat.body == a.body
+    expect repeat.json_at("replaced_by") == "null"
+    expect_schedule([b, a])
   })
 }
 
