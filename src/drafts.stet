@@ -91,13 +91,11 @@ fn create(designer: Designer, request: Request, new: NewDraft) -> Response {
 }
 
 // Fails if the draft is gone, or has been edited since the caller saw it.
-pub fn at_revision(state: State, id: Str, revision: Int) -> Draft {
-  draft = error.found(state.drafts.get(id))
-  if draft.revision != revision {
-    fail error.conflict("the draft is at revision {draft.revision}", code: "stale_revision")
+pub fn check_revision(state: State, id: Str, revision: Int) {
+  current = error.found(state.drafts.read(id, draft => draft.revision))
+  if current != revision {
+    fail error.conflict("the draft is at revision {current}", code: "stale_revision")
   }
-
-  draft
 }
 
 // `revision` is the one that the designer started from.
@@ -106,9 +104,10 @@ data Revised is Json { revision: Int, title: Title, design: Design }
 fn revise(designer: Designer, request: Request, id: Str, revised: Revised) -> Response {
   room = Room.of(:drafts)
   service_time.write(request, designer.caller, (state, tx, now) => {
+    check_revision(state, id, revised.revision)
     draft = Draft {
       title: revised.title,
-      revision: at_revision(state, id, revised.revision).revision + 1,
+      revision: revised.revision + 1,
       design: revised.design,
       edited_by: tx.user_id,
       edited_at: now,

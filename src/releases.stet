@@ -112,42 +112,25 @@ fn SoundSeason.get(self) -> Season {
   @season
 }
 
-type Prepared = ready(SoundSeason) | flawed(Flaw) | stale
-
-// Other writers would have to wait if the odds were worked out inside the change. This refuses
-// nothing itself, so that a repeat of a request that worked gets its first response.
-fn prepare(state: State, new: NewRelease) -> Prepared {
-  draft = state.drafts.get(new.draft) else return :stale
-  if draft.revision != new.revision { return :stale }
-  season = Season(draft.design) catch flaw { return :flawed(flaw) }
-  :ready(SoundSeason { season })
-}
-
-fn too_soon() -> error.Error {
-  error.conflict("a release has to start at least {notice} from now", code: "too_soon")
-}
-
-// Why a release is refused, if it wasn't ready or was already too soon when it was asked for.
-fn refusal(state: State, new: NewRelease, prepared: Prepared) -> Response {
-  _ = drafts.at_revision(state, new.draft, new.revision)
-  match prepared {
-    :stale => fail error.conflict("the draft was being edited", code: "stale_revision")
-    :flawed(flaw) => flaw.response()
-    :ready(_) => fail too_soon()
-  }
-}
-
+// A release is refused for the first of these that applies:
+//   1. Its draft is missing (`not_found`), or is at another revision (`stale_revision`).
+//   2. Its design has a flaw.
+//   3. Its start is `too_soon`.
+//   4. Another release has that start (`time_taken`).
+//   5. There's `no_room`.
+//
+// It's judged on arrival by the first three, since a request that could never work mustn't put the
+// schedule in doubt. It then waits for its turn to write, and meanwhile the draft can be edited and
+// time passes, so 1 and 3 are checked again. A revision's design never changes, so 2 isn't. The
+// last two are only checked in its turn, since a cancellation that's ahead of it can clear them.
 fn schedule(producer: Producer, request: Request, new: NewRelease) -> Response {
-  prepared = database.read(request, state => prepare(state, new))
-  is_too_soon = new.starts_at is some(start) and saving.is_fixed(start)
-  ready = match take prepared {
-    :ready(sound) if not is_too_soon => sound
-    hopeless => return saving.refuse(request, producer, state => refusal(state, new, hopeless))
+  sound = judge_on_arrival(request, new) catch Hopeless(reason) {
+    return saving.refuse(request, producer, state => refuse_in_turn(state, new, reason))
   }
 
   room = Room.of(:releases)
   saving.change_schedule(request, producer, new.starts_at, (state, tx, now) => {
-    draft = drafts.at_revision(state, new.draft, new.revision)
+    drafts.check_revision(state, new.draft, new.revision)
     starts_at = new.starts_at else (now + notice)
     if starts_at < now + notice { fail too_soon() }
     if state.releases.has(starts_at) {
@@ -156,10 +139,10 @@ fn schedule(producer: Producer, request: Request, new: NewRelease) -> Response {
 
     release = Release {
       id: tx.new_id(),
-      title: draft.title,
+      title: state.drafts.read(new.draft, draft => draft.title) else panic("it was just checked"),
       draft: new.draft,
       revision: new.revision,
-      season: ready.get(),
+      season: sound.get(),
       scheduled_by: tx.user_id,
       scheduled_at: now,
     }
@@ -170,6 +153,39 @@ fn schedule(producer: Producer, request: Request, new: NewRelease) -> Response {
     room.check(size_before, state.size_of_releases())
     Created(created).respond()
   })
+}
+
+// Why a release could never work, as found on its arrival.
+type Hopeless = missing_draft | wrong_revision | flawed(Flaw) | too_soon
+
+// This also works out the odds, since other writers would have to wait for that in the change.
+fn judge_on_arrival(request: Request, new: NewRelease) -> SoundSeason {
+  sound = database.read(request, state => {
+    draft = state.drafts.get(new.draft) else fail Hopeless.missing_draft
+    if draft.revision != new.revision { fail Hopeless.wrong_revision }
+    season = Season(draft.design) catch flaw { fail Hopeless.flawed(flaw) }
+    SoundSeason { season }
+  })
+
+  if new.starts_at is some(start) and saving.is_fixed(start) { fail Hopeless.too_soon }
+  sound
+}
+
+// What's wrong with the draft by now comes before what was found on arrival.
+fn refuse_in_turn(state: State, new: NewRelease, reason: Hopeless) -> Response {
+  drafts.check_revision(state, new.draft, new.revision)
+  match reason {
+    // A save that was ahead has since made that revision. It's still refused, since its odds
+    // weren't worked out and nothing was put in doubt.
+    :missing_draft | :wrong_revision =>
+      fail error.conflict("the draft was being edited", code: "stale_revision")
+    :flawed(flaw) => flaw.response()
+    :too_soon => fail too_soon()
+  }
+}
+
+fn too_soon() -> error.Error {
+  error.conflict("a release has to start at least {notice} from now", code: "too_soon")
 }
 
 fn too_late() -> error.Error {
