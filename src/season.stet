@@ -126,6 +126,15 @@ pub proof fn guarantee_outlasts_events(
     not season.can_keep_missing(name, misses, losses, advertised.within_draws)
   }
 
+  // The misses that a player already has count toward the designer's `after_misses`.
+  claim if season.design.treasures.get(name)?.guarantee is some(designed) {
+    not season.can_keep_missing(name, misses, losses, max(designed.after_misses - misses, 0) + 1)
+  }
+
+  if season.design.treasures.get(name)?.guarantee is some(designed) {
+    misses_run_out(season, name, misses, losses, max(designed.after_misses - misses, 0) + 1)
+  }
+
   if seen.odds.get(name)?.guarantee is some(advertised) {
     has_designed_counters(seen, season.design, name)
     misses_run_out(season, name, misses, losses, advertised.within_draws)

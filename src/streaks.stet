@@ -185,50 +185,3 @@ pub spec fn Draws.losses_after(self, losses: Int, reward: Name) -> Int {
   if not pity.guarantee.rewards.has(reward) { return losses }
   if pity.guarantee.is_loss(reward) { losses + 1 } else { 0 }
 }
-
-// One draw that a player made. An event may change the odds from one to the next.
-pub data Turn { draws: Draws, reward: Name }
-
-// Whether a player with these counters can have these turns, one after another.
-pub spec fn is_possible(turns: [Turn], misses: Int, losses: Int) -> Bool {
-  Turn { draws, reward } = turns.first() else return true
-  draws.can_give(misses, losses, reward)
-    and is_possible(
-      turns[1..],
-      draws.misses_after(misses, reward),
-      draws.losses_after(losses, reward),
-    )
-}
-
-// Nobody misses as many times in a row as the advertised number, even if the tables keep changing.
-pub proof fn guarantee_holds(advertised: Pity, turns: [Turn], misses: Int, losses: Int) {
-  require misses >= 0 and is_possible(turns, misses, losses)
-  require every turn in turns {
-    turn.draws.pity is some(pity)
-      and identical(pity.guarantee, advertised.guarantee)
-      and not advertised.guarantee.rewards.has(turn.reward)
-  }
-
-  claim turns.size < advertised.within_draws()
-  claim turns.size == 0 or misses + turns.size <= advertised.guarantee.after_misses
-
-  misses_run_out(advertised, turns, misses, losses)
-}
-
-// While the tables stay as they are, nobody goes without a reward for as long as its longest wait.
-pub proof fn longest_wait_holds(
-  draws: Draws,
-  wanted: Name,
-  turns: [Turn],
-  misses: Int,
-  losses: Int,
-) {
-  require misses >= 0 and losses >= 0 and is_possible(turns, misses, losses)
-  require every turn in turns { identical(turn.draws, draws) and turn.reward != wanted }
-  claim if draws.longest_wait(wanted) is some(longest) { turns.size < longest }
-
-  if draws.longest_wait(wanted) is not none {
-    turns_run_out(draws, wanted, turns, misses, losses)
-    wait_is_bounded(draws, wanted, misses, losses)
-  }
-}

@@ -2,19 +2,6 @@
 // shortens it, and one does so by just its own draw. Where there's none, a player can stay stuck.
 part of streaks
 
-proof fn misses_run_out(advertised: Pity, turns: [Turn], misses: Int, losses: Int) {
-  require is_possible(turns, misses, losses)
-  require every turn in turns {
-    turn.draws.pity is some(pity)
-      and identical(pity.guarantee, advertised.guarantee)
-      and not advertised.guarantee.rewards.has(turn.reward)
-  }
-
-  claim turns.size == 0 or misses + turns.size < advertised.within_draws()
-
-  if turns.size > 0 { misses_run_out(advertised, turns[1..], misses + 1, losses) }
-}
-
 // All that matters of a guaranteed treasure to a player who wants one reward and has the worst
 // luck.
 spec data Luck {
@@ -268,24 +255,6 @@ pub proof fn wait_can_last(draws: Draws, wanted: Name, misses: Int, losses: Int)
     luck_gives_wait(draws, pity, wanted)
     left_is_exact(luck_of(draws.ordinary, pity, wanted), misses, losses)
     setbacks_can_happen(draws, pity, wanted, misses, losses)
-  }
-}
-
-proof fn turns_run_out(draws: Draws, wanted: Name, turns: [Turn], misses: Int, losses: Int) {
-  require draws.longest_wait(wanted) is not none and misses >= 0 and losses >= 0
-  require is_possible(turns, misses, losses)
-  require every turn in turns { identical(turn.draws, draws) and turn.reward != wanted }
-  claim turns.size < draws.left(wanted, misses, losses)
-
-  if turns.first() is some(turn) {
-    wait_shortens(draws, wanted, misses, losses, turn.reward)
-    turns_run_out(
-      draws,
-      wanted,
-      turns[1..],
-      draws.misses_after(misses, turn.reward),
-      draws.losses_after(losses, turn.reward),
-    )
   }
 }
 
