@@ -113,44 +113,80 @@ fn Setbacks.new(odds: Odds, guarantee: Guarantee, wanted: Name) -> Setbacks {
   }
 }
 
+// The longest run of bad luck that can keep a player from one reward. A prize is any of the
+// guarantee's rewards, and a streak is the draws from one prize to the next. The player may bring
+// counters from earlier tables, which these ones would never have let them reach.
+type BadLuck =
+  | endless
+
+  // In these four, ordinary draws can miss.
+  | one_streak          // They miss until a draw is forced.
+  | repaid_streak       // They bring losses, so a first streak ends in another featured reward.
+  | lost_streaks        // Each streak ends in a forced loss, until the reward is owed.
+  | streaks_lost_early  // The same, but only an ordinary draw can lose, so each is a draw shorter.
+
+  // In these two, ordinary draws can lose but can't miss.
+  | lost_draws            // Each draw loses, until the reward is owed.
+  | reset_and_lost_draws  // They bring misses, so first a forced draw gives another featured one.
+
+  // In the rest, ordinary draws give nothing else.
+  | loss_and_repayment  // They bring misses, lose the forced draw, and are owed something else.
+  | one_other_prize     // They bring misses or losses, which force or owe them something else.
+  | no_setback
+
 // The most draws that it can take to get this reward, whatever the player's counters stand at.
 // Returns none if bad luck could go on forever.
 pub fn Draws.longest_wait(self, reward: Name) -> Int? {
-  is_certain = gives_only(@ordinary, reward)
-  pity = @pity else return if is_certain { 1 } else { none }
-  is_owed = pity.owed is some(owed) and gives_only(owed, reward)
+  pity = @pity else return if gives_only(@ordinary, reward) { 1 } else { none }
+  streak = pity.within_draws()
+  losses = pity.guarantee.featured?.after_losses else 0
 
-  // This settles all but three rewards at most, without going through the tables for each one.
-  if not (is_certain or is_owed or gives_only(pity.forced, reward)) { return none }
+  // Each counts the draw that gives the reward, which may be the last of a streak.
+  match worst_luck(@ordinary, pity, reward) {
+    :endless => none
+    :one_streak => streak
+    :repaid_streak => 2 * streak
+    :lost_streaks => losses * streak + streak
+    :streaks_lost_early => losses * (streak - 1) + streak
+    :lost_draws => losses + 1
+    :reset_and_lost_draws => 1 + losses + 1
+    :loss_and_repayment => 3
+    :one_other_prize => 2
+    :no_setback => 1
+  }
+}
 
-  ordinary = Setbacks(@ordinary, pity.guarantee, reward)
-  forced = Setbacks(pity.forced, pity.guarantee, reward)
+fn worst_luck(ordinary_odds: Odds, pity: Pity, wanted: Name) -> BadLuck {
+  // A wait only has a limit if the treasure's table, the guarantee's or the featured one gives
+  // nothing else. Asking that first saves going through the tables for every other reward.
+  is_owed = pity.owed is some(owed) and gives_only(owed, wanted)
+  if not (is_owed or gives_only(ordinary_odds, wanted) or gives_only(pity.forced, wanted)) {
+    return :endless
+  }
+
+  ordinary = Setbacks(ordinary_odds, pity.guarantee, wanted)
+  forced = Setbacks(pity.forced, pity.guarantee, wanted)
+  is_other_owed = pity.owed is not none and not is_owed
 
   // Only misses lead to a forced draw. Without them, that takes a counter from earlier.
   can_reset = ordinary.resets or (ordinary.misses and forced.resets)
   can_lose = ordinary.loses or (ordinary.misses and forced.loses)
-  if can_reset or (can_lose and not is_owed) { return none }
+  if can_reset or (can_lose and not is_owed) { return :endless }
 
-  within = pity.within_draws()
-  if can_lose and pity.guarantee.featured is some(featured) {
-    if not ordinary.misses {
-      return featured.after_losses + if forced.resets { 2 } else { 1 }
-    }
-
-    // If only an ordinary draw can lose, it has to do so before the forced one.
-    slowest_loss = if forced.loses { within } else { within - 1 }
-    return featured.after_losses * slowest_loss + within
-  }
-
-  // Losses from earlier may be repaid with something else.
-  is_other_owed = pity.owed is not none and not is_owed
   if ordinary.misses {
-    return if is_other_owed { 2 * within } else { within }
+    if forced.loses { return :lost_streaks }
+    if ordinary.loses { return :streaks_lost_early }
+    return if is_other_owed { :repaid_streak } else { :one_streak }
   }
 
-  // Ordinary draws give nothing else. But a forced one may, and so may one that's owed after it.
-  if forced.loses and is_other_owed and pity.guarantee.rewards.has(reward) { return 3 }
-  if forced.loses or forced.resets or is_other_owed { 2 } else { 1 }
+  if ordinary.loses {
+    return if forced.resets { :reset_and_lost_draws } else { :lost_draws }
+  }
+
+  // What's owed only takes the place of a prize.
+  is_prize = pity.guarantee.rewards.has(wanted)
+  if forced.loses and is_other_owed and is_prize { return :loss_and_repayment }
+  if forced.loses or forced.resets or is_other_owed { :one_other_prize } else { :no_setback }
 }
 
 fn gives_only(odds: Odds, reward: Name) -> Bool { odds.shares.all((name, _) => name == reward) }
