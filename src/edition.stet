@@ -104,7 +104,7 @@ fn resolve(written: Tables, treasures: Treasures, edit budget: Budget) -> Resolv
       proof stay_in_use(unfeatured, resolved.tables, featured.table, treasures)
     }
 
-    pay_for_disclosure(treasure, resolved, edit budget)
+    budget.spend_on_treasure(treasure, resolved.odds)
   }
 
   resolved
@@ -119,31 +119,6 @@ proof fn stay_in_use(
   require are_all_in_use(before, treasures) and is_drawn_from(treasures, added)
   require nesting.adds_only_needed(before, after, added)
   claim are_all_in_use(after, treasures)
-}
-
-fn pay_for_disclosure(treasure: Treasure, resolved: Resolved, edit budget: Budget) {
-  ordinary = resolved.odds[treasure.table]
-  ordinary_bits = ordinary.total.bit_length()
-  certain_at = treasure.guarantee?.certain_at() else 0
-  budget.spend_on_rewards(ordinary.shares.size, ordinary_bits, certain_at)
-  guarantee = treasure.guarantee else return
-  bits = ordinary_bits + resolved.odds[guarantee.table].total.bit_length()
-  budget.spend_on_rewards(guarantee.rewards.size, bits, certain_at)
-
-  // Each step of a ramp has a denominator of 10,000, which takes 14 bits.
-  steps = certain_at - guarantee.possible_at()
-  streak_bits = ordinary_bits * certain_at + 14 * steps
-  if guarantee.ramp is not none {
-    budget.spend_on_ramp(steps + 1, ordinary.shares.size + 1, ordinary_bits, streak_bits)
-  }
-
-  featured = guarantee.featured else return
-  budget.spend_on_rewards(
-    featured.rewards.size,
-    resolved.odds[featured.table].total.bit_length(),
-    0,
-  )
-  budget.spend_on_featured(guarantee.rewards.size, streak_bits + bits, featured.after_losses)
 }
 
 // Returns the treasure as it's published with these tables, and its odds.
