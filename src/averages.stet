@@ -8,7 +8,7 @@
 // A featured table changes which of the guarantee's rewards comes, and never when. So losses can be
 // worked out just as misses are, with a whole streak in place of each draw.
 import big { Nat }
-import ./design { Featured, Guarantee, Misses, Name, certainty }
+import ./design { Featured, Guarantee, Name, certainty }
 import ./fraction { Fraction, divide_exactly, nat }
 import ./odds { Odds }
 import ./streaks { Pity }
@@ -17,21 +17,22 @@ import ./streaks { Pity }
 type Streak { ordinary: Nat, forced: Nat }
   claim @ordinary.value() > 0
 
-// `ending` is how many of the `total` shares of an ordinary draw end the streak.
-fn Streak.new(total: Nat, ending: Nat, after_misses: Misses) -> Streak {
-  proved require total.value() > 0
+// `ending` is how many of the `total` shares of an ordinary draw end the streak. If it hasn't ended
+// after `max_ordinary` of those draws, the next is forced.
+fn Streak.new(total: Nat, ending: Nat, max_ordinary: Size) -> Streak {
+  proved require total.value() > 0 and max_ordinary > 0
 
   // With q as the chance of going on, there are q^n forced draws, and 1 + q + ... + q^(n-1)
   // ordinary ones. Both are multiplied by total^n.
   if ending.is_zero() {
-    return Streak { ordinary: nat(after_misses), forced: nat(1) }
+    return Streak { ordinary: nat(max_ordinary), forced: nat(1) }
   }
 
   going_on = total.checked_sub(ending) else panic("shares don't exceed their total")
-  proof powers_rise(going_on.value(), total.value(), after_misses)
-  forced = going_on.pow(after_misses)
+  proof powers_rise(going_on.value(), total.value(), max_ordinary)
+  forced = going_on.pow(max_ordinary)
   ended =
-    total.pow(after_misses).checked_sub(forced) else panic("a smaller number has a smaller power")
+    total.pow(max_ordinary).checked_sub(forced) else panic("a smaller number has a smaller power")
   Streak { ordinary: divide_exactly(ended, ending).mul(total), forced }
 }
 
