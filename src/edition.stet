@@ -5,10 +5,9 @@ import server/store
 import ./budget { Budget }
 import ./design { Name, Tables, Treasure, Treasures }
 import ./disclosure { Disclosure }
-import ./fraction { Places }
 import ./honesty { is_as_designed, is_honest }
 import ./nesting { Resolved, are_as_written, ends_within, is_called }
-import ./shortening { are_shown, shorten }
+import ./shortening { Places, are_shown, shorten }
 import ./streaks { Draws, Pity }
 
 pub type Edition {

@@ -3,8 +3,6 @@
 import big { Nat }
 import decimal as decimals
 
-part proofs/fraction
-
 pub type Fraction { pub readonly numerator: Nat, pub readonly denominator: Nat }
   claim @numerator.value() > 0 and @denominator.value() > 0
 
@@ -82,7 +80,7 @@ pub spec fn is_decimal_text(text: [u8], units: Int, places: Int) -> Bool {
 }
 
 // This doesn't use `without_trailing_zeros`, since a proof knows nothing of what that returns.
-fn decimal_text(units: Int, places: decimals.Places) -> Text {
+pub fn decimal_text(units: Int, places: decimals.Places) -> Text {
   claim is_decimal_text(result, units, places)
   decreases places
 
@@ -102,7 +100,7 @@ fn Fraction.rounded_times(self, scale: Size) -> Nat {
 }
 
 // A percentage has six decimal places, so a certainty is this many of its units.
-const whole = 100_000_000
+pub const whole = 100_000_000
 
 type Percent = Decimal(6)
 
@@ -160,121 +158,6 @@ pub fn Fraction.percent_text(self) -> Text {
     :nearly_certain => ">99.999999%"
     :about(shown) => "{decimal_text(shown.units, 6)}%"
   }
-}
-
-// How many decimal places a reader wants in a percentage.
-pub type Places = Int where 0 <= it <= 6
-
-pub const all_places: Places = 6
-
-// The text is `sign`, a number and a percent sign. The number is `units` over 10^`places`.
-spec fn is_percentage(text: [u8], sign: [u8], units: Int, places: Int) -> Bool {
-  any number: [u8] {
-    text == sign + number + "%" and is_decimal_text(number, units, places)
-  }
-}
-
-// The text is the `published` percentage to the nearest of these places, and a half goes up. Where
-// that would be 0%, or 100% for what isn't certain, it's a bound.
-pub spec fn is_shortened(text: [u8], published: [u8], places: Places) -> Bool {
-  opaque
-
-  (step, certain) = (pow10(6 - places), 100 * pow10(places))
-  if published == "<0.000001%" { return is_percentage(text, "<", 1, places) }
-  if published == ">99.999999%" { return is_percentage(text, ">", certain - 1, places) }
-  every millionths in 1..=100_000_000 {
-    if is_percentage(published, "", millionths, 6) {
-      nearest = (2 * millionths + step) / (2 * step)
-      if nearest == 0 {
-        is_percentage(text, "<", 1, places)
-      } else if nearest == certain and millionths < 100_000_000 {
-        is_percentage(text, ">", certain - 1, places)
-      } else {
-        is_percentage(text, "", nearest, places)
-      }
-    }
-  }
-}
-
-// The text is a true bound on this chance, or else a number above zero that's off by less than its
-// last place. That number is 100 only for a certainty.
-pub spec fn is_fair_to(text: [u8], chance: Ratio, places: Places) -> Bool {
-  Ratio { top, bottom } = chance
-  certain = 100 * pow10(places)
-  (is_percentage(text, "<", 1, places) and top * certain < bottom)
-    or (is_percentage(text, ">", certain - 1, places)
-      and (certain - 1) * bottom < top * certain
-      and top < bottom)
-    or any units in 1..=certain {
-      is_percentage(text, "", units, places)
-        and (units == certain) == (top == bottom)
-        and (units * bottom - top * certain).abs() < bottom
-    }
-}
-
-// Rounding twice doesn't mislead anyone about the chance behind the published percentage.
-pub proof fn shortened_is_fair(text: [u8], published: [u8], chance: Ratio, places: Places) {
-  require chance.top > 0 and chance.bottom > 0
-  require is_percent_text(published, chance) and is_shortened(text, published, places)
-  claim is_fair_to(text, chance, places)
-
-  Ratio { top, bottom } = chance
-  if bottom <= top * whole and not ((whole - 1) * bottom < top * whole and top < bottom) {
-    number = published[..published.size - 1]
-    prove every millionths in 1..=whole {
-      if is_decimal_text(number, millionths, 6)
-          and (millionths == whole) == (top == bottom)
-          and 2 * (millionths * bottom - top * whole).abs() <= bottom {
-        is_fair_to(text, chance, places)
-      }
-    } by {
-      prove published == "" + number + "%"
-      rounded_is_fair(text, published, chance, places, millionths)
-    }
-  }
-}
-
-// Rounds what `percent_text` wrote, and not the chance behind it, so that anyone can check the one
-// against the other. Where that would give 0%, or 100% for what isn't certain, it's a bound again.
-pub fn shortened(percent: Str, places: Places) -> Text {
-  claim is_shortened(result, percent, places)
-
-  step = 10.pow(all_places - places)
-  certain = whole / step
-  if percent == "<0.000001%" { return percentage("<", 1, places) }
-  if percent == ">99.999999%" { return percentage(">", certain - 1, places) }
-
-  number = percent.strip_suffix("%") else panic("a published percentage ends in %")
-  millionths = units_in(number, all_places)
-  rounded = (millionths + step / 2) / step
-  if rounded == 0 { return percentage("<", 1, places) }
-  if rounded == certain and millionths < whole { return percentage(">", certain - 1, places) }
-  percentage("", rounded, places)
-}
-
-fn percentage(sign: Str, units: Int, places: Places) -> Text {
-  claim is_percentage(result, sign, units, places)
-
-  "{sign}{decimal_text(units, places)}%"
-}
-
-// Reads back what `decimal_text` wrote. A proof only knows what `decimals.read` returns for a text
-// that has all of its places, so this puts back the dropped zeros itself.
-fn units_in(number: Str, places: Places) -> Int {
-  claim every units in 0..=whole {
-    if is_decimal_text(number, units, places) { result == units }
-  } by {
-    counts_places(number, units, places)
-  }
-
-  decreases places
-
-  if not has_places(number, places) { return 10 * units_in(number, places - 1) }
-  decimals.read(number, places) else panic("a published percentage is a number")
-}
-
-fn has_places(number: [u8], places: Places) -> Bool {
-  places == 0 or (number.size > places and number[number.size - 1 - places] == '.')
 }
 
 // An exact wait can have thousands of digits, so one that's longer than this is shown as a bound.

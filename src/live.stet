@@ -8,11 +8,10 @@ import server/verbs { Verbs }
 import ./design { Name }
 import ./disclosure { Disclosure }
 import ./edition { Edition }
-import ./fraction { Places }
 import ./saving { Saving }
 import ./season { follows_design, lineup }
 import ./service_time
-import ./shortening { Precision, is_shown, shorten }
+import ./shortening { Places, Precision, is_shown, shorten }
 import ./state { database, Release, State }
 
 pub fn add_routes(edit router: http.Router<Text>) {

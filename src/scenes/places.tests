@@ -3,9 +3,9 @@ import json
 import tasks
 import server/scenarios { Reply, anonymous, wait }
 import ../design { Design, Entry, Treasure }
-import ../fraction { Places }
 import ../main { with_saved_data, with_server }
 import ../model
+import ../shortening { Places }
 import ./designs { shop_chest, wish }
 import ./steps { designer, dragon_chance, go_live, post_draft, producer, release, release_body }
 

@@ -1,5 +1,5 @@
 // Lemmas about percentages with fewer places.
-part of fraction
+part of shortening
 
 // A number has a point before its last `places` digits just if none of its zeros were dropped.
 proof fn counts_places(number: [u8], units: Int, places: Places) {
