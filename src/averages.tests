@@ -1,3 +1,4 @@
+import ./figures { draws_text, exact_text }
 import ./samples { Sample }
 
 fn cycle_of(sample: Sample) -> Cycle? {
@@ -8,15 +9,17 @@ fn cycle_of(sample: Sample) -> Cycle? {
 test "a 0.6% reward that's guaranteed by draw 90 takes 69.7 draws" {
   sample = Sample { ordinary: [994, 0, 6, 0], forced: [1, 0], after_misses: 89 }
   dragon = cycle_of(sample)?.average("dragon") else panic("it's possible")
-  expect dragon.expected_draws.draws_text() == "69.7"  // (1 - 0.994^90) / 0.006
+  expect draws_text(dragon.expected_draws) == "69.7"  // (1 - 0.994^90) / 0.006
 }
 
 test "a reward that only the guarantee gives takes exactly that many draws" {
   sample = Sample { ordinary: [1, 0, 0, 0], forced: [1, 0], after_misses: 9 }
   cycle = cycle_of(sample) else panic("it has a guarantee")
-  expect cycle.average("dragon")?.expected_draws.exact_text() == "10/1"
-  expect cycle.average("gold")?.overall_chance.exact_text() == "9/10"
-  expect cycle.average("gold")?.expected_draws.exact_text() == "1/1"
+  dragon = cycle.average("dragon") else panic("it's possible")
+  gold = cycle.average("gold") else panic("it's possible")
+  expect exact_text(dragon.expected_draws) == "10/1"
+  expect exact_text(gold.overall_chance) == "9/10"
+  expect exact_text(gold.expected_draws) == "1/1"
 }
 
 // The model plays draw after draw, and tracks the chance of each counter. Those who get a wanted

@@ -4,7 +4,10 @@ import big { Nat }
 import json { Json }
 import ./averages { Cycle }
 import ./design { Guarantee, Name, Rewards, Step, certainty }
-import ./fraction { Fraction, Ratio, is_draws_text, is_fraction_text, is_percent_text, nat }
+import ./figures {
+  draws_text, exact_text, is_draws_text, is_fraction_text, is_percent_text, percent_text,
+}
+import ./fraction { Fraction, Ratio, nat }
 import ./odds { Odds }
 import ./streaks { Draws, Pity }
 
@@ -104,8 +107,8 @@ pub fn Disclosure.of(draws: Draws) -> Disclosure {
   guarantee = Advertised {
     any_of: pity.guarantee.rewards,
     within_draws: pity.within_draws(),
-    overall_percent: average.overall_chance.percent_text(),
-    expected_draws: average.expected_draws.draws_text(),
+    overall_percent: percent_text(average.overall_chance),
+    expected_draws: draws_text(average.expected_draws),
     ramp: ramp_rows(pity.guarantee, draws.ordinary),
     featured: advertise_featured(pity, cycle),
   }
@@ -136,7 +139,7 @@ fn ramp_row(misses: Int, forced: Step, resetting: Nat, total: Nat) -> RampRow {
 
   hits = total.mul(nat(forced)).add(resetting.mul(nat(certainty - forced)))
   chance = Fraction(hits, total.mul(nat(certainty)))
-  RampRow { misses, fraction: chance.exact_text(), percent: chance.percent_text() }
+  RampRow { misses, fraction: exact_text(chance), percent: percent_text(chance) }
 }
 
 fn advertise_featured(pity: Pity, cycle: Cycle) -> AdvertisedFeatured? {
@@ -147,8 +150,8 @@ fn advertise_featured(pity: Pity, cycle: Cycle) -> AdvertisedFeatured? {
   AdvertisedFeatured {
     any_of: featured.rewards,
     within_draws: pity.featured_within_draws(featured),
-    overall_percent: average.overall_chance.percent_text(),
-    expected_draws: average.expected_draws.draws_text(),
+    overall_percent: percent_text(average.overall_chance),
+    expected_draws: draws_text(average.expected_draws),
   }
 }
 
@@ -239,12 +242,12 @@ fn reward_odds(draws: Draws, cycle: Cycle?, reward: Name) -> RewardOdds {
     featured_draw: draws.pity?.owed.map(
       owed => shown(owed.chance(reward)).map(chance => Box.of(chance))
     ),
-    overall_percent: average?.overall_chance.percent_text(),
-    expected_draws: average?.expected_draws.draws_text(),
+    overall_percent: average.map(known => percent_text(known.overall_chance)),
+    expected_draws: average.map(known => draws_text(known.expected_draws)),
     longest_wait: draws.longest_wait(reward),
   }
 }
 
 fn shown(chance: Fraction?) -> Chance? {
-  chance.map(known => Chance { fraction: known.exact_text(), percent: known.percent_text() })
+  chance.map(known => Chance { fraction: exact_text(known), percent: percent_text(known) })
 }

@@ -1,5 +1,6 @@
 import big { Nat }
 import json
+import ./figures { exact_text }
 import ./fraction { Fraction, nat }
 
 fn resolve(tables_json: Str, name: Name) -> Resolved {
@@ -93,8 +94,8 @@ test "the odds agree with following every path" (rows: Rows) {
   resolved.include(written, "t0", edit budget)
   for slot in 0..4 {
     (top, bottom) = chance_by_paths(written, "t0", "r{slot}")
-    expected = if top.is_zero() { none } else { some(Fraction(top, bottom).exact_text()) }
-    expect resolved.odds["t0"].chance("r{slot}")?.exact_text() == expected
+    expected = if top.is_zero() { none } else { some(exact_text(Fraction(top, bottom))) }
+    expect resolved.odds["t0"].chance("r{slot}").map(chance => exact_text(chance)) == expected
   }
 
   // No denominator is longer than it was, so a design that those builds accepted still fits.

@@ -1,8 +1,14 @@
+import ./figures { exact_text }
+
 fn reward(weight: design.Weight, name: Name) -> Entry { Entry { weight, gives: :reward(name) } }
 fn call(weight: design.Weight, name: Name) -> Entry { Entry { weight, gives: :table(name) } }
 
 fn listed(odds: Odds) -> Text {
-  odds.shares.map((name, _) => "{name} {odds.chance(name)?.exact_text() else "never"}").join(", ")
+  lines = odds.shares.map((name, _) => {
+    "{name} {odds.chance(name).map(chance => exact_text(chance)) else "never"}"
+  })
+
+  lines.join(", ")
 }
 
 test "a called table divides up the chance of the entry that calls it" {

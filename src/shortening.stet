@@ -4,7 +4,8 @@ import decimal as decimals
 import server/http
 import ./design { Name }
 import ./disclosure { Advertised, Chance, Disclosure, RampRow, RewardOdds }
-import ./fraction { Ratio, decimal_text, is_decimal_text, is_percent_text, whole }
+import ./figures { decimal_text, is_decimal_text, is_percent_text, whole }
+import ./fraction { Ratio }
 
 part proofs/shortening
 

@@ -1,3 +1,4 @@
+import ./figures { percent_text }
 import ./fraction { Fraction, nat }
 import ./model
 
@@ -40,7 +41,7 @@ test "with fewer places too, no chance reads as zero, and only a certainty reads
   places: Places,
 ) {
   numerator = nat(Int(wins) + 1)
-  published = Fraction(numerator, numerator.add(nat(losses).shl(power))).percent_text()
+  published = percent_text(Fraction(numerator, numerator.add(nat(losses).shl(power))))
   shown = shortened(published, places)
   expect shown.bytes.any(byte => byte is '1'..='9')
   expect (shown == "100%") == (losses == 0)
@@ -50,6 +51,6 @@ test "with fewer places too, no chance reads as zero, and only a certainty reads
 type Millionths = Int where 1 <= it <= 100_000_000
 
 test "a shortened percentage is what rounding on paper gives" (units: Millionths, places: Places) {
-  published = Fraction(nat(units), nat(100_000_000)).percent_text()
+  published = percent_text(Fraction(nat(units), nat(100_000_000)))
   expect shortened(published, places) == model.with_places(published, places)
 }

@@ -5,11 +5,11 @@ fn of(numerator: Size, denominator: Size) -> Fraction {
 }
 
 test "a fraction is written in its lowest terms" {
-  expect of(6, 80).exact_text() == "3/40"
-  expect of(7, 7).exact_text() == "1/1"
+  expect exact_text(of(6, 80)) == "3/40"
+  expect exact_text(of(7, 7)) == "1/1"
 }
 
-fn percent(numerator: Size, denominator: Size) -> Text { of(numerator, denominator).percent_text() }
+fn percent(numerator: Size, denominator: Size) -> Text { percent_text(of(numerator, denominator)) }
 
 test percent {
   3, 40                    => "7.5%"
@@ -30,12 +30,12 @@ test "no chance reads as zero, and only a certainty reads as 100%" (
   power: u8,
 ) {
   numerator = nat(Int(wins) + 1)
-  shown = Fraction(numerator, numerator.add(nat(losses).shl(power))).percent_text()
+  shown = percent_text(Fraction(numerator, numerator.add(nat(losses).shl(power))))
   expect shown.bytes.any(byte => byte is '1'..='9')
   expect (shown == "100%") == (losses == 0)
 }
 
-fn draws(numerator: Size, denominator: Size) -> Text { of(numerator, denominator).draws_text() }
+fn draws(numerator: Size, denominator: Size) -> Text { draws_text(of(numerator, denominator)) }
 
 test draws {
   40, 1                    => "40"
