@@ -1,5 +1,4 @@
-// What the scripts that release large designs share. The built program's path is in PROGRAM, and
-// its address in URL.
+// What the scripts share. The built program's path is in PROGRAM, and its address in URL.
 import exec
 import json { Json }
 import settings

@@ -1,32 +1,12 @@
 // Gives the built server releases and drafts until it takes no more, and checks that all else still
-// works, before and after a restart. The program's path is in PROGRAM, and its address in URL.
+// works, before and after a restart.
 import exec
-import json { Json }
-import settings
+import json
 import tasks
 import web
+import ./built { Saved }
 
-const token = "the-producer's-token"
-
-data Saved is Json { id: Text }
-
-fn start() -> exec.Child {
-  program = settings.program("PROGRAM") else panic("PROGRAM isn't set")
-  options = exec.Start {
-    output: :pipe,
-    error: :inherit,
-    env: [
-      exec.Variable { name: "DESIGNER_TOKENS", value: "dee:the-designer's-token" },
-      exec.Variable { name: "PRODUCER_TOKENS", value: "pat:{token}" },
-      exec.Variable { name: "STET_MEMORY", value: "384M" },
-    ],
-    overrides: exec.any_environment(),
-  }
-
-  :started(server) = exec.start(program, options) else panic("the server didn't start")
-  if Exec.stream(server, :output)?.next() is none { panic("the server didn't start") }
-  server
-}
+const memory = "384M"
 
 // Each treasure gives any of 5,000 rewards, so ten of them make a release of over 10 MB.
 fn draft(treasures: Int) -> Text {
@@ -70,9 +50,8 @@ fn expect_working(api: web.Client, live: Str, spare_draft: Str, spare_release: S
 }
 
 fn main() {
-  url = settings.url("URL") else panic("URL isn't set")
-  api = web.Client { site: web.site(url), auth: web.bearer_from_secret(copy token, url) }
-  var server = start()
+  api = built.producer()
+  var server = built.start(memory)
 
   small = api.post_json<Saved>("/drafts", `{"title":"Small","design":{"tables":{},"treasures":{}}}`)
   written = draft(treasures: 10)
@@ -107,7 +86,7 @@ fn main() {
   _ = api.post_json<Saved>("/releases", release.put("starts_at", "2099-01-01T00:00:00Z").finish())
 
   _ = exec.stop(server, :kill, 0s)
-  server = start()
+  server = built.start(memory)
   expect_working(api, live, drafts[2], later[1])
-  if exec.stop(server, :term, 10s) is not :exited(0) { panic("the server didn't stop cleanly") }
+  built.stop(server)
 }
