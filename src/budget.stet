@@ -27,8 +27,8 @@ const steps_per_inherited_reward = 2
 
 // The other prices are for arithmetic on long numbers. They're rough rates, at which a design that
 // spends the whole budget on it stays within those couple of seconds. test/banners.stet and
-// test/run.stet try the slowest. A step buys fewer of a ramp's products than of a power's, since
-// only one of a counter's five long multiplications is counted, and each makes a new number.
+// test/goes_live.stet try the slowest. A step buys fewer of a ramp's products than of a power's,
+// since only one of a counter's five long multiplications is counted, and each makes a new number.
 const fraction_bits_per_step = 8
 const power_words_per_step = 8
 const power_products_per_step = 4_000

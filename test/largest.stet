@@ -7,7 +7,8 @@ import ./built { Design, Entry, Event, Guarantee, Saved, Treasure, large, reward
 
 fn gives(reward: Text, weight: Int = 1) -> Entry { Entry { weight, gives: :reward(reward) } }
 
-// Adds events that start a week apart, and each last so many weeks.
+// Adds events that start a week apart, and each last so many weeks. Each combination of them gets a
+// whole edition, even while they replace no table.
 fn add_events(edit game: Design, count: Int, weeks: Int) {
   for k in 0..count {
     starts_at = Moment.epoch() + 24h * 7 * k
@@ -15,8 +16,9 @@ fn add_events(edit game: Design, count: Int, weeks: Int) {
   }
 }
 
-// Each treasure has 100 rewards and a guarantee, and there are 50 weekly events.
-fn weekly_game(treasures: Int) -> Design {
+// This is the game that README.md sizes. Each treasure has 100 rewards and a guarantee, and each of
+// 50 weekly events changes one weight.
+fn many_treasures(treasures: Int) -> Design {
   var game = Design {}
   for i in 0..treasures {
     game.tables["t{i}"] = List.filled_by(100, at => gives("r{i}-{at}", weight: at + 1))
@@ -26,6 +28,13 @@ fn weekly_game(treasures: Int) -> Design {
   }
 
   add_events(edit game, 50, weeks: 1)
+  for k in 0..50 {
+    table = "t{k % treasures}"
+    var entries = copy game.tables[table]
+    entries[0].weight = k + 2
+    game.events["w{k}"].tables[table] = entries
+  }
+
   game
 }
 
@@ -64,7 +73,7 @@ fn main() {
   for at, (largest, too_large) in [
     (long_guarantees(855), long_guarantees(860)),
     (many_entries(2_995), many_entries(3_000)),
-    (weekly_game(25), weekly_game(26)),
+    (many_treasures(25), many_treasures(26)),
   ] {
     if not (api.send("/drafts/{save(api, too_large)}/odds", large) is :response(refusal)
         and refusal.status == 422) {

@@ -99,13 +99,13 @@ test "a guarantee doesn't name what only another treasure gives, or what an even
 
 // The data of a build that published whole lists, once it had released `seasonal_chest`, and its
 // reply to /tables.
-const earlier_data: [(Str, [u8])] = embed "../earlier-build/data/"
-const earlier_tables: Str = embed "../earlier-build/tables.json"
+const seasonal_chest_data: [(Str, [u8])] = embed "../earlier-build/seasonal-chest/"
+const seasonal_chest_tables: Str = embed "../earlier-build/seasonal-chest-tables.json"
 
 test "a release from an earlier build keeps its whole list, until it's released again" {
-  with_saved_data(earlier_data, () => {
+  with_saved_data(seasonal_chest_data, () => {
     before = anonymous().get("/tables")
-    expect before.body == earlier_tables
+    expect before.body == seasonal_chest_tables
     expect_guarantee(`["phoenix","dragon","yeti"]`, "15.353399%", "6.51")
 
     draft = designer().get("/drafts").text_at("drafts.0.id")

@@ -1,5 +1,5 @@
 // Takes designs that nearly use up the work budget through the built server, with real sockets,
-// files and time.
+// files and time, and checks that the last goes live after a crash.
 import exec
 import json
 import tasks
