@@ -34,8 +34,7 @@
 - A route that doesn't take `places` ignores even a bad one.
 
 ### The schedule
-- A release is the whole game's tables, and replaces the one before it, along with that one's events. To roll back, release the old design again.
-- A release is a copy, so editing or deleting its draft doesn't change it.
+- Editing or deleting a draft doesn't change a release that was made from it.
 - A release may have no treasures, which is how to take them all down.
 - Two releases can't start at the same moment.
 - A release's `replaced_by` goes by the schedule as it stands at that request, even if both releases are past. A repeat with an idempotency key gets its first answer, and so the `replaced_by` of that time.

@@ -1,17 +1,26 @@
 # Published odds for game rewards
 
-An HTTP service that releases a game's reward tables together with their true odds. Designers draft weighted tables, event overrides and guarantees. A producer schedules each release. Game servers and players then fetch the tables and the odds that are live. The service makes no draws itself.
+This is an HTTP service that publishes a game's reward tables together with their true odds. A player's real chance of a reward is hard to see when tables call other tables, events change them, and bad luck earns a guaranteed prize. So designers save their tables here, the service works out the odds, and a producer chooses when both go live. Game servers then fetch the tables to draw from, and players and shops fetch the odds that match. The service makes no draws itself.
 
-## Running it
+## The words that it uses
+
+- A **table** is a list of weighted entries. Each entry gives a reward, or draws again from another table.
+- A **treasure** is something that a player opens, such as a chest. Opening it is one draw from its table.
+- A **guarantee** is a treasure's promise that one of some chosen rewards comes within so many draws. Any other reward is a *miss*. A game server counts each player's misses in a row, and after enough of them it draws from the guarantee's own table, which can't miss.
+- A **banner** is a treasure whose guarantee has a *ramp*, a *featured* part or both. A ramp makes the guarantee's table more likely as the misses add up. A featured part picks out some of the guarantee's rewards, and owes one to a player who has had too many *losses*, which are its other rewards.
+- An **event** replaces some tables from one moment until another.
+- A **design** is the whole game's tables, treasures and events. Designers keep one in a **draft**, whose *revision* goes up with each edit.
+- A **release** is a copy of one revision of a draft, with all of its odds and a time to start. It's *live* from then until the next release starts, which replaces all of it, including its events. To roll back, release the old design again.
+- An **edition** is the tables and odds that a release has while one combination of its events is running. A release has an edition for each combination that ever runs, and one for when none does.
+
+## Trying it
+
+Build the server and start it, with a token for one designer and one producer:
 
     stet build
     DESIGNER_TOKENS=dee:[REDACTED] PRODUCER_TOKENS=pat:[REDACTED] tmp/main
 
-Each setting is a list of `name:token` pairs, separated by commas. It listens on `HOST` and `PORT` (127.0.0.1:8080), and keeps its data in the folder `DATA` (data). All of that data is also in memory, and `STET_MEMORY` (the machine's or container's) sets how much it will take. Releases may take a quarter of that, and are kept forever. `STET_MEMORY=4G` holds thousands of small ones, and "How large a game can be" has the figures for large ones.
-
-Put a buffering proxy in front of it. Game servers use the same public routes as everyone else, and large replies share a quarter of the memory until they've been read. So without one, a few dozen strangers who ask for a large `/tables` and don't read it can get everyone else a 503 there, again and again.
-
-Save a draft, look at its odds, release it, and read them as a player:
+In another terminal, save a draft, look at its odds, release it, and read the odds as a player. This chest gives a dragon once in 40 draws, and guarantees one after 49 misses. The release starts 10 seconds after it's made.
 
     DRAFT=$(curl -s 127.0.0.1:8080/drafts -H 'Authorization: Bearer [REDACTED]' --json '{
       "title": "Spring",
@@ -51,9 +60,21 @@ The last reply has this for the dragon:
 | `expected_draws` | The average wait for it, from counters of 0 |
 | `longest_wait` | The most draws that it can take from any counters, while these tables stay live. It's null if there's no limit |
 
+**A shop should print the reply's `until` beside a `longest_wait`.** That's when the tables next change, and an event can take the wait away, even from a player who is one draw short of it.
+
 A treasure's `guarantee` says that one of `any_of` comes within `within_draws`. That list, like the guarantee's `rewards` in `/tables`, has just those of the designer's rewards that the treasure can then give, by any kind of draw, in the designer's order. So it can change with events, while the counter carries through them. The promise is that nobody goes `within_draws` draws without a reward that was on the list at the time of its draw. A draft's or a release's `design` keeps the whole list.
 
 A saved release keeps exactly what it has. One from an earlier build names the whole list at all times, so release it again to get the shorter lists.
+
+## Running it for players
+
+`DESIGNER_TOKENS` and `PRODUCER_TOKENS` are each a list of `name:token` pairs, separated by commas. The server listens on `HOST` and `PORT`, which default to 127.0.0.1 and 8080. It keeps its data in the folder that `DATA` names, or else in `data`.
+
+All of that data is also in memory. `STET_MEMORY` sets how much memory the server may take, and by default that goes by what the machine or container has. Releases may take a quarter of that, and are kept forever. `STET_MEMORY=4G` holds thousands of small ones, and "How large a game can be" has the figures for large ones.
+
+**Put a proxy in front of it that buffers replies and limits rates.** Game servers use the same public routes as everyone else, and large replies share a quarter of the memory until they've been read. Without buffering, a dozen strangers who ask for a large `/tables` and don't read it can get everyone else a 503 there, again and again. Without a rate limit, a few dozen who keep asking for large odds can delay `/live` by seconds.
+
+**Back up the data.** It's kept in a journal. If that's cut short after a crash, the server still starts, but without the releases that were cut off, and it then gives a wrong account of what was live. `stet deploy backup` writes a program that copies the data of a running server.
 
 ## Shorter percentages
 
@@ -128,7 +149,7 @@ Players are still answered, unless a release or a cancellation is caught being s
 
 While the service runs, its time never goes back. When the clock is behind the latest time that it has gone by for a request, it goes by that time until the clock catches up, and goes on answering. What's live, what's `in_the_future`, a release's status, its default start and the 10 seconds' notice all follow that time.
 
-After a restart it trusts the clock again. So if the clock was set back, wait for it to catch up before you restart, or what was live in between can be changed. If it was far too fast, put it right and restart, which is how to recover. Then cancel any release that got its default start from the wrong time.
+After a restart it trusts the clock again. So if the clock was set back, wait for it to catch up before you restart, or what was live in between can be changed. **A crash while the clock is behind counts as a restart,** so after one, make no change to the schedule until the clock has caught up. If it was far too fast, put it right and restart, which is how to recover. Then cancel any release that got its default start from the wrong time.
 
 ## What a game server has to do
 
@@ -144,20 +165,20 @@ A treasure with no guarantee is one draw from its table. For one that has a guar
 
 ## What's proved, and what's tested
 
-A release has an *edition* for each combination of its events, which is the tables and odds that are live while just those events run.
+`stet prove` checks the proofs, which cover every input. `stet test --scripts` runs the tests, which cover the cases that they try.
 
-Proved of every release that a route can save, for every moment (`Season.is_sound` in src/season.stet, and src/honesty.stet):
+These things are proved of every release that a route can save, at every moment (`Season.is_sound` in src/season.stet, and src/honesty.stet):
 - **The tables are the designer's,** entry for entry, with all the replacements of the events that are running, and of no others. The treasures are the designer's too, except that a guarantee leaves out rewards that can't then be won. Every draw ends, and no table is published unless a treasure draws from it or another published table calls it.
 - **A reward is listed just if the treasure's tables can give it,** however deeply they're nested.
 - **Each chance is that reward's, in that treasure's table.** Its fraction is exactly what the published weights give, and one draw's chances add up to one. Its percentage is rounded to six places, or is a true bound such as "<0.000001%". It's never 0%, and is 100% only for a certainty.
 - **A `longest_wait` is exact.** With the counters, ramp and featured table above, and while the tables stay the same, nobody waits longer and somebody can wait that long. Where it's null, bad luck has no limit.
 - **A guarantee lists just those of the designer's rewards that its treasure can then give,** in the designer's order. So does its featured part. The odds and the treasure in `/tables` have the same lists. Each of the designer's rewards is listed in some edition, though its event may be over.
-- **A guarantee holds.** Nobody goes `within_draws` draws without a reward that was listed at the time of its draw, even as the release's events come and go. That number is one more than the first counter at which the guarantee's table is certain. Nothing is promised from one release to the next.
+- **A guarantee holds.** Nobody goes `within_draws` draws without a reward that was listed at the time of its draw, even as the release's events come and go. That number is one more than the first counter at which the guarantee's table is certain. The misses that a player already has count toward the designer's `after_misses`. Nothing is promised from one release to the next.
 - **A featured reward comes as promised.** From any counters, nobody goes its `within_draws` draws without a reward that was featured at the time of its draw, even as the release's events come and go.
 - **A ramp has a row for each of its counters,** with the chance that the next draw gives one of the guarantee's rewards. Its fraction is exact, and its percentage is rounded like any other.
 - **With no guarantee,** `overall_percent` is the chance and `expected_draws` is one over it, as rounded. Under a guarantee, both are only tested, except that `overall_percent` is proved never to read 0%.
 
-Proved of the routes:
+These things are proved of the routes:
 - A public reply is made from the latest release that had started, with its edition for that moment, and never for a moment that's still to come. The release and the edition stay the same from `since` to `until`, unless a producer changes the schedule afterward. Each treasure that's asked for comes with its own odds.
 - With six places, those odds are exactly the saved ones. With fewer, each percentage is the saved one rounded half up, or a bound as in "Shorter percentages", and all else is the same (src/shortening.stet).
 - If a saved percentage is right, the shorter one is a true bound, or is off by less than one in the last place that was asked for. It's never 0%, and is 100% only for a certainty.
@@ -166,7 +187,7 @@ Proved of the routes:
 - No route edits a release, or adds or cancels one without notice, whether you go by the clock or by the service's time. That the notice is 10 seconds is only tested.
 - An edit raises a draft's revision.
 
-Where the proofs stop:
+The proofs have limits:
 - They're about requests that are answered. That a sound design is accepted, and doesn't panic, is only tested.
 - They're about one run of the service, and one request at a time. That what a player was told stays on record while the clock jumps about and producers make changes is only tested.
 - They trust the store to give back what was saved. A release isn't checked again as it's loaded, so they say nothing of one that another build saved.
@@ -174,16 +195,17 @@ Where the proofs stop:
 - They cover a number's value, and would allow "2.50%" for "2.5%". That zeros at the end are dropped is only tested.
 - The greatest common divisor isn't proved. That dividing by it is exact is checked on every call, and that a fraction ends up in its lowest terms is only tested.
 
-Checked on every change: only a producer changes the schedule, only the team changes drafts, there are at most 1,000 drafts, and a release has the design of the revision that it names.
+Some rules are checked on every change instead: only a producer changes the schedule, only the team changes drafts, there are at most 1,000 drafts, and a release has the design of the revision that it names.
 
-Only tested:
-- Under a guarantee, the values of `expected_draws` and `overall_percent`, against a model that plays draw by draw. Another model follows both of a banner's counters, and checks all that's published for generated designs with several treasures, banners and events, directly and through the routes (src/model.tests). It also checks thousands of small banners, with every mix of misses, losses and featured rewards.
-- That a release's status, its default start and the times that are saved follow the service's time. A change that waits for its turn goes by the time of that turn. If the clock is set back before it ends, the service only keeps the time at which it began to wait.
-- That `since` and `until` are as far apart as they can be, and what the team's own routes send. A preview shortens its percentages by the same proved code as the public routes.
-- That `replaced_by` names the next release, against a plain calendar.
-- That scaling a table's weights doesn't change whether a design is accepted. That it doesn't change the chances follows from what's proved above.
-- That `/healthz` fails just when `/live` gives `schedule_changing`, and that a request that could never work holds nobody up.
-- Sign-in, the limits on a draft, and that a player can't tell what a later event holds.
-- Races, crashes, a failing disk, and the largest designs.
-- That a server with no room for more drafts or releases still sends its tables, cancels a release and restarts (test/full_memory.stet).
-- That a slow or failed save doesn't take back what a player was told. The claims in src/saving.stet cover just one part: its code only ends the doubt about a change once the store has given its outcome, or has saved another.
+The rest is only tested:
+- Under a guarantee, the values of `expected_draws` and `overall_percent` are compared with a model that plays draw by draw. Another model follows both of a banner's counters, and checks all that's published for generated designs with several treasures, banners and events, directly and through the routes (src/model.tests). It also checks thousands of small banners, with every mix of misses, losses and featured rewards.
+- A release's status, its default start and the times that are saved follow the service's time. A change that waits for its turn goes by the time of that turn. If the clock is set back before it ends, the service only keeps the time at which it began to wait.
+- `since` and `until` are as far apart as they can be.
+- The team's own routes send what they should, and give their refusals in the right order. A preview shortens its percentages by the same proved code as the public routes.
+- `replaced_by` names the next release. That's compared with a plain calendar.
+- Scaling a table's weights doesn't change whether a design is accepted. That it doesn't change the chances follows from what's proved above.
+- `/healthz` fails just when `/live` gives `schedule_changing`, and a request that could never work holds nobody up.
+- The team's routes need a token, a draft has to keep to its limits, and a player can't tell what a later event holds.
+- The service copes with races, crashes, a failing disk and the largest designs.
+- A server with no room for more drafts or releases still sends its tables, cancels a release and restarts (test/full_memory.stet).
+- A slow or failed save doesn't take back what a player was told. The claims in src/saving.stet cover just one part: its code only ends the doubt about a change once the store has given its outcome, or has saved another.
